@@ -1,0 +1,4 @@
+# evq
+
+Finds ordered sequences of events in structured logs, including those where an expected event
+never came.

@@ -1,0 +1,55 @@
+// Time as the logs tell it. The machine's own clock plays no part in a match.
+import time
+
+// Nanoseconds since 1970. A Moment would drop the digits that put two close records in order.
+pub type Instant = i128
+
+// A length of time, in nanoseconds. The upper bound is above any Duration.
+pub type Span = i128 where 0 <= it <= 1 << 70
+
+const nanos_per_second = 1_000_000_000
+
+// Reads an RFC 3339 timestamp.
+pub fn parse_instant(text: Str) -> Instant? {
+  timestamp = time.Timestamp.parse(text) catch _ { return none }
+  (seconds, nanos) = timestamp.to_parts()
+  i128(seconds) * nanos_per_second + nanos
+}
+
+// Writes an instant in UTC. A long window can end after the last year that RFC 3339 can write.
+pub fn instant_text(instant: Instant) -> Text {
+  nanos = (instant % nanos_per_second + nanos_per_second) % nanos_per_second
+  if Int.of((instant - nanos) / nanos_per_second) is some(seconds)
+      and time.Timestamp.from_stand_in((seconds, Int(nanos))) is some(timestamp) {
+    return "{timestamp}"
+  }
+
+  "the end of the year 9999"
+}
+
+// Returns none for a negative duration.
+pub fn span_of(duration: Duration) -> Span? { Span.of(i128(duration.micros()) * 1000) }
+
+// Rounds up to a microsecond, so that the text can be given back as a lateness that's long enough.
+pub fn span_text(span: Span) -> Text { time.format_duration(Int((span + 999) / 1000) * 1us) }
+
+// How far the logs have got, allowing for records that are still on their way.
+pub type Watermark { pub readonly lateness: Span, pub readonly newest: Instant? = none }
+
+pub fn Watermark.new(lateness: Span) -> Watermark { Watermark { lateness } }
+
+// Notes a record's timestamp.
+pub fn Watermark.see(edit self, time: Instant) {
+  claim @lateness == old @lateness
+  claim @newest == if old @newest is some(newest) { max(newest, time) } else { time }
+
+  if @newest is some(newest) and newest >= time { return }
+  @newest = time
+}
+
+// Whether every record up to and including `time` has arrived, or else is too late to count.
+pub fn Watermark.has_passed(self, time: Instant) -> Bool {
+  claim result == (@newest is some(newest) and newest > time + @lateness)
+
+  @newest is some(newest) and newest > time + @lateness
+}
