@@ -1,0 +1,137 @@
+// Turns a query file into a Plan, or refuses it.
+import ./parser
+import ./plan { Event, Plan, Variable }
+import ./syntax
+import ./tokens { Refusal }
+import ./typing { Scope }
+
+pub fn compile(source: Str) -> Plan fails Refusal {
+  file = parser.parse(source)
+  refuse_repeats("the setting", file.settings.map(setting => setting.name))
+  refuse_repeats("the event", file.events.map(event => event.name))
+  refuse_repeats("the query", file.queries.map(query => query.name))
+
+  format = check_format(file)
+  if file.queries.is_empty() {
+    fail Refusal { offset: 0, message: "this file has no query" }
+  }
+
+  Plan { format, queries: file.queries.map(query => check_query(query, format.events)) }
+}
+
+fn refuse_repeats(description: Str, names: [syntax.Name]) {
+  var seen = Set<Text>()
+  for name in names {
+    if not seen.add(name.text) {
+      fail Refusal { offset: name.offset, message: "{description} {name.text} is declared twice" }
+    }
+  }
+}
+
+fn check_format(file: syntax.File) -> plan.LogFormat {
+  events = file.events.map(event => check_event(event))
+  var format = plan.LogFormat { time_path: ["time"], type_path: ["type"], events }
+  for setting in file.settings {
+    match setting.name.text {
+      "time" => format.time_path = setting.path.names
+      "type" => format.type_path = setting.path.names
+      else => fail Refusal { offset: setting.name.offset, message: "expected time or type" }
+    }
+  }
+
+  format
+}
+
+fn check_event(event: syntax.Event) -> Event {
+  var fields = List<plan.Field>()
+  for field in event.fields {
+    path = field.path.names
+    if fields.any(earlier => earlier.path == path) {
+      message = "the field {plan.path_text(path)} is declared twice"
+      fail Refusal { offset: field.path.offset, message }
+    }
+
+    fields.push(plan.Field { path, kind: field.kind, is_optional: field.is_optional })
+  }
+
+  Event { name: event.name.text, fields }
+}
+
+fn check_query(query: syntax.Query, events: [Event]) -> plan.Query {
+  var steps = List<plan.Step>(), variables = List<Variable>()
+  for position, step in query.steps {
+    if misplaced_step(query, position) is some(message) {
+      fail Refusal { offset: step.offset, message }
+    }
+
+    checked = check_step(step, events, variables)
+    if step.wanted is some(pattern) {
+      record = steps.count(earlier => earlier.wanted is not none)
+      bind(edit variables, pattern.bindings, events[find_event(events, pattern.event)], record)
+    }
+
+    steps.push(checked)
+  }
+
+  plan.Query { name: query.name.text, window: query.window, steps, variables }
+}
+
+// Says why a step has no meaning where it stands, or returns none if it has one.
+fn misplaced_step(query: syntax.Query, position: Size) -> Text? {
+  step = query.steps[position]
+  if position == 0 {
+    if not step.forbidden.is_empty() { return "a query has to start with an event, not an absence" }
+    if step.takes_every {
+      return "the first step always takes every record, so leave out `every`"
+    }
+
+    if step.window is not none { return "to limit a whole query, put `within` after its name" }
+  } else if step.wanted is none and step.window is none {
+    ends_with_query = query.window is not none
+      and position == query.steps.size - 1
+      and query.steps[position - 1].wanted is not none
+    if not ends_with_query { return "this absence needs an end: add `within` or `before`" }
+  }
+
+  none
+}
+
+fn check_step(step: syntax.Step, events: [Event], variables: [Variable]) -> plan.Step {
+  for pattern in step.forbidden {
+    if pattern.bindings.first() is some(binding) {
+      message = "an absent event has no value to give ${binding.variable.text}"
+      fail Refusal { offset: binding.variable.offset, message }
+    }
+  }
+
+  plan.Step {
+    forbidden: step.forbidden.map(pattern => check_pattern(pattern, events, variables)),
+    wanted: step.wanted.map(pattern => check_pattern(pattern, events, variables)),
+    takes_every: step.takes_every,
+    window: step.window,
+  }
+}
+
+fn check_pattern(pattern: syntax.Pattern, events: [Event], variables: [Variable]) -> plan.Pattern {
+  event = find_event(events, pattern.event)
+  scope = Scope { event: events[event], variables }
+  plan.Pattern { event, conditions: pattern.conditions.map(condition => scope.check(condition)) }
+}
+
+fn find_event(events: [Event], name: syntax.Name) -> Size {
+  events.find_where(event => event.name == name.text)
+    else fail Refusal { offset: name.offset, message: "the event {name.text} isn't declared" }
+}
+
+fn bind(edit variables: List<Variable>, bindings: [syntax.Binding], event: Event, record: Size) {
+  for binding in bindings {
+    name = binding.variable.text
+    if variables.any(variable => variable.name == name) {
+      message = "${name} is already bound; to match its value, write == in place of `as`"
+      fail Refusal { offset: binding.variable.offset, message }
+    }
+
+    field = typing.find_field(event, binding.path)
+    variables.push(Variable { name, kind: event.fields[field].kind, record, field })
+  }
+}

@@ -1,0 +1,78 @@
+// Looks up the names in a condition, and checks its types.
+import ./plan { Event, Operand, Variable }
+import ./syntax { Condition }
+import ./tokens { Refusal }
+import ./values { Kind }
+
+// What a condition may mention: its own event's fields, and the variables of earlier steps.
+pub data Scope { event: read Event, variables: [Variable] }
+
+pub fn Scope.check(self, condition: Condition<syntax.Operand>) -> Condition<Operand> fails Refusal {
+  match condition {
+    :comparison(left, operator, right) => @check_comparison(left, operator, right)
+    :has(operand) => :has(@resolve(operand).0)
+    :negation(inner) => :negation(@check(inner))
+    :all_of(parts) => :all_of(parts.map(part => @check(part)))
+    :any_of(parts) => :any_of(parts.map(part => @check(part)))
+  }
+}
+
+fn Scope.check_comparison(
+  self,
+  left: syntax.Operand,
+  operator: values.Operator,
+  right: syntax.Operand,
+) -> Condition<Operand> {
+  (left_operand, left_kind) = @resolve(left)
+  (right_operand, right_kind) = @resolve(right)
+  if left_kind != right_kind {
+    fail Refusal {
+      offset: right.offset(),
+      message: "mismatched types: {describe(left, left_kind)}, but {describe(right, right_kind)}",
+    }
+  }
+
+  if not values.applies_to(operator, left_kind) {
+    fail Refusal {
+      offset: left.offset(),
+      message: "mismatched types: {describe(left, left_kind)}, which {operator.symbol} can't compare",
+    }
+  }
+
+  :comparison(left_operand, operator, right_operand)
+}
+
+fn Scope.resolve(self, operand: syntax.Operand) -> (Operand, Kind) {
+  match operand {
+    :field(path) => {
+      field = find_field(@event, path)
+      (:field(field), @event.fields[field].kind)
+    }
+    :variable(name) => {
+      variable = @variables.find_where(each => each.name == name.text) else fail Refusal {
+        offset: name.offset,
+        message: "unbound variable: no earlier step has `as ${name.text}`",
+      }
+
+      (:variable(variable), @variables[variable].kind)
+    }
+    :literal(_, value) => (:literal(value), value.kind())
+  }
+}
+
+pub fn find_field(event: Event, path: syntax.FieldPath) -> Size {
+  event.fields.find_where(field => field.path == path.names) else fail Refusal {
+    offset: path.offset,
+    message: "the event {event.name} declares no field {plan.path_text(path.names)}",
+  }
+}
+
+fn describe(operand: syntax.Operand, kind: Kind) -> Text {
+  written = match operand {
+    :field(path) => plan.path_text(path.names)
+    :variable(name) => "${name.text}"
+    :literal(_, value) => value.json()
+  }
+
+  if kind is :text { "{written} is text" } else { "{written} is a {kind.name}" }
+}
