@@ -74,5 +74,5 @@ fn describe(operand: syntax.Operand, kind: Kind) -> Text {
     :literal(_, value) => value.json()
   }
 
-  if kind is :text { "{written} is text" } else { "{written} is a {kind.name}" }
+  "{written} is {kind.noun}"
 }

@@ -1,7 +1,11 @@
 // The values that fields hold, and how they compare.
 import json
 
-pub type Kind = text | number | bool
+pub table Kind | noun: Str {
+  text         | "text"
+  number       | "a number"
+  bool         | "a bool"
+}
 
 pub type Value = text(Text) | number(Number) | bool(Bool)
 

@@ -1,0 +1,82 @@
+// Reads one line of a log, which is a JSON object.
+import json
+import ./clock { Instant }
+import ./plan { Event, Field, LogFormat }
+import ./values { Number, Value }
+
+// `values` has an item for each of the event's fields, which is none if an optional one is missing.
+pub data Record { time: Instant, event: Size, values: List<Value?>, line: Text }
+
+// Any line that has a timestamp shows how far the log has got, even if it's of no other use.
+pub type Entry = record(Record) | undeclared(Instant) | unreadable(Instant?, reason: Text)
+
+pub fn Entry.time(self) -> Instant? {
+  match self {
+    :record(record) => record.time
+    :undeclared(time) => time
+    :unreadable(time, _) => time
+  }
+}
+
+type BadField { reason: Text }
+
+// Some loggers repeat a name, which is no reason to lose the record. The last value counts.
+const json_options = json.Options { allow_duplicates: true, keep_deeper_raw: true }
+
+pub fn read_entry(format: LogFormat, bytes: [u8]) -> Entry {
+  text = bytes.utf8() else return :unreadable(none, "the line isn't UTF-8")
+  line = text.trim_prefix("\u{feff}").trim()
+  document = json.parse_with(line, json_options) catch _ {
+    return :unreadable(none, "the line isn't JSON")
+  }
+
+  root = document.root()
+  time = read_time(root, format.time_path) catch e { return :unreadable(none, e.reason) }
+  name = member(root, format.type_path).as_text() else return :undeclared(time)
+  event = format.events.find_where(each => each.name == name) else return :undeclared(time)
+  values = read_values(root, format.events[event]) catch e { return :unreadable(time, e.reason) }
+  :record(Record { time, event, values, line })
+}
+
+fn member(root: json.Node, path: [Text]) -> json.Node {
+  var node = root
+  for name in path { node = node.at(name) }
+  node
+}
+
+fn read_time(root: json.Node, path: [Text]) -> Instant {
+  if member(root, path).as_text() is some(text) and clock.parse_instant(text) is some(time) {
+    return time
+  }
+
+  fail BadField {
+    reason: "{plan.path_text(path)} has to be a timestamp such as 2027-01-06T09:00:00Z",
+  }
+}
+
+fn read_values(root: json.Node, event: Event) -> List<Value?> {
+  event.fields.map(field => read_value(member(root, field.path), event, field))
+}
+
+fn read_value(node: json.Node, event: Event, field: Field) -> Value? {
+  value: Value = match node.value() {
+    :missing | :null if field.is_optional => return none
+    :missing | :null => fail bad_field(event, field, "is missing")
+    :text(text) => :text(text)
+    :bool(truth) => :bool(truth)
+    :number(digits) =>
+      :number(Number.parse(digits) else fail bad_field(event, field, "has too large an exponent"))
+    :list(_) | :object(_) | :raw => fail wrong_kind(event, field)
+  }
+
+  if value.kind() != field.kind { fail wrong_kind(event, field) }
+  value
+}
+
+fn wrong_kind(event: Event, field: Field) -> BadField {
+  bad_field(event, field, "isn't {field.kind.noun}")
+}
+
+fn bad_field(event: Event, field: Field, problem: Str) -> BadField {
+  BadField { reason: "the field {plan.path_text(field.path)} of {event.name} {problem}" }
+}

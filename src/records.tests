@@ -1,0 +1,61 @@
+import ./checker
+
+const declarations =
+  `event paid { order: number, user.name: text, is_gift: bool? } query q { paid }`
+
+const stamp = `"time":"1970-01-01T00:00:01Z"`
+const second: Instant = 1_000_000_000
+
+fn entry(line: Str, settings: Str = "") -> Entry {
+  read_entry(checker.compile("{settings} {declarations}").format, line)
+}
+
+fn paid(members: Str) -> Entry { entry("\{{stamp},\"type\":\"paid\",{members}}") }
+
+fn values_json(entry: Entry) -> List<Text> {
+  :record(record) = entry else panic("not a record")
+  record.values.map(value => value?.json() else "none")
+}
+
+test "a declared event's fields are read, and its other members are ignored" {
+  expect values_json(paid(`"x":[1],"is_gift":true,"user":{"name":"Z\u00f6e"},"order":17.0`))
+    == ["17", `"Zöe"`, "true"]
+}
+
+test "an optional field may be missing or null" {
+  members = `"order":1,"user":{"name":""}` + each("", `,"is_gift":null`)
+  expect values_json(paid(members)) == ["1", `""`, "none"]
+}
+
+test "the last of a repeated name counts" {
+  expect values_json(paid(`"order":1,"order":2,"user":{"name":""}`))[0] == "2"
+}
+
+test "a record with a bad field still has a time" {
+  expect paid(`"user":{"name":""}`) == :unreadable(second, "the field order of paid is missing")
+  expect paid(each(`"order":"1"`, `"order":[1]`))
+    == :unreadable(second, "the field order of paid isn't a number")
+  expect paid(`"order":1,"user":"ann"`)
+    == :unreadable(second, "the field user.name of paid is missing")
+  expect paid(`"order":1e9999999999999999`)
+    == :unreadable(second, "the field order of paid has too large an exponent")
+}
+
+test "a line of another type, or of none, only has a time" {
+  expect entry("\{{stamp}{each("", `,"type":"viewed"`, `,"type":7`)}}") == :undeclared(second)
+}
+
+test "a line without a time" {
+  expect entry("\{{stamp}") == :unreadable(none, "the line isn't JSON")
+  expect read_entry(checker.compile(declarations).format, [0xff])
+    == :unreadable(none, "the line isn't UTF-8")
+  expect entry(each("[]", "\{}", `{"time":1}`, `{"time":"today"}`))
+    == :unreadable(none, "time has to be a timestamp such as 2027-01-06T09:00:00Z")
+}
+
+test "the log block says where the time and the type are" {
+  line = `{"meta":{"ts":"1970-01-01T00:00:01Z"},"msg":"paid","order":1,"user":{"name":""}}`
+  expect entry(" {line}\r", "log \{ time: meta.ts, type: msg }") is :record(record)
+    and record.time == second
+    and record.line == line
+}
