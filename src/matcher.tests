@@ -1,0 +1,56 @@
+import ./samples
+
+// Runs a query over records that are in time order, and then lets every window close.
+fn matches(query: Str, script: Str) -> List<Text> {
+  compiled = samples.plan_for("query q {query}")
+  log = samples.lines_of(script).map(line => {
+    :record(record) = records.read_entry(compiled.format, line) else panic("not a record")
+    Frozen.of(record)
+  })
+
+  var matcher = Matcher.new(compiled.queries[0])
+  for tied in log.chunks_by(record => record.time) { matcher.feed(tied[0].time, tied) }
+  matcher.close_windows(_ => true)
+  matcher.collect().map(found => samples.script_of(found.records)).sorted()
+}
+
+test "steps come in order, and join on their variables" {
+  expect matches(`{ a(id as $id) then b(id == $id) }`, "b1@0 a1@1 a2@2 b2@3 b3@4 b1@5")
+    == ["a1@1 b1@5", "a2@2 b2@3"]
+}
+
+test "a step takes the first record that fits, unless it asks for every one" {
+  expect matches(`{ a then b }`, "a1@0 b1@1 b2@2") == ["a1@0 b1@1"]
+  expect matches(`{ a then every b }`, "a1@0 b1@1 b2@2") == ["a1@0 b1@1", "a1@0 b2@2"]
+  expect matches(`{ a then b then c within 1s }`, "a1@0 b1@1 b2@5 c1@6") == []
+  expect matches(`{ a then every b then c within 1s }`, "a1@0 b1@1 b2@5 c1@6") == ["a1@0 b2@5 c1@6"]
+}
+
+test "matches may share a record, but one match uses it once" {
+  expect matches(`{ a then b }`, "a1@0 a2@1 b1@2") == ["a1@0 b1@2", "a2@1 b1@2"]
+  expect matches(`{ a then a }`, "a1@0 a2@1 a3@2") == ["a1@0 a2@1", "a2@1 a3@2"]
+}
+
+test "a window includes its end" {
+  expect matches(`{ a then b within 5s }`, "a1@0 a2@1 b1@6") == ["a2@1 b1@6"]
+  expect matches(`within 5s { a then b then c within 9s }`, "a1@0 a2@1 b1@4 c1@6")
+    == ["a2@1 b1@4 c1@6"]
+}
+
+test "records with one timestamp go in the order of the steps" {
+  expect matches(`{ b then a within 0s }`, each("a1@0 b1@0", "b1@0 a1@0")) == ["b1@0 a1@0"]
+  expect matches(`{ a(id == 2) then a(id == 1) }`, "a1@0 a2@0") == ["a2@0 a1@0"]
+  expect matches(`{ a then a }`, each("a1@0 a2@0", "a2@0 a1@0")) == ["a1@0 a2@0"]
+}
+
+test "nothing is kept of an attempt that has ended" {
+  compiled = samples.plan_for(`query q { a(id as $id) then b(id == $id) within 1s }`)
+  var matcher = Matcher.new(compiled.queries[0])
+  for line in samples.lines_of("a1@0 a2@1 b2@2") {
+    :record(record) = records.read_entry(compiled.format, line) else panic("not a record")
+    matcher.feed(record.time, [Frozen.of(record)])
+  }
+
+  expect matcher.attempts.is_empty() and matcher.deadlines.is_empty()
+  expect matcher.watches.all(watch => watch.waiting.is_empty())
+}
