@@ -13,6 +13,7 @@ import ./values { Value }
 pub data Match {
   records: List<Frozen<Record>>,  // One for each step that wants an event.
   end: Instant,                   // When the last of its steps ended.
+  absent_until: Instant? = none,  // When the last of its absences ended, if it has any.
 }
 
 // `so_far` has the steps before `step`. The deadline itself is still inside the step's window.
@@ -21,7 +22,12 @@ type Attempt { so_far: Match, step: Size, deadline: Instant? }
 type AttemptId = Int
 
 // One of the query's patterns, and the attempts that are looking out for it.
-type Watch { step: Size, filter: Filter, waiting: Map<List<Value>, Set<AttemptId>> = Map() }
+type Watch {
+  step: Size,
+  is_forbidden: Bool,
+  filter: Filter,
+  waiting: Map<List<Value>, Set<AttemptId>> = Map(),
+}
 
 pub type Matcher {
   query: Query,
@@ -35,8 +41,12 @@ pub type Matcher {
 pub fn Matcher.new(take query: Query) -> Matcher {
   var watches = List<Watch>()
   for position, step in query.steps {
+    for pattern in step.forbidden {
+      watches.push(Watch { step: position, is_forbidden: true, filter: Filter.new(pattern) })
+    }
+
     if step.wanted is some(pattern) {
-      watches.push(Watch { step: position, filter: Filter.new(pattern) })
+      watches.push(Watch { step: position, is_forbidden: false, filter: Filter.new(pattern) })
     }
   }
 
@@ -60,26 +70,26 @@ pub fn Matcher.feed(edit self, time: Instant, tied: [Frozen<Record>]) {
   for (_, _, at) in ranked { @offer(tied[at]) }
 }
 
-// Ends each wait whose deadline is over, earliest first.
+// Ends each wait whose deadline is over, earliest first. That fails a step that wants an event, and
+// completes one that's only an absence.
 pub fn Matcher.close_windows(edit self, is_over: fn(Instant) -> Bool) {
-  while @deadlines.first() is some((deadline, id)) and is_over(deadline) { _ = @withdraw(id) }
+  while @deadlines.first() is some((deadline, id)) and is_over(deadline) {
+    Attempt { so_far, step, .. } = @withdraw(id)
+    if @query.steps[step].wanted is none {
+      @proceed(Match { ..so_far, end: deadline, absent_until: deadline }, step + 1)
+    }
+  }
 }
 
 // Returns the matches that were found since the last call.
 pub fn Matcher.collect(edit self) -> List<Match> { replace(edit @found, []) }
 
-// Going backward keeps an attempt from using one record for two steps.
+// Going backward keeps an attempt from using one record for two steps, and lets a record that a
+// step wants end the step's absence before it can count against it.
 fn Matcher.offer(edit self, record: Frozen<Record>) {
   for at in reverse 1..@watches.size {
-    step = @watches[at].step
     for id in @attempts_that_fit(@watches[at], record) {
-      so_far = if @query.steps[step].takes_every {
-        @attempt(id).so_far
-      } else {
-        @withdraw(id).so_far
-      }
-
-      @proceed(with_record(so_far, record), step + 1)
+      if @watches[at].is_forbidden { _ = @withdraw(id) } else { @advance(id, record) }
     }
   }
 
@@ -88,10 +98,19 @@ fn Matcher.offer(edit self, record: Frozen<Record>) {
   }
 }
 
-fn with_record(take so_far: Match, record: Frozen<Record>) -> Match {
+// Gives an attempt the record that its step wants.
+fn Matcher.advance(edit self, id: AttemptId, record: Frozen<Record>) {
+  step = @attempt(id).step
+  var so_far = if @query.steps[step].takes_every {
+    @attempt(id).so_far
+  } else {
+    @withdraw(id).so_far
+  }
+
   so_far.records.push(record)
   so_far.end = record.time
-  so_far
+  if not @query.steps[step].forbidden.is_empty() { so_far.absent_until = record.time }
+  @proceed(so_far, step + 1)
 }
 
 fn Matcher.attempts_that_fit(self, watch: Watch, record: Record) -> List<AttemptId> {
@@ -143,9 +162,14 @@ fn Matcher.withdraw(edit self, id: AttemptId) -> Attempt {
   attempt
 }
 
-// A step's window starts where the step before it ended, and the query's at the first record.
+// A step's window starts where the step before it ended, and the query's at the first record. The
+// query's window never cuts an absence short, since that would report less silence than was asked.
 fn deadline_of(query: Query, step: Size, so_far: Match) -> Instant? {
   query_end = query.window.map(window => so_far.records[0].time + window)
   step_end = so_far.end + (query.steps[step].window else return query_end)
-  if query_end is some(end) { min(step_end, end) } else { step_end }
+  if query.steps[step].wanted is not none and query_end is some(end) {
+    min(step_end, end)
+  } else {
+    step_end
+  }
 }

@@ -54,3 +54,39 @@ test "nothing is kept of an attempt that has ended" {
   expect matcher.attempts.is_empty() and matcher.deadlines.is_empty()
   expect matcher.watches.all(watch => watch.waiting.is_empty())
 }
+
+const unshipped = `{ a(id as $id) then no b(id == $id) within 5s }`
+
+test "an absence covers both ends of its window" {
+  expect matches(unshipped, "b1@0 a1@1 b2@2 b1@7") == ["a1@1"]
+  expect matches(unshipped, each("a1@1 b1@1", "b1@1 a1@1", "a1@1 b1@6")) == []
+}
+
+test "any of several events ends an absence" {
+  expect matches(`{ a then no b or c within 5s }`, "a1@0 b1@1 a2@10 c1@11 a3@20") == ["a3@20"]
+}
+
+test "only the last heartbeat is followed by silence, even if it's logged twice" {
+  expect matches(`{ a then no a within 5s }`, "a1@0 a1@5 a1@9 a1@9") == ["a1@9"]
+}
+
+test "an absence before an event lasts until that event" {
+  query = `{ a then no b before c }`
+  expect matches(query, "a1@0 c1@1 b1@2") == ["a1@0 c1@1"]
+  expect matches(query, each("a1@0 b1@1 c1@2", "a1@0 c1@2 b1@2")) == []
+  expect matches(`{ a then no b before b(id == 2) }`, "a1@0 b2@1 a2@2 b1@3 b2@4") == ["a1@0 b2@1"]
+  expect matches(`{ a then no b before every c }`, "a1@0 c1@1 c2@2 b1@3 c3@4")
+    == ["a1@0 c1@1", "a1@0 c2@2"]
+}
+
+test "the step after an absence starts when the absence ends" {
+  query = `{ a then no b within 5s then c within 2s }`
+  expect matches(query, "a1@0 c1@5 b1@6 c2@7") == ["a1@0 c2@7"]
+  expect matches(query, "a1@0 c1@8") == []
+}
+
+test "an absence lasts for its own window, or else for the query's" {
+  expect matches(`within 5s { a then b then no c }`, "a1@0 b1@4 c1@6") == ["a1@0 b1@4"]
+  expect matches(`within 5s { a then b then no c }`, "a1@0 b1@4 c1@5") == []
+  expect matches(`within 5s { a then b then no c within 2s }`, "a1@0 b1@4 c1@6") == []
+}
