@@ -1,0 +1,86 @@
+// Runs all of a plan's queries over records as they arrive, and decides which matches are certain.
+import ./clock { Instant, Span, Watermark }
+import ./matcher { Match, Matcher }
+import ./plan { Query }
+import ./records { Record }
+import ./reorder { Reorder }
+
+// An undecided match would be confirmed by a timestamp after the one that it holds.
+pub type Verdict = confirmed | undecided(Instant)
+
+pub data Finding { query: Size, found: Match, verdict: Verdict }
+
+fn verdict_on(found: Match, watermark: Watermark) -> Verdict {
+  if found.absent_until is some(end) and not watermark.has_passed(end) {
+    return :undecided(end + watermark.lateness)
+  }
+
+  :confirmed
+}
+
+pub type Search { reorder: Reorder, matchers: List<Matcher> }
+
+pub fn Search.new(queries: [Query], lateness: Span) -> Search {
+  Search { reorder: Reorder.new(lateness), matchers: queries.map(query => Matcher.new(query)) }
+}
+
+pub fn Search.watermark(self) -> Watermark { @reorder.watermark }
+
+// Notes the timestamp of a line that has no record to match.
+pub fn Search.see(edit self, time: Instant) { @reorder.see(time) }
+
+// Returns false, and leaves the record out, if it's too late.
+pub fn Search.add(edit self, take record: Record) -> Bool { @reorder.add(record) }
+
+// Returns the matches that no record still to come can change, and that weren't returned before.
+pub fn Search.settle(edit self) -> List<Finding> {
+  watermark = @watermark()
+  feed(edit @matchers, @reorder.release())
+  for edit matcher in @matchers { matcher.close_windows(end => watermark.has_passed(end)) }
+  collect(edit @matchers, watermark)
+}
+
+// Returns the remaining matches when the input stops. Only these can be undecided.
+pub fn Search.finish(take self) -> List<Finding> {
+  watermark = @watermark()
+  var matchers = take @matchers
+  feed(edit matchers, (take @reorder).finish())
+  for edit matcher in matchers { matcher.close_windows(_ => true) }
+  collect(edit matchers, watermark)
+}
+
+fn feed(edit matchers: List<Matcher>, take in_order: List<Record>) {
+  var frozen = List<Frozen<Record>>()
+  for record in take in_order { frozen.push(Frozen.of(record)) }
+  for tied in frozen.chunks_by(record => record.time) {
+    for edit matcher in matchers { matcher.feed(tied[0].time, tied) }
+  }
+}
+
+// Sorting makes the output the same however the arrivals split it among calls.
+fn collect(edit matchers: List<Matcher>, watermark: Watermark) -> List<Finding> {
+  var findings = List<Finding>()
+  for query in 0..matchers.size {
+    for found in take matchers[query].collect() {
+      verdict = verdict_on(found, watermark)
+      findings.push(Finding { query, found, verdict })
+    }
+  }
+
+  findings.sort_with(is_reported_before)
+  findings
+}
+
+fn is_reported_before(a: Finding, b: Finding) -> Bool {
+  if (a.found.end, a.query) != (b.found.end, b.query) {
+    return (a.found.end, a.query) < (b.found.end, b.query)
+  }
+
+  for at, left in a.found.records {
+    right = b.found.records[at]
+    if left.time != right.time { return left.time < right.time }
+    if left.line != right.line { return left.line < right.line }
+  }
+
+  false
+}
