@@ -1,0 +1,62 @@
+// Reads several logs as one, always taking the line with the earliest timestamp next. If each log
+// is in order to within some lateness, then so is the result.
+import io
+import ./clock { Instant }
+import ./plan { LogFormat }
+import ./records { Entry }
+
+pub data Place { log: Size, line_number: Int }
+pub data Line { place: Place, entry: Entry }
+
+type Log { reader: io.Reader, lines_read: Int = 0 }
+
+pub type Logs {
+  logs: List<Log> = [],
+  heads: Heap<Line> = Heap(),
+
+  // The logs that have no line in `heads`, and may have more. They aren't read until the next line
+  // is asked for, so that a quiet pipe doesn't hold back the line that it has just sent.
+  unread: List<Size> = [],
+}
+
+pub fn Logs.new() -> Logs { Logs {} }
+
+pub fn Logs.add(edit self, take reader: io.Reader) {
+  @unread.insert(0, @logs.size)
+  @logs.push(Log { reader })
+}
+
+// Returns none when every log has ended.
+pub fn Logs.next(edit self, format: LogFormat) -> Line? {
+  while @unread.pop() is some(log) {
+    if @read_line(log, format) is some(line) { @heads.push(line, comes_first) }
+  }
+
+  line = try @heads.pop(comes_first)
+  @unread.push(line.place.log)
+  line
+}
+
+pub fn Logs.describe(self, place: Place) -> Text {
+  "{@logs[place.log].reader.name}:{place.line_number}"
+}
+
+fn Logs.read_line(edit self, position: Size, format: LogFormat) -> Line? {
+  edit log = @logs[position]
+  loop {
+    bytes = try log.reader.read_line()
+    log.lines_read += 1
+    if not bytes.trim().is_empty() {
+      place = Place { log: position, line_number: log.lines_read }
+      return Line { place, entry: records.read_entry(format, bytes) }
+    }
+  }
+}
+
+// A line with no timestamp goes first, since it can't tell how far its log has got.
+fn comes_first(a: Line, b: Line) -> Bool { sort_key(a) < sort_key(b) }
+
+fn sort_key(line: Line) -> (Bool, Instant, Int) {
+  time = line.entry.time() else return (false, 0, line.place.log)
+  (true, time, line.place.log)
+}

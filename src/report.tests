@@ -1,0 +1,32 @@
+import ./matcher { Match }
+import ./records
+import ./samples { second }
+
+const line = `{"type":"a", "id":1.50,"time":"1970-01-01T00:00:00Z"}`
+
+fn written(verdict: search.Verdict, line_text: Str, write: fn(Finding, Query) -> Text) -> Text {
+  compiled = samples.plan_for(`query lone { a(id as $id, size as $size) then no b within 9s }`)
+  :record(record) = records.read_entry(compiled.format, line_text) else panic("not a record")
+  found = Match { records: [Frozen.of(record)], end: 9 * second }
+  write(Finding { query: 0, found, verdict }, compiled.queries[0])
+}
+
+test "for people" {
+  expect written(:confirmed, line, as_text)
+    == "match lone at 1970-01-01T00:00:09Z: $id=1.5 $size=null\n  {line}"
+  expect written(:undecided(12 * second), line, as_text)
+    == "undecided lone until the logs pass 1970-01-01T00:00:12Z: $id=1.5 $size=null\n  {line}"
+}
+
+test "for programs" {
+  rest = `"end":"1970-01-01T00:00:09Z","variables":{"id":1.5,"size":null},`
+    + `"records":[{"type":"a","id":1.50,"time":"1970-01-01T00:00:00Z"}]}`
+  expect written(:confirmed, line, as_json) == `{"query":"lone","status":"match",` + rest
+  expect written(:undecided(12 * second), line, as_json)
+    == `{"query":"lone","status":"undecided","until":"1970-01-01T00:00:12Z",` + rest
+}
+
+test "a record can't send control characters to the terminal" {
+  hostile = line.replace("\"id\"", "\"note\":\"\u{9b}2J\",\r\"id\"")
+  expect written(:confirmed, hostile, as_text).contains("\"\u{fffd}2J\",\u{fffd}\"id\"")
+}
