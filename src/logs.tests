@@ -1,5 +1,4 @@
 import system { FakeDisk }
-import ./checker
 import ./samples { second }
 
 with Fs, Disk, FileInfo, FileControl = FakeDisk.new()

@@ -1,11 +1,128 @@
+// evq QUERY [LOG...]
 import cli
+import io
+import printf
+import ./checker
+import ./clock { Instant, Span }
+import ./logs { Line, Logs, Place }
+import ./plan { Plan }
+import ./report
+import ./search { Finding, Search }
+import ./tally { Tally }
 
-// Finds ordered sequences of events in logs, including those where an event never came.
-data Options {}
+type Lateness = Duration where it >= 0s, "can't be negative"
 
-Options is cli.Cli
+// Finds ordered sequences of events in JSON logs, including those where an event never came.
+data Options {
+  query: cli.File,             // a file that declares events and has queries
+  logs: List<cli.FileOrDash>,  // logs to merge by time, or standard input if there are none
+  lateness: Lateness = 0s,     // how far a record may be behind the newest before it, such as 5m
+  json: Bool,                  // print each match as one line of JSON
+  check: Bool,                 // only check the query file
+} where logs.count(log => log.file() is none) <= 1, "standard input can only be read once"
+
+Options is cli.Cli { query as "QUERY", logs as "LOG", lateness as "-l --lateness" }
+
+const exit_skipped_lines = 1
+const exit_refused = 2
+
+type Form = text | json
+
+// A search in progress, and what's needed to tell the user about it.
+type Run {
+  plan: Plan,
+  logs: Logs,
+  search: Search,
+  form: Form,
+  tally: Tally,
+  newest_place: Place? = none,
+}
+
+fn Run.read_logs(edit self) {
+  while @logs.next(@plan.format) is some(line) {
+    @take_line(line)
+    print(@search.settle(), @plan, @form, edit @tally)
+  }
+}
+
+fn Run.take_line(edit self, take line: Line) {
+  newest = @search.watermark().newest
+  @tally.count_line()
+  match take line.entry {
+    :undeclared(time) => @search.see(time)
+    :unreadable(time, reason) => {
+      if time is some(known) { @search.see(known) }
+      @tally.count_unreadable()
+      warn("{@logs.describe(line.place)}: skipped: {reason}")
+    }
+    :record(record) => {
+      time = record.time
+      @tally.count_event(record.event)
+      if not @search.add(record) { @warn_late(line.place, time) }
+    }
+  }
+
+  if @search.watermark().newest != newest { @newest_place = line.place }
+}
+
+fn Run.warn_late(edit self, place: Place, time: Instant) {
+  newest = @search.watermark().newest else panic("a late record follows a newer one")
+  newest_place = @newest_place else panic("the newest timestamp has a place")
+  delay = Span(newest - time)
+  @tally.count_late(delay)
+  reason = "it's {clock.span_text(delay)} behind {@logs.describe(newest_place)}"
+  warn("{@logs.describe(place)}: skipped: {reason}, which is more than the lateness")
+}
+
+fn print(findings: [Finding], plan: Plan, form: Form, edit tally: Tally) {
+  for finding in findings {
+    query = plan.queries[finding.query]
+    match form {
+      :text => Console.print(report.as_text(finding, query))
+      :json => Console.print(report.as_json(finding, query))
+    }
+
+    tally.count_finding(finding.verdict)
+  }
+}
+
+fn warn(message: Str) {
+  io.print_error("evq: {printf.replace_control_chars(message)}")
+}
+
+fn open_logs(names: [cli.FileOrDash]) -> Logs {
+  var logs = Logs.new()
+  if names.is_empty() { logs.add(io.stdin()) }
+  for name in names { logs.add(io.reader_or_stdin(name.path())) }
+  logs
+}
+
+fn search_logs(take plan: Plan, options: Options) -> u8 {
+  logs = open_logs(options.logs) catch e { return io.report(exit_refused, "evq: {e}") }
+  lateness = clock.span_of(options.lateness) else panic("a Lateness isn't negative")
+  search = Search.new(plan.queries, lateness)
+  form: Form = if options.json { :json } else { :text }
+  var run = Run { plan, logs, search, form, tally: Tally.new() }
+
+  // If one log fails, they all stop. The others would confirm absences that it might have ended.
+  var has_failed = false
+  run.read_logs() catch e {
+    warn("{e}")
+    has_failed = true
+  }
+
+  print((take run.search).finish(), run.plan, form, edit run.tally)
+  for note in run.tally.summary(run.plan.format.events) { warn(note) }
+  if has_failed { exit_refused } else if run.tally.has_skipped() { exit_skipped_lines } else { 0 }
+}
 
 fn main() -> u8 {
-  _ = cli.read<Options>("evq") catch e { return cli.report(e) }
-  0
+  options = cli.read<Options>("evq") catch e { return cli.report(e) }
+  source = io.read_text(options.query.path()) catch e { return io.report(exit_refused, "evq: {e}") }
+  plan = checker.compile(source) catch refusal {
+    io.print_error(refusal.describe(options.query.text(), source))
+    return exit_refused
+  }
+
+  if options.check { 0 } else { search_logs(plan, options) }
 }

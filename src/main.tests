@@ -1,0 +1,129 @@
+// These tests run the real main on a simulated machine.
+import server/scenarios { CommandResult, becomes_true, run_command, start_command, write_file }
+
+const query: [u8] = embed "../examples/orders.evq"
+const log: [u8] = embed "../examples/orders.log"
+
+fn with_tool(scene: fn()) {
+  scenarios.run(main, autostart: false, () => {
+    write_file("q", query)
+    write_file("log", log)
+    scene()
+  })
+}
+
+fn line(clock_time: Str, event: Str, order: Int) -> Text {
+  "\{\"time\":\"2027-01-06T{clock_time}:00Z\",\"type\":\"{event}\",\"order\":{order},\"amount\":5}\n"
+}
+
+test "the example in README.md" with scenarios {
+  stdout = [
+    `match unshipped at 2027-01-06T10:05:00Z: $order=2 $amount=149.5`,
+    `  {"time":"2027-01-06T09:05:00Z","type":"paid","order":2,"amount":149.5}`,
+    `undecided unshipped until the logs pass 2027-01-06T11:07:00Z: $order=4 $amount=60`,
+    `  {"time":"2027-01-06T10:02:00Z","type":"paid","order":4,"amount":60}`,
+  ].join("\n") + "\n"
+  expected = CommandResult { stdout, stderr: "evq: 1 match and 1 undecided in 7 lines\n" }
+  with_tool(() => {
+    expect run_command("q log --lateness 5m") == expected
+    expect run_command("q -l 3m", input: log).stdout == stdout.replace("11:07", "11:05")
+    expect run_command("q - -l 5m", input: log) == expected
+
+    objects = run_command("q log -l 5m --json").stdout.lines().map(each => copy each)
+    expect objects.size == 2 and objects[1].contains(`"status":"undecided"`)
+  })
+}
+
+test "a record that's too late is reported, with the lateness that it needs" with scenarios {
+  with_tool(() => {
+    result = run_command("q log -l 2m59s")
+    expect result.exit_code == 1
+    expect result.stderr == """
+      evq: log:6: skipped: it's 3m0s behind log:5, which is more than the lateness
+      evq: 2 matches and 1 undecided in 7 lines
+      evq: skipped 1 late record, so the matches may be wrong; --lateness 3m0s would skip none
+
+      """
+  })
+}
+
+test "an unreadable line is reported, and its timestamp still counts" with scenarios {
+  input = line("09:00", "paid", 1) + "panic!\n" + `{"time":"2027-01-06T11:00:00Z","type":"shipped"}`
+  with_tool(() => {
+    result = run_command("q", input: input)
+    expect result.exit_code == 1 and result.stdout.starts_with("match unshipped")
+    expect result.stderr == """
+      evq: standard input:2: skipped: the line isn't JSON
+      evq: standard input:3: skipped: the field order of shipped is missing
+      evq: 1 match and 0 undecided in 3 lines
+      evq: skipped 2 unreadable lines, so the matches may be wrong
+      evq: found no readable record of the event shipped
+      evq: found no readable record of the event cancelled
+
+      """
+  })
+}
+
+test "a late line of an undeclared type does no harm, so it isn't reported" with scenarios {
+  with_tool(() => {
+    write_file("more", concat([log, line("08:00", "viewed", 1)]))
+    expect run_command("q more -l 5m").exit_code == 0
+  })
+}
+
+test "separate logs need no lateness, in either order" with scenarios {
+  with_tool(() => {
+    write_file(
+      "payments",
+      line("09:00", "paid", 1) + line("09:30", "paid", 2) + line("11:00", "paid", 3),
+    )
+    write_file("shipping", line("09:00", "shipped", 1) + line("11:00", "cancelled", 3))
+    expect run_command(each("q payments shipping", "q shipping payments")) == CommandResult {
+      stdout: "match unshipped at 2027-01-06T10:30:00Z: $order=2 $amount=5\n  {line("09:30", "paid", 2)}",
+      stderr: "evq: 1 match and 0 undecided in 5 lines\n",
+    }
+  })
+}
+
+test "a bad query is refused before any log is opened or waited for" with scenarios {
+  with_tool(() => {
+    write_file("bad", "event paid \{ order: number }\nquery q \{ paid(order == $id) }\n")
+    stderr = """
+      bad:2:25: unbound variable: no earlier step has `as $id`
+        query q \{ paid(order == $id) }
+                                ^
+
+      """
+    expect run_command(each("bad missing", "bad --check")) == CommandResult { exit_code: 2, stderr }
+    expect start_command("bad").wait_for_exit(1s) == 2
+    expect run_command("q missing --check") == CommandResult {}
+  })
+}
+
+test "bad arguments" with scenarios {
+  with_tool(() => {
+    missing = CommandResult { exit_code: 2, stderr: "evq: \"missing\": no such file or folder\n" }
+    expect run_command(each("missing log", "q log missing")) == missing
+    expect run_command(each("", "q - -", "q --lateness=-1s", "q -l soon")).exit_code == 2
+  })
+}
+
+test "a match is printed as soon as it's confirmed, while the input is still open" with scenarios {
+  with_tool(() => {
+    process = start_command("q -l 5m")
+    process.type_text(line("09:00", "paid", 1) + line("10:05", "viewed", 1))
+    expect not becomes_true(1m, () => not process.stdout().is_empty())
+    process.type_text(line("10:06", "viewed", 1))
+    expect becomes_true(1s, () => process.stdout().starts_with("match unshipped"))
+    process.close_input()
+    expect process.wait_for_exit(1s) == 0
+  })
+}
+
+test "a reader that goes away ends the tool with 141" with scenarios {
+  with_tool(() => {
+    process = start_command("q log -l 5m")
+    process.close_output()
+    expect process.wait_for_exit(1m) == 141
+  })
+}

@@ -1,0 +1,63 @@
+// Counts what a run found and what it left out, for the summary at its end.
+import ./clock { Span }
+import ./plan { Event }
+import ./search { Verdict }
+
+pub type Tally {
+  lines: Int = 0,
+  confirmed: Int = 0,
+  undecided: Int = 0,
+  unreadable: Int = 0,
+  late: Int = 0,
+  worst_delay: Span = 0,
+  events_seen: Set<Size> = Set(),
+}
+
+pub fn Tally.new() -> Tally { Tally {} }
+
+pub fn Tally.count_line(edit self) { @lines += 1 }
+pub fn Tally.count_event(edit self, event: Size) { @events_seen.add(event) }
+pub fn Tally.count_unreadable(edit self) { @unreadable += 1 }
+
+pub fn Tally.count_late(edit self, delay: Span) {
+  @late += 1
+  @worst_delay = max(@worst_delay, delay)
+}
+
+pub fn Tally.count_finding(edit self, verdict: Verdict) {
+  match verdict {
+    :confirmed => @confirmed += 1
+    :undecided(_) => @undecided += 1
+  }
+}
+
+pub fn Tally.has_skipped(self) -> Bool { @late > 0 or @unreadable > 0 }
+
+pub fn Tally.summary(self, events: [Event]) -> List<Text> {
+  matches = @confirmed.with_noun("match", "matches")
+  var notes: List<Text> = [
+    "{matches} and {@undecided.with_commas()} undecided in {@lines.with_noun("line", "lines")}",
+  ]
+
+  if @late > 0 {
+    remedy = "--lateness {clock.span_text(@worst_delay)} would skip none"
+    notes.push(
+      "skipped {@late.with_noun("late record", "late records")}, so the matches may be wrong; {remedy}"
+    )
+  }
+
+  if @unreadable > 0 {
+    notes.push(
+      "skipped {@unreadable.with_noun("unreadable line", "unreadable lines")}, so the matches may be wrong"
+    )
+  }
+
+  // A misspelled declaration would otherwise look like an event that never came.
+  for position, event in events {
+    if not @events_seen.has(position) {
+      notes.push("found no readable record of the event {event.name}")
+    }
+  }
+
+  notes
+}
