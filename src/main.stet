@@ -2,6 +2,8 @@
 import cli
 import io
 import printf
+import sockets
+import tasks
 import ./checker
 import ./clock { Instant, Span }
 import ./logs { Line, Logs, Place }
@@ -25,6 +27,7 @@ Options is cli.Cli { query as "QUERY", logs as "LOG", lateness as "-l --lateness
 
 const exit_skipped_lines = 1
 const exit_refused = 2
+const signal_grace = 5s
 
 type Form = text | json
 
@@ -104,15 +107,21 @@ fn search_logs(take plan: Plan, options: Options) -> u8 {
   form: Form = if options.json { :json } else { :text }
   var run = Run { plan, logs, search, form, tally: Tally.new() }
 
-  // If one log fails, they all stop. The others would confirm absences that it might have ended.
-  var has_failed = false
-  run.read_logs() catch e {
-    warn("{e}")
-    has_failed = true
-  }
+  // Ctrl-C only stops the input, so that the end of `tail -f` still lists what's undecided.
+  (has_failed, signal) = sockets.until_signal([:int, :term], signal_grace, () => {
+    // If one log fails, they all stop. The others would confirm absences that it might have ended.
+    run.read_logs() catch e {
+      if tasks.is_canceled() { return false }
+      warn("{e}")
+      return true
+    }
+
+    false
+  })
 
   print((take run.search).finish(), run.plan, form, edit run.tally)
   for note in run.tally.summary(run.plan.format.events) { warn(note) }
+  if signal is some(kind) { Signals.exit_with_signal(kind) }
   if has_failed { exit_refused } else if run.tally.has_skipped() { exit_skipped_lines } else { 0 }
 }
 

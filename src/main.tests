@@ -127,3 +127,25 @@ test "a reader that goes away ends the tool with 141" with scenarios {
     expect process.wait_for_exit(1m) == 141
   })
 }
+
+test "Ctrl-C stops the input, and what's open is reported as undecided" with scenarios {
+  with_tool(() => {
+    process = start_command("q")
+    process.type_text(line("09:00", "paid", 1) + "oops\n")
+    expect becomes_true(1s, () => process.stderr().contains("isn't JSON"))
+    process.signal(:int)
+    expect process.wait_for_exit(1s) == 130
+    expect process.stdout()
+      .starts_with("undecided unshipped until the logs pass 2027-01-06T10:00:00Z")
+    expect process.stderr().contains("evq: 0 matches and 1 undecided in 2 lines\n")
+  })
+}
+
+test "a log that can't be read stops the others, so that they confirm nothing" with scenarios {
+  with_tool(() => {
+    write_file("folder/file", "")
+    result = run_command("q log folder")
+    expect result.exit_code == 2 and result.stdout == ""
+    expect result.stderr.starts_with("evq: \"folder\": it's a folder\n")
+  })
+}
