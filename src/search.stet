@@ -10,6 +10,17 @@ pub type Verdict = confirmed | undecided(Instant)
 
 pub data Finding { query: Size, found: Match, verdict: Verdict }
 
+// A match is confirmed exactly when it has no absence, or the newest timestamp has passed the end
+// of its absences plus the lateness.
+spec fn is_judged_rightly(finding: Finding, watermark: Watermark) -> Bool {
+  end = finding.found.absent_until else return finding.verdict is :confirmed
+  match finding.verdict {
+    :confirmed => watermark.newest is some(newest) and newest > end + watermark.lateness
+    :undecided(until) => until == end + watermark.lateness
+      and not (watermark.newest is some(newest) and newest > until)
+  }
+}
+
 fn verdict_on(found: Match, watermark: Watermark) -> Verdict {
   if found.absent_until is some(end) and not watermark.has_passed(end) {
     return :undecided(end + watermark.lateness)
@@ -34,6 +45,8 @@ pub fn Search.add(edit self, take record: Record) -> Bool { @reorder.add(record)
 
 // Returns the matches that no record still to come can change, and that weren't returned before.
 pub fn Search.settle(edit self) -> List<Finding> {
+  claim every finding in result { is_judged_rightly(finding, (old self).watermark()) }
+
   watermark = @watermark()
   feed(edit @matchers, @reorder.release())
   for edit matcher in @matchers { matcher.close_windows(end => watermark.has_passed(end)) }
@@ -42,6 +55,8 @@ pub fn Search.settle(edit self) -> List<Finding> {
 
 // Returns the remaining matches when the input stops. Only these can be undecided.
 pub fn Search.finish(take self) -> List<Finding> {
+  claim every finding in result { is_judged_rightly(finding, (old self).watermark()) }
+
   watermark = @watermark()
   var matchers = take @matchers
   feed(edit matchers, (take @reorder).finish())
@@ -59,6 +74,8 @@ fn feed(edit matchers: List<Matcher>, take in_order: List<Record>) {
 
 // Sorting makes the output the same however the arrivals split it among calls.
 fn collect(edit matchers: List<Matcher>, watermark: Watermark) -> List<Finding> {
+  claim every finding in result { is_judged_rightly(finding, watermark) }
+
   var findings = List<Finding>()
   for query in 0..matchers.size {
     for found in take matchers[query].collect() {
