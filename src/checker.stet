@@ -6,6 +6,10 @@ import ./tokens { Refusal }
 import ./typing { Scope }
 
 pub fn compile(source: Str) -> Plan fails Refusal {
+  claim if succeeds {
+    every query in result.queries { query.is_sound(result.format.events) }
+  }
+
   file = parser.parse(source)
   refuse_repeats("the setting", file.settings.map(setting => setting.name))
   refuse_repeats("the event", file.events.map(event => event.name))
@@ -58,19 +62,21 @@ fn check_event(event: syntax.Event) -> Event {
 }
 
 fn check_query(query: syntax.Query, events: [Event]) -> plan.Query {
-  var steps = List<plan.Step>(), variables = List<Variable>()
+  claim if succeeds { result.is_sound(events) }
+
+  var variables = List<Variable>()
+  for record, pattern in query.steps.filter_map(step => step.wanted) {
+    bind(edit variables, pattern.bindings, events[find_event(events, pattern.event)], record)
+  }
+
+  var steps = List<plan.Step>()
   for position, step in query.steps {
     if misplaced_step(query, position) is some(message) {
       fail Refusal { offset: step.offset, message }
     }
 
-    checked = check_step(step, events, variables)
-    if step.wanted is some(pattern) {
-      record = steps.count(earlier => earlier.wanted is not none)
-      bind(edit variables, pattern.bindings, events[find_event(events, pattern.event)], record)
-    }
-
-    steps.push(checked)
+    records_before = steps.count(earlier => earlier.wanted is not none)
+    steps.push(check_step(step, events, variables, records_before))
   }
 
   plan.Query { name: query.name.text, window: query.window, steps, variables }
@@ -96,7 +102,14 @@ fn misplaced_step(query: syntax.Query, position: Size) -> Text? {
   none
 }
 
-fn check_step(step: syntax.Step, events: [Event], variables: [Variable]) -> plan.Step {
+fn check_step(
+  step: syntax.Step,
+  events: [Event],
+  variables: [Variable],
+  records_before: Int,
+) -> plan.Step {
+  claim if succeeds { result.is_sound(events, variables, records_before) }
+
   for pattern in step.forbidden {
     if pattern.bindings.first() is some(binding) {
       message = "an absent event has no value to give ${binding.variable.text}"
@@ -105,16 +118,31 @@ fn check_step(step: syntax.Step, events: [Event], variables: [Variable]) -> plan
   }
 
   plan.Step {
-    forbidden: step.forbidden.map(pattern => check_pattern(pattern, events, variables)),
-    wanted: step.wanted.map(pattern => check_pattern(pattern, events, variables)),
+    forbidden: step.forbidden.map(
+      pattern => check_pattern(pattern, events, variables, records_before)
+    ),
+    wanted: step.wanted.map(pattern => check_pattern(pattern, events, variables, records_before)),
     takes_every: step.takes_every,
     window: step.window,
   }
 }
 
-fn check_pattern(pattern: syntax.Pattern, events: [Event], variables: [Variable]) -> plan.Pattern {
+fn check_pattern(
+  pattern: syntax.Pattern,
+  events: [Event],
+  variables: [Variable],
+  records_before: Int,
+) -> plan.Pattern {
+  claim if succeeds { result.is_sound(events, variables, records_before) }
+
   event = find_event(events, pattern.event)
-  scope = Scope { event: events[event], variables }
+  scope = Scope {
+    fields: events[event].fields,
+    event_name: pattern.event.text,
+    variables,
+    records_before,
+  }
+
   plan.Pattern { event, conditions: pattern.conditions.map(condition => scope.check(condition)) }
 }
 
@@ -131,7 +159,7 @@ fn bind(edit variables: List<Variable>, bindings: [syntax.Binding], event: Event
       fail Refusal { offset: binding.variable.offset, message }
     }
 
-    field = typing.find_field(event, binding.path)
+    field = typing.find_field(event.name, event.fields, binding.path)
     variables.push(Variable { name, kind: event.fields[field].kind, record, field })
   }
 }

@@ -93,6 +93,8 @@ fn warn(message: Str) {
   io.print_error("evq: {printf.replace_control_chars(message)}")
 }
 
+fn read_query(options: Options) -> Text { io.read_text(options.query.path()) }
+
 fn open_logs(names: [cli.FileOrDash]) -> Logs {
   var logs = Logs.new()
   if names.is_empty() { logs.add(io.stdin()) }
@@ -126,8 +128,14 @@ fn search_logs(take plan: Plan, options: Options) -> u8 {
 }
 
 fn main() -> u8 {
+  // No log is opened or read until the query file has been accepted.
+  claim before search_logs(_, _) { checker.compile returned _ }
+  claim never uses Stdin except [search_logs]
+  claim never uses files except [read_query, search_logs]
+  claim read_query.calls.size <= 1
+
   options = cli.read<Options>("evq") catch e { return cli.report(e) }
-  source = io.read_text(options.query.path()) catch e { return io.report(exit_refused, "evq: {e}") }
+  source = read_query(options) catch e { return io.report(exit_refused, "evq: {e}") }
   plan = checker.compile(source) catch refusal {
     io.print_error(refusal.describe(options.query.text(), source))
     return exit_refused

@@ -24,3 +24,71 @@ pub data Pattern { event: Size, conditions: List<Condition<Operand>> }
 pub type Operand = field(Size) | variable(Size) | literal(Value)
 
 pub fn path_text(path: [Text]) -> Text { path.join(".") }
+
+// What the checker promises of a query: no comparison has mismatched types, and each variable that
+// a step mentions is bound by a step before it.
+pub spec fn Query.is_sound(self, events: [Event]) -> Bool {
+  every at, step in @steps {
+    step.is_sound(events, @variables, @steps[..at].count(earlier => earlier.wanted is not none))
+  }
+}
+
+pub spec fn Step.is_sound(
+  self,
+  events: [Event],
+  variables: [Variable],
+  records_before: Int,
+) -> Bool {
+  (every pattern in @forbidden { pattern.is_sound(events, variables, records_before) })
+    and (if @wanted is some(pattern) { pattern.is_sound(events, variables, records_before) })
+}
+
+pub spec fn Pattern.is_sound(
+  self,
+  events: [Event],
+  variables: [Variable],
+  records_before: Int,
+) -> Bool {
+  @event < events.size and every condition in @conditions {
+    is_sound(condition, events[@event].fields, variables, records_before)
+  }
+}
+
+pub spec fn is_sound(
+  condition: Condition<Operand>,
+  fields: [Field],
+  variables: [Variable],
+  records_before: Int,
+) -> Bool {
+  match condition {
+    :comparison(left, operator, right) => kind_of(left, fields, variables, records_before)
+        is some(kind)
+      and kind_of(right, fields, variables, records_before) == kind
+      and (if operator is :contains { kind is :text })
+      and (if kind is :bool { operator is :equal | :not_equal })
+    :has(operand) => kind_of(operand, fields, variables, records_before) is not none
+    :negation(inner) => is_sound(inner, fields, variables, records_before)
+    :all_of(parts) | :any_of(parts) =>
+      parts.all(part => is_sound(part, fields, variables, records_before))
+  }
+}
+
+// This is none for a field that isn't declared, or a variable that isn't bound yet.
+spec fn kind_of(
+  operand: Operand,
+  fields: [Field],
+  variables: [Variable],
+  records_before: Int,
+) -> Kind? {
+  match operand {
+    :field(at) => if at < fields.size { fields[at].kind } else { none }
+    :variable(at) => if at < variables.size and variables[at].record < records_before {
+      variables[at].kind
+    } else {
+      none
+    }
+    :literal(:text(_)) => :text
+    :literal(:number(_)) => :number
+    :literal(:bool(_)) => :bool
+  }
+}

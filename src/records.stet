@@ -59,6 +59,10 @@ fn read_values(root: json.Node, event: Event) -> List<Value?> {
 }
 
 fn read_value(node: json.Node, event: Event, field: Field) -> Value? {
+  claim if succeeds {
+    if result is some(value) { value.kind() == field.kind } else { field.is_optional }
+  }
+
   value: Value = match node.value() {
     :missing | :null if field.is_optional => return none
     :missing | :null => fail bad_field(event, field, "is missing")

@@ -1,13 +1,16 @@
 // Looks up the names in a condition, and checks its types.
-import ./plan { Event, Operand, Variable }
+import ./plan { Operand, Variable }
 import ./syntax { Condition }
 import ./tokens { Refusal }
 import ./values { Kind }
 
-// What a condition may mention: its own event's fields, and the variables of earlier steps.
-pub data Scope { event: read Event, variables: [Variable] }
+// What a condition may mention: its own event's fields, and those of the query's variables that
+// come from the records before it.
+pub data Scope { fields: [plan.Field], event_name: Str, variables: [Variable], records_before: Int }
 
 pub fn Scope.check(self, condition: Condition<syntax.Operand>) -> Condition<Operand> fails Refusal {
+  claim if succeeds { plan.is_sound(result, @fields, @variables, @records_before) }
+
   match condition {
     :comparison(left, operator, right) => @check_comparison(left, operator, right)
     :has(operand) => :has(@resolve(operand).0)
@@ -45,14 +48,17 @@ fn Scope.check_comparison(
 fn Scope.resolve(self, operand: syntax.Operand) -> (Operand, Kind) {
   match operand {
     :field(path) => {
-      field = find_field(@event, path)
-      (:field(field), @event.fields[field].kind)
+      field = find_field(@event_name, @fields, path)
+      (:field(field), @fields[field].kind)
     }
     :variable(name) => {
-      variable = @variables.find_where(each => each.name == name.text) else fail Refusal {
-        offset: name.offset,
-        message: "unbound variable: no earlier step has `as ${name.text}`",
-      }
+      variable = @variables.find_where(
+        each => each.name == name.text and each.record < @records_before
+      )
+        else fail Refusal {
+          offset: name.offset,
+          message: "unbound variable: no earlier step has `as ${name.text}`",
+        }
 
       (:variable(variable), @variables[variable].kind)
     }
@@ -60,10 +66,10 @@ fn Scope.resolve(self, operand: syntax.Operand) -> (Operand, Kind) {
   }
 }
 
-pub fn find_field(event: Event, path: syntax.FieldPath) -> Size {
-  event.fields.find_where(field => field.path == path.names) else fail Refusal {
+pub fn find_field(event_name: Str, fields: [plan.Field], path: syntax.FieldPath) -> Size {
+  fields.find_where(field => field.path == path.names) else fail Refusal {
     offset: path.offset,
-    message: "the event {event.name} declares no field {plan.path_text(path.names)}",
+    message: "the event {event_name} declares no field {plan.path_text(path.names)}",
   }
 }
 
