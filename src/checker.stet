@@ -63,23 +63,50 @@ fn check_event(event: syntax.Event) -> Event {
 
 fn check_query(query: syntax.Query, events: [Event]) -> plan.Query {
   claim if succeeds { result.is_sound(events) }
+  claim if succeeds {
+    every variable in result.variables {
+      variable.is_sound(plan.record_events(result.steps), events)
+    }
+  }
 
+  patterns = query.steps.filter_map(step => step.wanted)
+  spec record_events = named_events(query.steps, events)
   var variables = List<Variable>()
-  for record, pattern in query.steps.filter_map(step => step.wanted) {
+  for record, pattern in patterns {
+    invariant every variable in variables { variable.is_sound(record_events, events) }
+
     bind(edit variables, pattern.bindings, events[find_event(events, pattern.event)], record)
   }
 
   var steps = List<plan.Step>()
   for position, step in query.steps {
+    invariant plan.record_events(steps) == named_events(query.steps[..position], events)
+
     if misplaced_step(query, position) is some(message) {
       fail Refusal { offset: step.offset, message }
     }
 
     records_before = steps.count(earlier => earlier.wanted is not none)
-    steps.push(check_step(step, events, variables, records_before))
+    checked = check_step(step, events, variables, records_before)
+    prove plan.record_events([checked]) == named_events([step], events)
+    prove plan.record_events(steps + [checked])
+      == plan.record_events(steps) + plan.record_events([checked])
+    prove query.steps[..position + 1] == query.steps[..position] + [step]
+    prove named_events(query.steps[..position] + [step], events)
+      == named_events(query.steps[..position], events) + named_events([step], events)
+    steps.push(checked)
   }
 
   plan.Query { name: query.name.text, window: query.window, steps, variables }
+}
+
+// The position of the event that each of these steps wants, for those that want one.
+spec fn named_events(steps: [syntax.Step], events: [Event]) -> [Int] {
+  steps.filter_map(step => step.wanted).map(pattern => position_of(events, pattern))
+}
+
+spec fn position_of(events: [Event], pattern: syntax.Pattern) -> Int {
+  events.find_where(event => event.name == pattern.event.text) else -1
 }
 
 // Says why a step has no meaning where it stands, or returns none if it has one.
@@ -108,6 +135,14 @@ fn check_step(
   variables: [Variable],
   records_before: Int,
 ) -> plan.Step {
+  claim if succeeds {
+    if step.wanted is some(written) {
+      result.wanted is some(pattern) and pattern.event == position_of(events, written)
+    } else {
+      result.wanted is none
+    }
+  }
+
   claim if succeeds { result.is_sound(events, variables, records_before) }
 
   for pattern in step.forbidden {
@@ -152,6 +187,13 @@ fn find_event(events: [Event], name: syntax.Name) -> Size {
 }
 
 fn bind(edit variables: List<Variable>, bindings: [syntax.Binding], event: Event, record: Size) {
+  claim every variable in variables {
+    (old variables).has(variable)
+      or (variable.record == record
+        and event.fields.get(variable.field) is some(field)
+        and field.kind == variable.kind)
+  }
+
   for binding in bindings {
     name = binding.variable.text
     if variables.any(variable => variable.name == name) {

@@ -92,3 +92,16 @@ spec fn kind_of(
     :literal(:bool(_)) => :bool
   }
 }
+
+// A variable has the type of the field that it was bound to. `record_events` has the event of each
+// of a match's records.
+pub spec fn Variable.is_sound(self, record_events: [Int], events: [Event]) -> Bool {
+  @record < record_events.size
+    and events.get(record_events[@record]) is some(event)
+    and event.fields.get(@field) is some(field)
+    and field.kind == @kind
+}
+
+pub spec fn record_events(steps: [Step]) -> [Int] {
+  steps.filter_map(step => if step.wanted is some(pattern) { Int(pattern.event) } else { none })
+}
