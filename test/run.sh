@@ -1,0 +1,44 @@
+#!/bin/sh
+# Tries the built program, $PROGRAM, on real pipes and signals. It runs in an empty folder.
+set -eu
+
+cat > q <<'QUERY'
+event paid { order: number }
+event shipped { order: number }
+query unshipped { paid(order as $id) then no shipped(order == $id) within 1h }
+QUERY
+
+record() { printf '{"time":"2027-01-06T%s:00Z","type":"%s","order":%s}\n' "$@"; }
+
+wait_for() {
+  for _ in $(seq 300); do
+    if grep -qF -- "$1" out; then return; fi
+    sleep 0.1
+  done
+  echo "expected '$1', but got: $(cat out err)"
+  exit 1
+}
+
+# A match comes out while the pipe is still open, and a signal lists what's undecided.
+mkfifo pipe
+: > out
+"$PROGRAM" q --lateness 5m < pipe > out 2> err &
+pid=$!
+trap 'kill "$pid" 2> /dev/null || true' EXIT
+exec 3> pipe
+{ record 09:00 paid 1; record 10:06 paid 2; } >&3
+wait_for 'match unshipped at 2027-01-06T10:00:00Z: $id=1'
+kill -TERM "$pid"
+code=0
+wait "$pid" || code=$?
+trap - EXIT
+exec 3>&-
+test "$code" = 143
+wait_for 'undecided unshipped until the logs pass 2027-01-06T11:11:00Z: $id=2'
+
+# Opening a pipe that has no writer would block, so this shows that a bad query opens no log.
+sed 's/order == $id/order == "1"/' q > bad
+code=0
+timeout 30 "$PROGRAM" bad pipe 2> err || code=$?
+test "$code" = 2
+grep -q 'mismatched types' err
