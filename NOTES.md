@@ -16,3 +16,22 @@
 4. I get every match that my query describes, once, and no others.
 5. A query with mismatched types or an unbound variable is refused before any log is read.
 6. A record that's too late or can't be read is never left out without my being told.
+
+## Other rules that a user would notice
+- Matches are printed in the order of their ends, then of the queries, then of their records.
+- Only the first mistake in a query file is reported.
+- A repeated line is two records. If a line repeats a member's name, the last value counts.
+- Blank lines are passed over. A line whose type is missing or isn't text counts as undeclared, and
+  an undeclared line is never reported as late.
+- The timestamp of a line that's skipped for a bad field still counts as seen.
+- The summary names each declared event that had no readable record, since a misspelled name would
+  otherwise look like an absence.
+- If one log can't be read partway through, all input stops there, and open absences are undecided.
+- The merge needs a line from each open log, so one quiet pipe holds back the others.
+- SIGTERM acts as Ctrl-C does. After the report, the program ends by the signal that it received.
+- Timestamps keep nanoseconds, and are printed in UTC. Durations are rounded down to a microsecond.
+- A window that ends after the year 9999 is printed as "the end of the year 9999", in JSON too.
+- `as` is refused inside an absence, and for a variable that's already bound.
+- Variables are printed in one spelling for each value, so 1.50 is 1.5.
+- A number whose exponent has over 15 digits is unreadable, and a condition that's nested over 200
+  deep is refused.

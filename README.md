@@ -1,4 +1,115 @@
 # evq
 
 Finds ordered sequences of events in structured logs, including those where an expected event
-never came.
+never came. Build it with `stet build -o evq`.
+
+[examples/orders.evq](examples/orders.evq) asks which orders were paid for and then not shipped:
+
+```
+event paid { order: number, amount: number }
+event shipped { order: number }
+event cancelled { order: number }
+
+query unshipped {
+  paid(order as $order, amount as $amount)
+  then no shipped(order == $order) or cancelled(order == $order) within 1h
+}
+```
+```
+$ ./evq examples/orders.evq examples/orders.log --lateness 5m
+match unshipped at 2027-01-06T10:05:00Z: $order=2 $amount=149.5
+  {"time":"2027-01-06T09:05:00Z","type":"paid","order":2,"amount":149.5}
+undecided unshipped until the logs pass 2027-01-06T11:07:00Z: $order=4 $amount=60
+  {"time":"2027-01-06T10:02:00Z","type":"paid","order":4,"amount":60}
+evq: 1 match and 1 undecided in 7 lines
+```
+[examples/logins.evq](examples/logins.evq) shows more of the language:
+`./evq examples/logins.evq examples/logins.log --json`.
+
+## The command
+`evq QUERY [LOG...]` merges its logs by time, or reads standard input if there are none (or for
+`-`). It prints each match once nothing can change it, so it can follow `tail -f`. Ctrl-C stops the
+input and lists what's undecided. Warnings and a summary go to standard error.
+
+| Option | |
+|-|-|
+| `-l`, `--lateness TIME` | How far a record may be behind the newest timestamp before it. The default is `0s`. |
+| `--json` | One object per match, with `query`, `status` (`match` or `undecided`), `until` if it's undecided, `end`, `variables` and `records`. |
+| `--check` | Check the query file, and read no log. |
+
+It exits with 0 whether or not anything matched, with 1 if it skipped a line, and with 2 for a
+refused query, a bad option or a log that can't be read.
+
+## Logs
+Each line is a JSON object with an RFC 3339 `time`, and its event's name in `type`. To use other
+members, put `log { time: ts, type: meta.kind }` in the query file. Undeclared members are ignored.
+So are lines of undeclared types, though their timestamps count as seen.
+
+A record that's later than the lateness, or a line that can't be read, is skipped with a warning,
+since the matches may then be wrong. The summary says what lateness would have been enough.
+
+## The language
+```
+file      = { event | query | log }                       # starts a comment
+event     = "event" name "{" { field ":" type [ "?" ] "," } "}"
+type      = "text" | "number" | "bool"                    ? allows it to be missing or null
+log       = "log" "{" { ( "time" | "type" ) ":" field "," } "}"
+query     = "query" name [ window ] "{" pattern { "then" step } "}"
+step      = [ absence "before" ] [ "every" ] pattern [ window ] | absence [ window ]
+absence   = "no" pattern { "or" pattern }
+window    = "within" duration                             250ms, 90s, 1h30m, 2d
+pattern   = name [ "(" { ( field "as" $variable | condition ) "," } ")" ]
+condition = operand operator operand | "has" operand | "not" condition
+          | condition "and" condition | condition "or" condition | "(" condition ")"
+operator  = "==" | "!=" | "<" | "<=" | ">" | ">=" | "contains"
+operand   = field | $variable | "a JSON string" | -1.5 | true | false
+field     = name { "." name }                             user.id is a nested member
+name      = a_word | `anything in backticks`
+```
+The last comma of a list is optional. `not` binds tighter than `and`, and `and` than `or`.
+
+**Variables.** Only `field as $x` binds one, and only later steps can use it, so a misspelled
+variable is always refused. Both sides of a comparison need the same type. Numbers are exact, and
+texts compare by their bytes. Any comparison with a missing value is false; `has` tests for one.
+
+| Step | Meaning |
+|-|-|
+| `then b` | The first `b` that fits, after the previous step. |
+| `then every b` | Each such `b`, in a match of its own. |
+| `then b within 5m` | It comes at most 5 minutes after the previous step ended. |
+| `then no b within 5m` | No `b` comes in those 5 minutes. A following step starts after them. |
+| `then no b before c` | A `c`, with no `b` between the previous step and it. |
+| `query q within 1h` | All of a match's records are within an hour of its first. A last `no b` that follows an event needs no window of its own, and then lasts until that hour ends. |
+
+**Overlaps.** Every record that fits the first step begins its own attempt, and matches may share
+records. An attempt doesn't go back to try a later `b` when the first leads nowhere: ask for that
+with `every`.
+
+**Ties.** A window includes its end. Records with one timestamp are taken in the order of the first
+pattern that each fits (ignoring conditions that have variables), and then of their text. So a
+`shipped` with the same timestamp as its `paid` follows it, whichever was logged first.
+
+**Undecided matches.** An absence is confirmed once the newest timestamp is past its end plus the
+lateness. If the input stops sooner, a match that has all its events is reported as undecided. A
+sequence that still lacks an event isn't reported.
+
+**Speed.** It reads about 400,000 lines a second, and holds only the records inside the lateness
+and the attempts that are still open. A step with no window waits until the input ends. Give each
+step a `field == $variable` condition where you can: those are indexed, and other conditions with
+variables are tried against each attempt that the index leaves.
+
+## What's proved, and what's tested
+Proved, for all inputs:
+- In an accepted query, every comparison has matching types, and every variable that's used is
+  bound by an earlier step and has its field's type. No log is read until the query is accepted.
+- The reordering buffer turns a record away exactly when it's more than the lateness behind the
+  newest timestamp. It releases each other record once, in time order, and never lets one in that's
+  as early as one it has released.
+- Given when a match's absences end, it's confirmed exactly when the newest timestamp has passed
+  that end plus the lateness, and is otherwise undecided.
+
+Only tested:
+- Finding the matches and the ends of their absences, and that reordering within the lateness
+  doesn't change them. Random queries and logs are compared with a slow model, and half a million
+  lines in two orders give the same output, byte for byte.
+- Parsing, that valid queries are accepted, reading and merging logs, the warnings and the output.

@@ -3,6 +3,8 @@ import server/scenarios { CommandResult, becomes_true, run_command, start_comman
 
 const query: [u8] = embed "../examples/orders.evq"
 const log: [u8] = embed "../examples/orders.log"
+const logins_query: [u8] = embed "../examples/logins.evq"
+const logins_log: [u8] = embed "../examples/logins.log"
 
 fn with_tool(scene: fn()) {
   scenarios.run(main, autostart: false, () => {
@@ -31,6 +33,17 @@ test "the example in README.md" with scenarios {
 
     objects = run_command("q log -l 5m --json").stdout.lines().map(each => copy each)
     expect objects.size == 2 and objects[1].contains(`"status":"undecided"`)
+  })
+}
+
+test "the example of logins" with scenarios {
+  with_tool(() => {
+    write_file("q", logins_query)
+    result = run_command("q", input: logins_log)
+    expect result.stdout.starts_with(
+      `match guessed at 2027-01-06T09:03:00Z: $user="ann" $from="NO"`
+    )
+    expect result.stderr == "evq: 1 match and 0 undecided in 7 lines\n"
   })
 }
 
