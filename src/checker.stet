@@ -10,6 +10,10 @@ pub fn compile(source: Str) -> Plan fails Refusal {
     every query in result.queries { query.is_sound(result.format.events) }
   }
 
+  claim if succeeds {
+    every query in result.queries { query.has_sound_variables(result.format.events) }
+  }
+
   file = parser.parse(source)
   refuse_repeats("the setting", file.settings.map(setting => setting.name))
   refuse_repeats("the event", file.events.map(event => event.name))
@@ -63,11 +67,7 @@ fn check_event(event: syntax.Event) -> Event {
 
 fn check_query(query: syntax.Query, events: [Event]) -> plan.Query {
   claim if succeeds { result.is_sound(events) }
-  claim if succeeds {
-    every variable in result.variables {
-      variable.is_sound(plan.record_events(result.steps), events)
-    }
-  }
+  claim if succeeds { result.has_sound_variables(events) }
 
   patterns = query.steps.filter_map(step => step.wanted)
   spec record_events = named_events(query.steps, events)

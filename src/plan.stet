@@ -93,6 +93,10 @@ spec fn kind_of(
   }
 }
 
+pub spec fn Query.has_sound_variables(self, events: [Event]) -> Bool {
+  every variable in @variables { variable.is_sound(record_events(@steps), events) }
+}
+
 // A variable has the type of the field that it was bound to. `record_events` has the event of each
 // of a match's records.
 pub spec fn Variable.is_sound(self, record_events: [Int], events: [Event]) -> Bool {
