@@ -5,38 +5,98 @@ import ./records
 import ./samples { second }
 import ./search { Search }
 
-data Event { name: Text, id: Int, size: Int?, time: Int }
-
-// $id and $size come from the first step, and $last from the latest step that took a record.
-table Test     | source: Str {
-  anything     | ""
-  same_id      | "id == $id"
-  same_as_last | "$last == id"
-  same_size    | "size == $size and id == $id"
-  larger       | "size > $size"
-  id_is_one    | "id == 1"
-  has_size     | "has size"
+table Field | path: Str   | operators: Size {
+  id        | "id"        | 6
+  size      | "size"      | 6
+  user      | "user.name" | 7
+  is_new    | "is_new"    | 2
 }
 
-data Shape { name: Text, check: Test }
+// A field takes the first few of these.
+const operators: [Str] = ["==", "!=", "<", "<=", ">", ">=", "contains"]
+
+type Datum = number(Int) | text(Text) | truth(Bool)
+
+// `fields` has an item for each Field.
+data Event { name: Text, fields: List<Datum?>, time: Int }
+
+// Each step binds all the fields of its record, so a variable is a field of an earlier record.
+type Term = own(Field) | earlier(record: Int, Field) | constant(Datum)
+
+type Test =
+  | comparison(Term, operator: Text, Term)
+  | has(Term)
+  | negation(Test)
+  | both(Test, Test)
+  | either(Test, Test)
+
+data Shape { name: Text, tests: List<Test> }
 data Stage { forbidden: List<Shape>, wanted: Shape?, takes_every: Bool, window: Int? }
 data Pattern { first: Shape, stages: List<Stage>, window: Int? }
 
-fn Test.is_alone(self) -> Bool { self is :anything | :id_is_one | :has_size }
-
-fn Shape.fits(self, event: Event, taken: [Event]) -> Bool {
-  event.name == @name and match @check {
-    :anything => true
-    :same_id => event.id == taken[0].id
-    :same_as_last => event.id == taken[taken.size - 1].id
-    :same_size => event.size is not none and event.size == taken[0].size and event.id == taken[0].id
-    :larger => event.size is some(size) and taken[0].size is some(first) and size > first
-    :id_is_one => event.id == 1
-    :has_size => event.size is not none
+fn Term.value(self, event: Event, taken: [Event]) -> Datum? {
+  match self {
+    :own(field) => event.fields[Int(field)]
+    :earlier(record, field) => taken[record].fields[Int(field)]
+    :constant(datum) => datum
   }
 }
 
-fn Event.line(self) -> Text { samples.line_of(@name, @id, @size, @time) }
+fn is_less(a: Datum, b: Datum) -> Bool {
+  (a is :number(m) and b is :number(n) and m < n) or (a is :text(s) and b is :text(t) and s < t)
+}
+
+fn Test.passes(self, event: Event, taken: [Event]) -> Bool {
+  match self {
+    :comparison(left, operator, right) => left.value(event, taken) is some(a)
+      and right.value(event, taken) is some(b)
+      and match operator {
+        "==" => a == b
+        "!=" => a != b
+        "<" => is_less(a, b)
+        "<=" => not is_less(b, a)
+        ">" => is_less(b, a)
+        ">=" => not is_less(a, b)
+        else => a is :text(whole) and b is :text(part) and whole.contains(part)
+      }
+    :has(term) => term.value(event, taken) is not none
+    :negation(inner) => not inner.passes(event, taken)
+    :both(left, right) => left.passes(event, taken) and right.passes(event, taken)
+    :either(left, right) => left.passes(event, taken) or right.passes(event, taken)
+  }
+}
+
+// For the order of ties, which ignores each side of an `and` that has a variable.
+fn Test.passes_alone(self, event: Event) -> Bool {
+  if self is :both(left, right) {
+    return left.passes_alone(event) and right.passes_alone(event)
+  }
+
+  @source().contains("$") or @passes(event, [])
+}
+
+fn Shape.fits(self, event: Event, taken: [Event]) -> Bool {
+  event.name == @name and @tests.all(each => each.passes(event, taken))
+}
+
+fn Datum.json(self) -> Text {
+  match self {
+    :number(number) => "{number}"
+    :text(text) => "\"{text}\""
+    :truth(truth) => "{truth}"
+  }
+}
+
+fn stamp(seconds: Int) -> Text {
+  "1970-01-01T00:{(seconds / 60).zero_pad(2)}:{(seconds % 60).zero_pad(2)}Z"
+}
+
+fn Event.line(self) -> Text {
+  [id, size, user, is_new] =
+    @fields.map(datum => datum?.json() else "null") else panic("four fields")
+  members = "\"id\":{id},\"size\":{size},\"user\":\{\"name\":{user}},\"is_new\":{is_new}"
+  "\{\"type\":\"{@name}\",{members},\"time\":\"{stamp(@time)}\"}"
+}
 
 // How far a match has got. `next` is the position of the first record that it hasn't looked at.
 data Progress { taken: List<Event>, next: Int, end: Int, absent_until: Int? = none }
@@ -95,11 +155,9 @@ fn tie_rank(pattern: Pattern, event: Event) -> Int {
     if stage.wanted is some(shape) { shapes.push(shape) }
   }
 
-  shapes.find_where(shape => if shape.check.is_alone() {
-    shape.fits(event, [])
-  } else {
-    shape.name == event.name
-  }) else shapes.size
+  shapes.find_where(
+    shape => shape.name == event.name and shape.tests.all(each => each.passes_alone(event))
+  ) else shapes.size
 }
 
 fn in_time(arrivals: [Event], lateness: Int) -> List<Event> {
@@ -159,19 +217,18 @@ fn actual(patterns: [Pattern], arrivals: [Event], lateness: Int) -> List<Text> {
 }
 
 fn Pattern.source(self) -> Text {
-  var text = "{@first.name}(id as $id, size as $size, id as $last0, {@first.check.source})"
-  var last = 0
+  var text = @first.source(0), records = 1
   for stage in @stages {
     text.add(" then")
     for at, shape in stage.forbidden {
-      text.add(" {if at == 0 { "no" } else { "or" }} {shape.name}({shape.condition(last)})")
+      text.add(" {if at == 0 { "no" } else { "or" }} {shape.source(none)}")
     }
 
     if stage.wanted is some(shape) {
       if not stage.forbidden.is_empty() { text.add(" before") }
       if stage.takes_every { text.add(" every") }
-      text.add(" {shape.name}(id as $last{last + 1}, {shape.condition(last)})")
-      last += 1
+      text.add(" {shape.source(records)}")
+      records += 1
     }
 
     text.add(within_text(stage.window))
@@ -180,7 +237,39 @@ fn Pattern.source(self) -> Text {
   "{within_text(@window)} \{ {text} }"
 }
 
-fn Shape.condition(self, last: Int) -> Text { @check.source.replace("$last", "$last{last}") }
+// `record` is none in an absence, which binds nothing.
+fn Shape.source(self, record: Int?) -> Text {
+  var parts = @tests.map(each => each.source())
+  if record is some(position) {
+    parts.append(Field.all.map(field => "{field.path} as ${field.name}{position}"))
+  }
+
+  "{@name}({parts.join(", ")})"
+}
+
+// It has only the parentheses that are needed, so that the parser's precedence is tested too.
+fn Test.source(self) -> Text {
+  match self {
+    :comparison(left, operator, right) => "{left.source()} {operator} {right.source()}"
+    :has(term) => "has {term.source()}"
+    :negation(inner) => "not {inner.grouped_if(inner is :both(_, _) | :either(_, _))}"
+    :both(left, right) =>
+      "{left.grouped_if(left is :either(_, _))} and {right.grouped_if(right is :either(_, _))}"
+    :either(left, right) => "{left.source()} or {right.source()}"
+  }
+}
+
+fn Test.grouped_if(self, is_grouped: Bool) -> Text {
+  if is_grouped { "({@source()})" } else { @source() }
+}
+
+fn Term.source(self) -> Text {
+  match self {
+    :own(field) => field.path
+    :earlier(record, field) => "${field.name}{record}"
+    :constant(datum) => datum.json()
+  }
+}
 
 fn within_text(window: Int?) -> Text {
   if window is some(seconds) { " within {seconds}s" } else { "" }
@@ -192,8 +281,46 @@ fn random_below(edit rng: random.Rng, limit: Int) -> Int? {
   if rng.below(3) == 0 { none } else { rng.below(limit) }
 }
 
-fn random_shape(edit rng: random.Rng, tests: [Test]) -> Shape {
-  Shape { name: random_name(edit rng), check: tests[rng.below(tests.size)] }
+// 2 and 10 are in one order as numbers, and in the other as texts.
+fn random_datum(edit rng: random.Rng, field: Field) -> Datum {
+  match field {
+    :id => :number(rng.below(2))
+    :size => :number([-1, 2, 10][rng.below(3)])
+    :user => :text(["", "an", "ann", "Zoë"][rng.below(4)])
+    :is_new => :truth(rng.below(2) == 0)
+  }
+}
+
+// `records` is how many records the steps before this one have taken.
+fn random_term(edit rng: random.Rng, field: Field, records: Int) -> Term {
+  match rng.below(if records == 0 { 2 } else { 3 }) {
+    0 => :own(field)
+    1 => :constant(random_datum(edit rng, field))
+    else => :earlier(rng.below(records), field)
+  }
+}
+
+fn random_test(edit rng: random.Rng, records: Int, depth: Int = 2) -> Test {
+  field = Field.all[rng.below(Field.all.size)]
+  match rng.below(if depth == 0 { 6 } else { 9 }) {
+    0 | 1 if records > 0 => :comparison(:own(field), "==", :earlier(rng.below(records), field))
+    2 if records > 0 => :comparison(:earlier(rng.below(records), field), "==", :own(field))
+    3 => :has(random_term(edit rng, field, records))
+    0..=5 => :comparison(
+      random_term(edit rng, field, records),
+      operators[rng.below(field.operators)],
+      random_term(edit rng, field, records),
+    )
+    6 => :negation(random_test(edit rng, records, depth - 1))
+    7 => :both(random_test(edit rng, records, depth - 1), random_test(edit rng, records, depth - 1))
+    else =>
+      :either(random_test(edit rng, records, depth - 1), random_test(edit rng, records, depth - 1))
+  }
+}
+
+fn random_shape(edit rng: random.Rng, records: Int) -> Shape {
+  tests = List.filled_by([0, 0, 1, 1, 1, 2][rng.below(6)], _ => random_test(edit rng, records))
+  Shape { name: random_name(edit rng), tests }
 }
 
 fn random_pattern(edit rng: random.Rng) -> Pattern {
@@ -201,7 +328,8 @@ fn random_pattern(edit rng: random.Rng) -> Pattern {
   var stages = List<Stage>()
   count = rng.below(4)
   for at in 0..count {
-    forbidden = List.filled_by(rng.below(3), _ => random_shape(edit rng, Test.all))
+    records = 1 + stages.count(stage => stage.wanted is not none)
+    forbidden = List.filled_by(rng.below(3), _ => random_shape(edit rng, records))
     var stage = Stage {
       forbidden,
       wanted: none,
@@ -210,7 +338,7 @@ fn random_pattern(edit rng: random.Rng) -> Pattern {
     }
 
     if stage.forbidden.is_empty() or rng.below(2) == 0 {
-      stage.wanted = random_shape(edit rng, Test.all)
+      stage.wanted = random_shape(edit rng, records)
       stage.takes_every = rng.below(3) == 0
     } else if window is none or at < count - 1 or (at > 0 and stages[at - 1].wanted is none) {
       stage.window = rng.below(7)  // Here the language requires one.
@@ -219,20 +347,19 @@ fn random_pattern(edit rng: random.Rng) -> Pattern {
     stages.push(stage)
   }
 
-  Pattern {
-    first: random_shape(edit rng, Test.all.filter(each => each.is_alone())),
-    stages,
-    window,
-  }
+  Pattern { first: random_shape(edit rng, 0), stages, window }
 }
 
-// Few ids and times, so that joins, ties and duplicates are common.
+// Few values and times, so that joins, ties and duplicates are common.
 fn random_log(edit rng: random.Rng) -> List<Event> {
   span = 1 + rng.below(25)
   List.filled_by(rng.below(25), _ => Event {
     name: random_name(edit rng),
-    id: rng.below(2),
-    size: random_below(edit rng, 3),
+    fields: Field.all.map(field => if field is :id or rng.below(4) > 0 {
+      random_datum(edit rng, field)
+    } else {
+      none
+    }),
     time: rng.below(span),
   })
 }

@@ -6,11 +6,14 @@ import ./records { Record }
 
 pub const second = 1_000_000_000
 
-// Compiles queries over the events a, b and c.
-pub fn plan_for(queries: Str) -> Plan {
-  events = ["a", "b", "c"].map(name => "event {name} \{ id: number, size: number? }")
-  checker.compile("{events.join("\n")}\n{queries}")
+// A query file that declares the events a, b and c.
+pub fn file_for(queries: Str) -> Text {
+  fields = "id: number, size: number?, user.name: text?, is_new: bool?"
+  events = ["a", "b", "c"].map(name => "event {name} \{ {fields} }")
+  "{events.join("\n")}\n{queries}"
 }
+
+pub fn plan_for(queries: Str) -> Plan { checker.compile(file_for(queries)) }
 
 pub fn line_of(event: Str, id: Int, size: Int?, seconds: Int) -> Text {
   time = clock.instant_text(i128(seconds) * second)
