@@ -1,5 +1,8 @@
 // These tests run the real main on a simulated machine.
+import random
 import server/scenarios { CommandResult, becomes_true, run_command, start_command, write_file }
+import ./model
+import ./transcript
 
 const query: [u8] = embed "../examples/orders.evq"
 const log: [u8] = embed "../examples/orders.log"
@@ -160,5 +163,55 @@ test "a log that can't be read stops the others, so that they confirm nothing" w
     result = run_command("q log folder")
     expect result.exit_code == 2 and result.stdout == ""
     expect result.stderr.starts_with("evq: \"folder\": it's a folder\n")
+  })
+}
+
+test "the command agrees with the model on several logs with bad lines" (seed: u32) with scenarios {
+  var rng = random.new(seed)
+  with_tool(
+    () => for _ in 0..5 {
+      patterns = List.filled_by(3, _ => model.random_pattern(edit rng))
+      lateness = rng.below(5)
+      logs = transcript.random_logs(edit rng, 1 + rng.below(3))
+      names = List.filled_by(logs.size, at => "log{at}")
+      write_file("q", model.query_file(patterns))
+      for at, name in names { write_file(name, logs[at].map(each => each.text()).join("")) }
+
+      expected = transcript.of(patterns, names, logs, lateness)
+      expect run_command("q {names.join(" ")} -l {lateness}s") == CommandResult {
+        exit_code: expected.exit_code,
+        stdout: expected.stdout,
+        stderr: expected.stderr,
+      }
+    }
+  )
+}
+
+test "each match is printed at the line that settles it, and no sooner" (seed: u32) with scenarios {
+  var rng = random.new(seed)
+  patterns = List.filled_by(6, _ => model.random_pattern(edit rng))
+  lateness = rng.below(5)
+  lines = transcript.random_logs(edit rng, 1)[0]
+  expected = transcript.of(patterns, ["standard input"], [lines], lateness)
+  with_tool(() => {
+    write_file("q", model.query_file(patterns))
+    process = start_command("q -l {lateness}s")
+    for at, typed in lines {
+      process.type_text(typed.text())
+      scenarios.wait(1s)
+      expect process.stdout() == expected.stdout_after[at]
+    }
+
+    if rng.below(2) == 0 {
+      process.close_input()
+      expect process.wait_for_exit(1s) == expected.exit_code
+    } else {
+      scenarios.wait(1s)
+      process.signal(:int)
+      expect process.wait_for_exit(1s) == 130
+    }
+
+    expect process.stdout() == expected.stdout
+    expect process.stderr() == expected.stderr
   })
 }

@@ -1,38 +1,39 @@
 // Compares the search with a slow model of README.md's rules, on random queries and logs. The model
 // holds the whole log, and shares no code with the search.
 import random
+import ./checker
 import ./records
 import ./samples { second }
 import ./search { Search }
 
-table Field | path: Str   | operators: Size {
-  id        | "id"        | 6
-  size      | "size"      | 6
-  user      | "user.name" | 7
-  is_new    | "is_new"    | 2
+pub table Field | path: Str   | operators: Size {
+  id            | "id"        | 6
+  size          | "size"      | 6
+  user          | "user.name" | 7
+  is_new        | "is_new"    | 2
 }
 
 // A field takes the first few of these.
 const operators: [Str] = ["==", "!=", "<", "<=", ">", ">=", "contains"]
 
-type Datum = number(Int) | text(Text) | truth(Bool)
+pub type Datum = number(Int) | text(Text) | truth(Bool)
 
 // `fields` has an item for each Field.
-data Event { name: Text, fields: List<Datum?>, time: Int }
+pub data Event { name: Text, fields: List<Datum?>, time: Int }
 
 // Each step binds all the fields of its record, so a variable is a field of an earlier record.
-type Term = own(Field) | earlier(record: Int, Field) | constant(Datum)
+pub type Term = own(Field) | earlier(record: Int, Field) | constant(Datum)
 
-type Test =
+pub type Test =
   | comparison(Term, operator: Text, Term)
   | has(Term)
   | negation(Test)
   | both(Test, Test)
   | either(Test, Test)
 
-data Shape { name: Text, tests: List<Test> }
-data Stage { forbidden: List<Shape>, wanted: Shape?, takes_every: Bool, window: Int? }
-data Pattern { first: Shape, stages: List<Stage>, window: Int? }
+pub data Shape { name: Text, tests: List<Test> }
+pub data Stage { forbidden: List<Shape>, wanted: Shape?, takes_every: Bool, window: Int? }
+pub data Pattern { first: Shape, stages: List<Stage>, window: Int? }
 
 fn Term.value(self, event: Event, taken: [Event]) -> Datum? {
   match self {
@@ -87,11 +88,18 @@ fn Datum.json(self) -> Text {
   }
 }
 
-fn stamp(seconds: Int) -> Text {
+pub fn stamp(seconds: Int) -> Text {
   "1970-01-01T00:{(seconds / 60).zero_pad(2)}:{(seconds % 60).zero_pad(2)}Z"
 }
 
-fn Event.line(self) -> Text {
+// The variables that a step binds to this event's fields, if it's at that position in a match.
+pub fn Event.variables(self, record: Int) -> Text {
+  Field.all
+    .map(field => "${field.name}{record}={@fields[Int(field)]?.json() else "null"}")
+    .join(" ")
+}
+
+pub fn Event.line(self) -> Text {
   [id, size, user, is_new] =
     @fields.map(datum => datum?.json() else "null") else panic("four fields")
   members = "\"id\":{id},\"size\":{size},\"user\":\{\"name\":{user}},\"is_new\":{is_new}"
@@ -169,27 +177,38 @@ fn in_time(arrivals: [Event], lateness: Int) -> List<Event> {
   kept
 }
 
-fn expected(patterns: [Pattern], arrivals: [Event], lateness: Int) -> List<Text> {
-  newest = arrivals.map(event => event.time).max() else return []
-  var rows = List<(Int, Int, List<(Int, Text)>, Bool)>()
+pub data Found { query: Int, taken: List<Event>, end: Int, absent_until: Int? }
+
+// All the matches among these events, in the order that they're printed.
+pub fn matches_among(patterns: [Pattern], events: [Event]) -> List<Found> {
+  var matches = List<Found>()
   for query, pattern in patterns {
-    log = in_time(arrivals, lateness)
-      .sorted_by(event => (event.time, tie_rank(pattern, event), event.line()))
+    log = events.sorted_by(event => (event.time, tie_rank(pattern, event), event.line()))
     for at, event in log {
       if not pattern.first.fits(event, []) { continue }
       start = Progress { taken: [event], next: at + 1, end: event.time }
-      for found in completions(pattern, pattern.stages, log, start) {
-        is_undecided = found.absent_until is some(end) and newest <= end + lateness
-        rows.push(
-          (found.end, query, found.taken.map(each => (each.time, each.line())), is_undecided)
-        )
+      for done in completions(pattern, pattern.stages, log, start) {
+        matches.push(Found {
+          query,
+          taken: done.taken,
+          end: done.end,
+          absent_until: done.absent_until,
+        })
       }
     }
   }
 
-  rows.sorted().map(
-    ((end, query, taken, is_undecided)) => row(end, query, taken.map(pair => pair.1), is_undecided)
+  matches.sorted_by(
+    found => (found.end, found.query, found.taken.map(event => (event.time, event.line())))
   )
+}
+
+fn expected(patterns: [Pattern], arrivals: [Event], lateness: Int) -> List<Text> {
+  newest = arrivals.map(event => event.time).max() else return []
+  matches_among(patterns, in_time(arrivals, lateness)).map(found => {
+    is_undecided = found.absent_until is some(end) and newest <= end + lateness
+    row(found.end, found.query, found.taken.map(event => event.line()), is_undecided)
+  })
 }
 
 fn row(end: Int, query: Int, lines: [Text], is_undecided: Bool) -> Text {
@@ -197,10 +216,7 @@ fn row(end: Int, query: Int, lines: [Text], is_undecided: Bool) -> Text {
 }
 
 fn actual(patterns: [Pattern], arrivals: [Event], lateness: Int) -> List<Text> {
-  var source = ""
-  for query, pattern in patterns { source.add("query q{query} {pattern.source()}\n") }
-  compiled = samples.plan_for(source)
-
+  compiled = checker.compile(query_file(patterns))
   var running = Search.new(compiled.queries, i128(lateness) * second)
   var findings = List<search.Finding>()
   for event in arrivals {
@@ -214,6 +230,12 @@ fn actual(patterns: [Pattern], arrivals: [Event], lateness: Int) -> List<Text> {
     lines = finding.found.records.map(record => record.line)
     row(Int(finding.found.end / second), finding.query, lines, finding.verdict is :undecided(_))
   })
+}
+
+pub fn query_file(patterns: [Pattern]) -> Text {
+  var queries = ""
+  for query, pattern in patterns { queries.add("query q{query} {pattern.source()}\n") }
+  samples.file_for(queries)
 }
 
 fn Pattern.source(self) -> Text {
@@ -323,7 +345,7 @@ fn random_shape(edit rng: random.Rng, records: Int) -> Shape {
   Shape { name: random_name(edit rng), tests }
 }
 
-fn random_pattern(edit rng: random.Rng) -> Pattern {
+pub fn random_pattern(edit rng: random.Rng) -> Pattern {
   window = random_below(edit rng, 15)
   var stages = List<Stage>()
   count = rng.below(4)
@@ -351,7 +373,7 @@ fn random_pattern(edit rng: random.Rng) -> Pattern {
 }
 
 // Few values and times, so that joins, ties and duplicates are common.
-fn random_log(edit rng: random.Rng) -> List<Event> {
+pub fn random_log(edit rng: random.Rng) -> List<Event> {
   span = 1 + rng.below(25)
   List.filled_by(rng.below(25), _ => Event {
     name: random_name(edit rng),
@@ -365,7 +387,7 @@ fn random_log(edit rng: random.Rng) -> List<Event> {
 }
 
 // Delays each record by up to `limit`. Every order that's within that lateness can come of this.
-fn delayed(edit rng: random.Rng, take log: List<Event>, limit: Int) -> List<Event> {
+pub fn delayed(edit rng: random.Rng, take log: List<Event>, limit: Int) -> List<Event> {
   rng.shuffle(edit log)
   var arrivals = log.map(event => (event.time + rng.below(limit + 1), event))
   arrivals.sort_by(pair => pair.0)

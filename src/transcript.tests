@@ -1,0 +1,156 @@
+// A slow model of all that the command prints, for logs that also have lines that aren't records.
+// It takes its matches from model.tests.
+import random
+import ./model { Event, Found, Pattern, stamp }
+
+pub type Line = record(Event) | undeclared(Int) | bad_field(Int) | no_time | not_json | blank
+
+pub fn Line.text(self) -> Text {
+  text: Text = match self {
+    :record(event) => event.line()
+    :undeclared(time) => "\{\"type\":\"d\",\"id\":0,\"time\":\"{stamp(time)}\"}"
+    :bad_field(time) => "\{\"type\":\"b\",\"id\":\"0\",\"time\":\"{stamp(time)}\"}"
+    :no_time => `{"type":"b","id":0}`
+    :not_json => `{"type":"b","id":`
+    :blank => " "
+  }
+
+  "{text}\n"
+}
+
+fn Line.time(self) -> Int? {
+  match self {
+    :record(event) => event.time
+    :undeclared(time) | :bad_field(time) => time
+    :no_time | :not_json | :blank => none
+  }
+}
+
+fn Line.flaw(self) -> Text? {
+  match self {
+    :bad_field(_) => "the field id of b isn't a number"
+    :no_time => "time has to be a timestamp such as 2027-01-06T09:00:00Z"
+    :not_json => "the line isn't JSON"
+    :record(_) | :undeclared(_) | :blank => none
+  }
+}
+
+data Arrival { place: Text, line: Line }
+
+// Always takes the earliest of the logs' next lines, and one with no time before any other.
+fn merged(names: [Text], logs: [List<Line>]) -> List<Arrival> {
+  var arrivals = List<Arrival>(), lines_read = List.filled(logs.size, 0)
+  loop {
+    open = List.filled_by(logs.size, log => log).filter(log => lines_read[log] < logs[log].size)
+    log = open.min_by(each => logs[each][lines_read[each]].time() else -1) else return arrivals
+    line = logs[log][lines_read[log]]
+    lines_read[log] += 1
+    arrivals.push(Arrival { place: "{names[log]}:{lines_read[log]}", line })
+  }
+}
+
+fn newest_in(arrivals: [Arrival]) -> Int? { arrivals.filter_map(each => each.line.time()).max() }
+
+// `stdout_after` has what's been printed after each line, while the input is still open.
+pub data Transcript { exit_code: Int, stdout: Text, stderr: Text, stdout_after: List<Text> }
+
+pub fn of(patterns: [Pattern], names: [Text], logs: [List<Line>], lateness: Int) -> Transcript {
+  arrivals = merged(names, logs)
+  var in_time = List<Event>(), delays = List<Int>(), warnings = List<Text>()
+  for at, arrival in arrivals {
+    if arrival.line.flaw() is some(flaw) { warnings.push("{arrival.place}: skipped: {flaw}") }
+    :record(event) = arrival.line else continue
+    newest = newest_in(arrivals[..at]) else event.time
+    if newest - event.time <= lateness {
+      in_time.push(event)
+    } else {
+      cause = arrivals.first_where(each => each.line.time() == newest) else panic("it was seen")
+      reason = "it's {newest - event.time}s behind {cause.place}, which is more than the lateness"
+      warnings.push("{arrival.place}: skipped: {reason}")
+      delays.push(newest - event.time)
+    }
+  }
+
+  matches = model.matches_among(patterns, in_time)
+  newest = newest_in(arrivals) else 0
+  undecided = matches.count(found => awaited(found, newest, lateness) is not none)
+  notes = warnings + summary(arrivals, matches.size - undecided, undecided, delays)
+  Transcript {
+    exit_code: if warnings.is_empty() { 0 } else { 1 },
+    stdout: printed(matches, newest, lateness),
+    stderr: notes.map(note => "evq: {note}\n").join(""),
+    stdout_after: List.filled_by(arrivals.size, at => {
+      so_far = newest_in(arrivals[..=at]) else 0
+      printed(matches.filter(found => so_far > found.end + lateness), so_far, lateness)
+    }),
+  }
+}
+
+// The time that the logs have yet to pass, or none if the match is confirmed.
+fn awaited(found: Found, newest: Int, lateness: Int) -> Int? {
+  end = try found.absent_until
+  if newest > end + lateness { none } else { end + lateness }
+}
+
+fn printed(matches: [Found], newest: Int, lateness: Int) -> Text {
+  var text = ""
+  for found in matches {
+    if awaited(found, newest, lateness) is some(until) {
+      text.add("undecided q{found.query} until the logs pass {stamp(until)}:")
+    } else {
+      text.add("match q{found.query} at {stamp(found.end)}:")
+    }
+
+    for record, event in found.taken { text.add(" {event.variables(record)}") }
+    for event in found.taken { text.add("\n  {event.line()}") }
+    text.add("\n")
+  }
+
+  text
+}
+
+fn summary(arrivals: [Arrival], confirmed: Int, undecided: Int, delays: [Int]) -> List<Text> {
+  lines = arrivals.count(each => each.line is not :blank).with_noun("line", "lines")
+  var notes: List<Text> = [
+    "{confirmed.with_noun("match", "matches")} and {undecided.with_commas()} undecided in {lines}",
+  ]
+  if delays.max() is some(worst) {
+    late = delays.size.with_noun("late record", "late records")
+    notes.push("skipped {late}, so the matches may be wrong; --lateness {worst}s would skip none")
+  }
+
+  flawed = arrivals.count(each => each.line.flaw() is not none)
+  if flawed > 0 {
+    unreadable = flawed.with_noun("unreadable line", "unreadable lines")
+    notes.push("skipped {unreadable}, so the matches may be wrong")
+  }
+
+  for name in ["a", "b", "c"] {
+    if not arrivals.any(each => each.line is :record(event) and event.name == name) {
+      notes.push("found no readable record of the event {name}")
+    }
+  }
+
+  notes
+}
+
+// Some runs have no unreadable lines, so that a late record alone decides the exit code.
+pub fn random_logs(edit rng: random.Rng, count: Size) -> List<List<Line>> {
+  var logs = List.filled(count, List<Line>())
+  events = model.random_log(edit rng) + model.random_log(edit rng)
+  is_damaged = rng.below(2) == 0
+  for event in model.delayed(edit rng, events, rng.below(8)) {
+    line: Line = match rng.below(16) {
+      0 | 1 => :undeclared(event.time)
+      2 => :blank
+      3 if is_damaged => :bad_field(event.time)
+      4 if is_damaged => :no_time
+      5 if is_damaged => :not_json
+      else => :record(event)
+    }
+
+    logs[rng.below(count)].push(line)
+  }
+
+  logs
+}
