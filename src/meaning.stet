@@ -1,0 +1,76 @@
+// What a query means, as README.md describes it. This is the measure that the search is proved
+// against, so it's slow and plain. All that it shares with the search is how two values compare.
+import ./plan { Operand, Pattern, Variable }
+import ./records { Record }
+import ./syntax { Condition }
+import ./values { Operator, Value }
+
+// The records that a match has taken so far, and the variables that stand for their fields.
+pub spec data Context { variables: [Variable] = [], records: [Frozen<Record>] = [] }
+
+pub spec fn fits(pattern: Pattern, context: Context, record: Record) -> Bool {
+  record.event == pattern.event
+    and pattern.conditions.all(condition => satisfies(condition, context, record))
+}
+
+pub spec fn satisfies(condition: Condition<Operand>, context: Context, record: Record) -> Bool {
+  match condition {
+    :comparison(left, operator, right) => value_of(left, context, record) is some(a)
+      and value_of(right, context, record) is some(b)
+      and compares(a, operator, b)
+    :has(operand) => value_of(operand, context, record) is not none
+    :negation(inner) => not satisfies(inner, context, record)
+    :all_of(parts) => parts.all(part => satisfies(part, context, record))
+    :any_of(parts) => parts.any(part => satisfies(part, context, record))
+  }
+}
+
+spec fn compares(left: Value, operator: Operator, right: Value) -> Bool {
+  if operator is :equal { return left == right }
+  left.kind() == right.kind()
+    and values.applies_to(operator, left.kind())
+    and values.compare(left, operator, right)
+}
+
+spec fn value_of(operand: Operand, context: Context, record: Record) -> Value? {
+  match operand {
+    :field(field) => field_of(record, field)
+    :variable(variable) => context.value(variable)
+    :literal(value) => value
+  }
+}
+
+pub spec fn Context.value(self, variable: Int) -> Value? {
+  place = @variables.get(variable) else return none
+  record = @records.get(place.record) else return none
+  field_of(record, place.field)
+}
+
+pub spec fn field_of(record: Record, field: Int) -> Value? {
+  if 0 <= field < record.values.size { record.values[field] } else { none }
+}
+
+// Whether a record fits a pattern if the conditions that have variables are ignored.
+pub spec fn could_fit(pattern: Pattern, record: Record) -> Bool {
+  record.event == pattern.event
+    and pattern.conditions.all(condition => could_satisfy(condition, record))
+}
+
+pub spec fn could_satisfy(condition: Condition<Operand>, record: Record) -> Bool {
+  if condition is :all_of(parts) { return parts.all(part => could_satisfy(part, record)) }
+  mentions_variable(condition) or satisfies(condition, Context {}, record)
+}
+
+pub spec fn mentions_variable(condition: Condition<Operand>) -> Bool {
+  match condition {
+    :comparison(left, _, right) => left is :variable(_) or right is :variable(_)
+    :has(operand) => operand is :variable(_)
+    :negation(inner) => mentions_variable(inner)
+    :all_of(parts) | :any_of(parts) => parts.any(part => mentions_variable(part))
+  }
+}
+
+pub proof fn context_is_ignored(condition: Condition<Operand>, context: Context, record: Record) {
+  require not mentions_variable(condition)
+  claim satisfies(condition, context, record) == satisfies(condition, Context {}, record)
+}
