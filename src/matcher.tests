@@ -51,8 +51,7 @@ test "nothing is kept of an attempt that has ended" {
     matcher.feed(record.time, [Frozen.of(record)])
   }
 
-  expect matcher.attempts.is_empty() and matcher.deadlines.is_empty()
-  expect matcher.watches.all(watch => watch.waiting.is_empty())
+  expect matcher.attempts.by_id.is_empty() and matcher.attempts.first_due() is none
 }
 
 const unshipped = `{ a(id as $id) then no b(id == $id) within 5s }`

@@ -1,6 +1,6 @@
 // What a query means, as README.md describes it. This is the measure that the search is proved
 // against, so it's slow and plain. All that it shares with the search is how two values compare.
-import ./plan { Operand, Pattern, Variable }
+import ./plan { Operand, Pattern, Query, Step, Variable }
 import ./records { Record }
 import ./syntax { Condition }
 import ./values { Operator, Value }
@@ -73,4 +73,44 @@ pub spec fn mentions_variable(condition: Condition<Operand>) -> Bool {
 pub proof fn context_is_ignored(condition: Condition<Operand>, context: Context, record: Record) {
   require not mentions_variable(condition)
   claim satisfies(condition, context, record) == satisfies(condition, Context {}, record)
+}
+
+// One of a query's patterns, and the part that it plays.
+pub spec data Mention { step: Int, is_forbidden: Bool, pattern: Pattern }
+
+// All of these steps' patterns, in the order that they're written.
+pub spec fn mentions(steps: [Step]) -> [Mention] {
+  last = steps.last() else return []
+  mentions(steps[..steps.size - 1]) + mentions_in(last, steps.size - 1)
+}
+
+pub spec fn mentions_in(step: Step, position: Int) -> [Mention] {
+  forbidden = step.forbidden.map(pattern => Mention { step: position, is_forbidden: true, pattern })
+  wanted = step.wanted else return forbidden
+  forbidden + [Mention { step: position, is_forbidden: false, pattern: wanted }]
+}
+
+// A match, or the first steps of one.
+pub spec data Outline {
+  records: [Frozen<Record>],  // One for each step that wants an event.
+  end: Int,                   // When the last of its steps ended.
+  absent_until: Int? = none,  // When the last of its absences ended, if it has any.
+}
+
+// A step's window starts where the step before it ended, and the query's at the first record. The
+// query's window never cuts an absence short, since that would report less silence than was asked.
+pub spec fn window_end(query: Query, position: Int, so_far: Outline) -> Int? {
+  step = query.steps.get(position) else return none
+  own_end: Int? = if step.window is some(window) { so_far.end + window } else { none }
+  query_end: Int? = if query.window is some(window) and so_far.records.first() is some(first) {
+    first.time + window
+  } else {
+    none
+  }
+
+  if step.wanted is not none and own_end is some(own) and query_end is some(whole) {
+    return min(own, whole)
+  }
+
+  own_end else query_end
 }

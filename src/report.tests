@@ -1,4 +1,4 @@
-import ./matcher { Match }
+import ./attempts { Match }
 import ./records
 import ./samples { second }
 

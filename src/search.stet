@@ -1,6 +1,7 @@
 // Runs all of a plan's queries over records as they arrive, and decides which matches are certain.
+import ./attempts { Match }
 import ./clock { Instant, Span, Watermark }
-import ./matcher { Match, Matcher }
+import ./matcher { Matcher }
 import ./plan { Query }
 import ./records { Record }
 import ./reorder { Reorder }
