@@ -14,6 +14,10 @@ pub fn compile(source: Str) -> Plan fails Refusal {
     every query in result.queries { query.has_sound_variables(result.format.events) }
   }
 
+  claim if succeeds {
+    every query in result.queries { query.is_well_formed() }
+  }
+
   file = parser.parse(source)
   refuse_repeats("the setting", file.settings.map(setting => setting.name))
   refuse_repeats("the event", file.events.map(event => event.name))
@@ -68,6 +72,7 @@ fn check_event(event: syntax.Event) -> Event {
 fn check_query(query: syntax.Query, events: [Event]) -> plan.Query {
   claim if succeeds { result.is_sound(events) }
   claim if succeeds { result.has_sound_variables(events) }
+  claim if succeeds and query.has_no_gaps() { result.is_well_formed() }
 
   patterns = query.steps.filter_map(step => step.wanted)
   spec record_events = named_events(query.steps, events)
@@ -81,6 +86,8 @@ fn check_query(query: syntax.Query, events: [Event]) -> plan.Query {
   var steps = List<plan.Step>()
   for position, step in query.steps {
     invariant plan.record_events(steps) == named_events(query.steps[..position], events)
+    invariant steps.size == position
+    invariant if query.has_no_gaps() and position > 0 { plan.is_well_formed(steps, query.window) }
 
     if misplaced_step(query, position) is some(message) {
       fail Refusal { offset: step.offset, message }
@@ -141,6 +148,12 @@ fn check_step(
     } else {
       result.wanted is none
     }
+  }
+
+  claim if succeeds {
+    result.window == step.window
+      and result.takes_every == step.takes_every
+      and result.forbidden.size == step.forbidden.size
   }
 
   claim if succeeds { result.is_sound(events, variables, records_before) }

@@ -5,6 +5,10 @@ import ./tokens { Lexeme, Refusal, Token }
 import ./values { Kind, Operator }
 
 pub fn parse(source: Str) -> syntax.File fails Refusal {
+  claim if succeeds {
+    every query in result.queries { query.has_no_gaps() }
+  }
+
   var parser = Parser { tokens: tokens.tokenize(source) }
   parser.file() catch TooDeep(_) { fail parser.refusal("this condition is nested too deeply") }
 }
@@ -57,6 +61,8 @@ fn Parser.kind(edit self) -> Kind {
 }
 
 fn Parser.query(edit self) -> syntax.Query {
+  claim if succeeds { result.has_no_gaps() }
+
   name = @name("a query's name")
   window = @window()
   @expect_symbol("\{")

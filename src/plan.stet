@@ -25,6 +25,18 @@ pub type Operand = field(Size) | variable(Size) | literal(Value)
 
 pub fn path_text(path: [Text]) -> Text { path.join(".") }
 
+// A query starts with an event, and each absence that stands by itself comes to an end.
+pub spec fn Query.is_well_formed(self) -> Bool { is_well_formed(@steps, @window) }
+
+pub spec fn is_well_formed(steps: [Step], query_window: Span?) -> Bool {
+  steps.first() is some(first)
+    and first.wanted is not none
+    and first.forbidden.size == 0
+    and every step in steps {
+      step.wanted is not none or step.window is not none or query_window is not none
+    }
+}
+
 // What the checker promises of a query: no comparison has mismatched types, and each variable that
 // a step mentions is bound by a step before it.
 pub spec fn Query.is_sound(self, events: [Event]) -> Bool {

@@ -21,6 +21,10 @@ pub data Field { path: FieldPath, kind: Kind, is_optional: Bool }
 
 pub data Query { name: Name, window: Span?, steps: List<Step> }
 
+pub spec fn Query.has_no_gaps(self) -> Bool {
+  @steps.size > 0 and every step in @steps { step.wanted is not none or step.forbidden.size > 0 }
+}
+
 // A step that wants no event is an absence by itself, as in `no shipped within 1h`.
 pub data Step {
   offset: Size,
