@@ -1,5 +1,5 @@
 // What a query means, as README.md describes it. This is the measure that the search is proved
-// against, so it's slow and plain. All that it shares with the search is how two values compare.
+// against, so it's slow and plain. All that it shares with the search is how two numbers compare.
 import ./plan { Operand, Pattern, Query, Step, Variable }
 import ./records { Record }
 import ./syntax { Condition }
@@ -26,10 +26,24 @@ pub spec fn satisfies(condition: Condition<Operand>, context: Context, record: R
 }
 
 spec fn compares(left: Value, operator: Operator, right: Value) -> Bool {
-  if operator is :equal { return left == right }
-  left.kind() == right.kind()
-    and values.applies_to(operator, left.kind())
-    and values.compare(left, operator, right)
+  match operator {
+    :equal => left == right
+    :not_equal => left != right
+    :less => order(left, right) is some(sign) and sign < 0
+    :at_most => order(left, right) is some(sign) and sign <= 0
+    :greater => order(left, right) is some(sign) and sign > 0
+    :at_least => order(left, right) is some(sign) and sign >= 0
+    :contains => left is :text(whole) and right is :text(part) and whole.contains(part)
+  }
+}
+
+spec fn order(left: Value, right: Value) -> Int? {
+  if left is :number(a) and right is :number(b) { return a.compare(b) }
+  if left is :text(a) and right is :text(b) {
+    return if a < b { -1 } else if b < a { 1 } else { 0 }
+  }
+
+  none
 }
 
 spec fn value_of(operand: Operand, context: Context, record: Record) -> Value? {

@@ -37,6 +37,9 @@ pub fn Number.parse(text: Str) -> Number? {
   Number { spelling }
 }
 
+// The result is negative if this number is the lesser, and 0 if they're equal.
+pub fn Number.compare(self, other: Number) -> Int? { compare_spellings(@spelling, other.spelling) }
+
 fn compare_spellings(left: Str, right: Str) -> Int? {
   if left.to_int() is some(a) and right.to_int() is some(b) { return order_of(a, b) }
   (try json.Number.of(left)).compare(try json.Number.of(right))
@@ -82,7 +85,7 @@ pub fn compare(left: Value, operator: Operator, right: Value) -> Bool {
 fn order(left: Value, right: Value) -> Int {
   if left is :text(a) and right is :text(b) { return order_of(a, b) }
   if left is :number(a) and right is :number(b) {
-    return compare_spellings(a.spelling, b.spelling) else panic("a Number can be compared")
+    return a.compare(b) else panic("a Number can be compared")
   }
 
   panic("only two texts or two numbers have an order")
