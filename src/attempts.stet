@@ -23,10 +23,6 @@ pub data Attempt { so_far: Match, step: Size, deadline: Instant? }
 
 pub type AttemptId = Int
 
-pub spec fn Attempt.is_met_by(self, query: Query, mention: Mention, record: Record) -> Bool {
-  @step == mention.step and meaning.fits(mention.pattern, @context(query.variables), record)
-}
-
 spec fn Attempt.context(self, variables: [Variable]) -> Context {
   Context { variables, records: @so_far.records }
 }
@@ -187,14 +183,16 @@ pub fn Attempts.get(self, id: AttemptId) -> read Attempt {
   @by_id.get(id) else panic("an attempt is indexed only while it waits")
 }
 
-// Returns each attempt for which the record fits this one of the query's patterns, once.
-pub fn Attempts.met_by(self, mention: Size, record: Record) -> List<AttemptId> {
-  claim mention < @mentions().size and every id: AttemptId {
-    result.has(id)
-      == (@by_id.get(id) is some(attempt)
-        and attempt.is_met_by(@query, @mentions()[mention], record))
-  }
+// Whether an attempt is looking out for this one of the query's patterns, and the record fits it.
+pub spec fn Attempts.is_met(self, id: AttemptId, mention: Int, record: Record) -> Bool {
+  @by_id.get(id) is some(attempt)
+    and @mentions().get(mention) is some(watched)
+    and attempt.step == watched.step
+    and meaning.fits(watched.pattern, attempt.context(@query.variables), record)
+}
 
+pub fn Attempts.met_by(self, mention: Size, record: Record) -> List<AttemptId> {
+  claim every id: AttemptId { result.has(id) == @is_met(id, mention, record) }
   claim every j in 0..result.size {
     every i in 0..j { result[i] != result[j] }
   }

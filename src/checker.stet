@@ -1,4 +1,5 @@
 // Turns a query file into a Plan, or refuses it.
+import ./meaning
 import ./parser
 import ./plan { Event, Plan, Variable }
 import ./syntax
@@ -15,7 +16,7 @@ pub fn compile(source: Str) -> Plan fails Refusal {
   }
 
   claim if succeeds {
-    every query in result.queries { query.is_well_formed() }
+    every query in result.queries { meaning.can_start(query) }
   }
 
   file = parser.parse(source)
@@ -72,7 +73,7 @@ fn check_event(event: syntax.Event) -> Event {
 fn check_query(query: syntax.Query, events: [Event]) -> plan.Query {
   claim if succeeds { result.is_sound(events) }
   claim if succeeds { result.has_sound_variables(events) }
-  claim if succeeds and query.has_no_gaps() { result.is_well_formed() }
+  claim if succeeds and query.has_no_gaps() { meaning.can_start(result) }
 
   patterns = query.steps.filter_map(step => step.wanted)
   spec record_events = named_events(query.steps, events)
@@ -104,7 +105,9 @@ fn check_query(query: syntax.Query, events: [Event]) -> plan.Query {
     steps.push(checked)
   }
 
-  plan.Query { name: query.name.text, window: query.window, steps, variables }
+  accepted = plan.Query { name: query.name.text, window: query.window, steps, variables }
+  proof if query.has_no_gaps() { meaning.accepted_can_start(accepted, events) }
+  accepted
 }
 
 // The position of the event that each of these steps wants, for those that want one.

@@ -53,3 +53,6 @@ pub fn Watermark.has_passed(self, time: Instant) -> Bool {
 
   @newest is some(newest) and newest > time + @lateness
 }
+
+// The earliest time that it hasn't passed, or none before the first timestamp.
+pub fn Watermark.horizon(self) -> Instant? { (try @newest) - @lateness }

@@ -7,6 +7,7 @@ import tasks
 import ./checker
 import ./clock { Instant, Span }
 import ./logs { Line, Logs, Place }
+import ./meaning
 import ./plan { Plan }
 import ./report
 import ./search { Finding, Search }
@@ -103,6 +104,8 @@ fn open_logs(names: [cli.FileOrDash]) -> Logs {
 }
 
 fn search_logs(take plan: Plan, options: Options) -> u8 {
+  proved require every query in plan.queries { meaning.can_start(query) }
+
   logs = open_logs(options.logs) catch e { return io.report(exit_refused, "evq: {e}") }
   lateness = clock.span_of(options.lateness) else panic("a Lateness isn't negative")
   search = Search.new(plan.queries, lateness)

@@ -1,20 +1,49 @@
 // Finds one query's matches in records that are already in time order.
 //
 // Each record that fits the first step begins an attempt, which then waits at each later step in
-// turn.
+// turn. The claims say that no method changes `expects`, which is the matches that have been found
+// and those that the attempts and the records ahead will give.
+part proofs/matcher
+
 import ./attempts { Attempt, AttemptId, Attempts, Match }
 import ./clock { Instant }
+import ./meaning { Context, Mention, Outline }
 import ./plan { Query }
 import ./records { Record }
 
-pub type Matcher { attempts: Attempts, found: List<Match> = [] }
+pub type Matcher { pub readonly attempts: Attempts, pub readonly found: List<Match> = [] }
+  claim meaning.can_start(@attempts.query)
+  claim every method { @attempts.query == old @attempts.query }
 
-pub fn Matcher.new(take query: Query) -> Matcher { Matcher { attempts: Attempts.new(query) } }
+// Any way that the log might go on, and any match whose copies are to be counted.
+pub spec data Future { ahead: [Frozen<Record>], sought: Outline }
+
+pub spec fn Future.after(self, log: [Frozen<Record>]) -> Future {
+  Future { ..self, ahead: log + @ahead }
+}
+
+// If there's no horizon, the input has stopped.
+pub spec fn Future.starts_from(self, horizon: Int?) -> Bool {
+  @ahead.size == 0 or (horizon is some(time) and @ahead[0].time >= time)
+}
+
+// How many copies of a match will have been found, once the records ahead have been taken.
+pub spec fn Matcher.expects(self, future: Future) -> Int {
+  @worth(View { future }) + meaning.matches(@attempts.query, future.ahead).count_of(future.sought)
+}
+
+pub fn Matcher.new(take query: Query) -> Matcher {
+  proved require meaning.can_start(query)
+  claim result.attempts.query == query
+  claim every future: Future {
+    result.expects(future) == meaning.matches(query, future.ahead).count_of(future.sought)
+  }
+
+  Matcher { attempts: Attempts.new(query) }
+}
 
 // Takes all the records that have one timestamp, which is later than any before it.
-pub fn Matcher.feed(edit self, time: Instant, tied: [Frozen<Record>]) {
-  @close_windows(deadline => deadline < time)
-
+pub fn Matcher.feed(edit self, tied: [Frozen<Record>]) {
   // The order of arrival mustn't count, so a tie goes to the record that the query mentions first,
   // and then to the lesser text. A shipment in the same second as its payment thus follows it.
   var ranked = List<(Int, Str, Int)>()
@@ -23,42 +52,178 @@ pub fn Matcher.feed(edit self, time: Instant, tied: [Frozen<Record>]) {
   }
 
   ranked.sort()
-  for (_, _, at) in ranked { @offer(tied[at]) }
+  for (_, _, at) in ranked { @accept(tied[at]) }
 }
 
-// Ends each wait whose deadline is over, earliest first. That fails a step that wants an event, and
-// completes one that's only an absence.
-pub fn Matcher.close_windows(edit self, is_over: fn(Instant) -> Bool) {
-  while @attempts.first_due() is some((deadline, id)) and is_over(deadline) {
-    Attempt { so_far, step, .. } = @attempts.withdraw(id)
-    if @attempts.query.steps[step].wanted is none {
-      @proceed(Match { ..so_far, end: deadline, absent_until: deadline }, step + 1)
+pub fn Matcher.accept(edit self, record: Frozen<Record>) {
+  claim every future: Future {
+    @expects(future) == (old self).expects(future.after([record]))
+  }
+
+  @close_windows(record.time)
+  spec closed = self
+  @offer(record)
+  prove every future: Future {
+    closed.expects(future.after([record])) == (old self).expects(future.after([record]))
+  }
+}
+
+// Ends each wait whose deadline is before the horizon, or every one if there's none, earliest
+// first. That fails a step that wants an event, and completes one that's only an absence.
+pub fn Matcher.close_windows(edit self, horizon: Instant?) {
+  claim every future: Future {
+    if future.starts_from(horizon) { @expects(future) == (old self).expects(future) }
+  }
+
+  claim @has_closed(horizon)
+
+  while @attempts.first_due() is some((deadline, id))
+      and (horizon is none or (horizon is some(time) and deadline < time)) {
+    invariant @attempts.query == old @attempts.query
+    invariant every future: Future {
+      if future.starts_from(horizon) {
+        @worth(View { future }) == (old self).worth(View { future })
+      }
     }
+
+    @expire(id, deadline)
+  }
+}
+
+fn Matcher.expire(edit self, id: AttemptId, deadline: Instant) {
+  proved require @attempts.by_id.get(id) is some(attempt) and attempt.deadline == deadline
+  claim every future: Future {
+    if future.starts_from(deadline + 1) {
+      @worth(View { future }) == (old self).worth(View { future })
+    }
+  }
+
+  Attempt { so_far, step, .. } = @withdraw(id)
+  prove every future: Future {
+    if future.starts_from(deadline + 1) {
+      worth_of(@attempts.query, step, so_far.outline(), View { future })
+        == if @attempts.query.steps[step].wanted is none {
+          worth_of(@attempts.query, step + 1, so_far.outline().silent_until(deadline), View {
+            future,
+          })
+        } else {
+          0
+        }
+    }
+  } by {
+    unfold meaning.outcomes(@attempts.query, step, so_far.outline(), future.ahead)
+  }
+
+  if @attempts.query.steps[step].wanted is none {
+    @proceed(Match { ..so_far, end: deadline, absent_until: deadline }, step + 1)
   }
 }
 
 // Returns the matches that were found since the last call.
-pub fn Matcher.collect(edit self) -> List<Match> { replace(edit @found, []) }
+pub fn Matcher.collect(edit self) -> List<Match> {
+  claim result == old @found and @found.is_empty() and identical(@attempts, old @attempts)
+  claim every future: Future {
+    @expects(future) + copies(result, future.sought) == (old self).expects(future)
+  }
+
+  replace(edit @found, [])
+}
 
 // Going backward keeps an attempt from using one record for two steps, and lets a record that a
 // step wants end the step's absence before it can count against it.
 fn Matcher.offer(edit self, record: Frozen<Record>) {
-  for at in reverse 1..@attempts.mention_count() {
-    for id in @attempts.met_by(at, record) {
-      if @attempts.is_forbidden(at) { _ = @attempts.withdraw(id) } else { @advance(id, record) }
-    }
+  proved require @has_closed(record.time)
+  claim every future: Future {
+    @expects(future) == (old self).expects(future.after([record]))
   }
 
+  prove every future: Future {
+    @worth(View { future: future.after([record]) })
+      == @worth(offering(future, record, @attempts.mentions().size))
+  } by {
+    offer_begins(self, record, future)
+  }
+
+  proof meaning.mentions_start(@attempts.query)
+  for at in reverse 1..@attempts.mention_count() {
+    invariant @attempts.query == old @attempts.query
+    invariant every future: Future {
+      @worth(offering(future, record, at))
+        == (old self).worth(View { future: future.after([record]) })
+    }
+
+    @offer_as(at, record)
+  }
+
+  prove every future: Future {
+    @worth(offering(future, record, 1)) == @worth(View { future })
+  } by {
+    offer_ends(self, record, future)
+  }
+
+  proof meaning.first_step_is_decided_alone(@attempts.query, record)
   if @attempts.could_fit(0, record) { @proceed(Match { records: [record], end: record.time }, 1) }
+}
+
+// Offers a record to the attempts that are looking out for one of the query's patterns.
+fn Matcher.offer_as(edit self, mention: Size, record: Frozen<Record>) {
+  proved require mention < @attempts.mentions().size
+  claim every future: Future {
+    @worth(offering(future, record, mention))
+      == (old self).worth(offering(future, record, mention + 1))
+  }
+
+  ids = @attempts.met_by(mention, record)
+  prove every future: Future {
+    @worth(offering(future, record, mention + 1))
+      == @worth(offering(future, record, mention).owing(ids))
+  } by {
+    only_these_are_met(self, record, mention, ids, future)
+  }
+
+  for at, id in ids {
+    invariant @attempts.query == old @attempts.query
+    invariant every i in at..ids.size { @attempts.is_met(ids[i], mention, record) }
+    invariant every future: Future {
+      @worth(offering(future, record, mention).owing(ids[at..]))
+        == (old self).worth(offering(future, record, mention + 1))
+    }
+
+    spec before = self
+    if @attempts.is_forbidden(mention) { _ = @withdraw(id) } else { @advance(id, record) }
+    prove every future: Future {
+      @worth(offering(future, record, mention).owing(ids[at + 1..]))
+        == before.worth(offering(future, record, mention).owing(ids[at..]))
+    } by {
+      one_is_met(before, record, mention, id, ids[at + 1..], future)
+      prove [id] + ids[at + 1..] == ids[at..]
+      prove offering(future, record, mention).owing(ids[at + 1..]).suits(before)
+    }
+  }
 }
 
 // Gives an attempt the record that its step wants.
 fn Matcher.advance(edit self, id: AttemptId, record: Frozen<Record>) {
+  claim @keeps_others(old self, id)
+  claim every view: View {
+    if view.suits(old self) {
+      (old @attempts).by_id.get(id) is some(attempt)
+        and @worth(view)
+          == (old self).worth(view)
+            + worth_of_taking(@attempts.query, attempt, record, view)
+            - if @attempts.query.steps[attempt.step].takes_every {
+              0
+            } else {
+              share(old @attempts, id, view)
+            }
+    }
+  }
+
   step = @attempts.get(id).step
   var so_far = if @attempts.query.steps[step].takes_every {
     @attempts.get(id).so_far
   } else {
-    @attempts.withdraw(id).so_far
+    @withdraw(id).so_far
   }
 
   so_far.records.push(record)
@@ -70,6 +235,57 @@ fn Matcher.advance(edit self, id: AttemptId, record: Frozen<Record>) {
 // Starts a wait at `step`, or reports the match if there's no such step.
 fn Matcher.proceed(edit self, take so_far: Match, step: Size) {
   proved require step > 0
+  claim @keeps_others(old self, -1)
+  claim every view: View {
+    if view.suits(old self) {
+      @worth(view)
+        == (old self).worth(view) + worth_of(@attempts.query, step, so_far.outline(), view)
+    }
+  }
 
-  if step == @attempts.query.steps.size { @found.push(so_far) } else { @attempts.add(so_far, step) }
+  spec outline = so_far.outline()
+  if step == @attempts.query.steps.size {
+    @found.push(so_far)
+    prove every view: View {
+      worth_of(@attempts.query, step, outline, view)
+        == if outline == view.future.sought { 1 } else { 0 }
+    } by {
+      complete_is_worth_one(@attempts.query, outline, view)
+    }
+  } else {
+    @attempts.add(so_far, step)
+    prove every view: View {
+      shares(@attempts, old @attempts.next_id, view)
+        == shares(old @attempts, old @attempts.next_id, view)
+    } by {
+      shares_agree(@attempts, view, old @attempts, view, old @attempts.next_id, -1)
+    }
+  }
+}
+
+fn Matcher.withdraw(edit self, id: AttemptId) -> Attempt {
+  claim (old @attempts).by_id.get(id) == result and @keeps_others(old self, id)
+  claim every view: View {
+    @worth(view) == (old self).worth(view) - share(old @attempts, id, view)
+  }
+
+  attempt = @attempts.withdraw(id)
+  prove every view: View {
+    @worth(view) == (old self).worth(view) - share(old @attempts, id, view)
+  } by {
+    shares_agree(@attempts, view, old @attempts, view, @attempts.next_id, id)
+  }
+
+  attempt
+}
+
+// No wait is left whose deadline is before the horizon, or at all if there's no horizon.
+pub spec fn Matcher.has_closed(self, horizon: Int?) -> Bool {
+  every _, attempt in @attempts.by_id {
+    if attempt.deadline is some(deadline) { horizon is some(time) and deadline >= time }
+  }
+}
+
+pub spec fn copies(matches: [Match], sought: Outline) -> Int {
+  matches.count(found => found.outline() == sought)
 }

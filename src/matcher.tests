@@ -9,8 +9,8 @@ fn matches(query: Str, script: Str) -> List<Text> {
   })
 
   var matcher = Matcher.new(compiled.queries[0])
-  for tied in log.chunks_by(record => record.time) { matcher.feed(tied[0].time, tied) }
-  matcher.close_windows(_ => true)
+  for tied in log.chunks_by(record => record.time) { matcher.feed(tied) }
+  matcher.close_windows(none)
   matcher.collect().map(found => samples.script_of(found.records)).sorted()
 }
 
@@ -48,7 +48,7 @@ test "nothing is kept of an attempt that has ended" {
   var matcher = Matcher.new(compiled.queries[0])
   for line in samples.lines_of("a1@0 a2@1 b2@2") {
     :record(record) = records.read_entry(compiled.format, line) else panic("not a record")
-    matcher.feed(record.time, [Frozen.of(record)])
+    matcher.feed([Frozen.of(record)])
   }
 
   expect matcher.attempts.by_id.is_empty() and matcher.attempts.first_due() is none

@@ -1,5 +1,7 @@
 // What a query means, as README.md describes it. This is the measure that the search is proved
 // against, so it's slow and plain. All that it shares with the search is how two numbers compare.
+part proofs/meaning
+
 import ./plan { Operand, Pattern, Query, Step, Variable }
 import ./records { Record }
 import ./syntax { Condition }
@@ -84,11 +86,6 @@ pub spec fn mentions_variable(condition: Condition<Operand>) -> Bool {
   }
 }
 
-pub proof fn context_is_ignored(condition: Condition<Operand>, context: Context, record: Record) {
-  require not mentions_variable(condition)
-  claim satisfies(condition, context, record) == satisfies(condition, Context {}, record)
-}
-
 // One of a query's patterns, and the part that it plays.
 pub spec data Mention { step: Int, is_forbidden: Bool, pattern: Pattern }
 
@@ -127,4 +124,77 @@ pub spec fn window_end(query: Query, position: Int, so_far: Outline) -> Int? {
   }
 
   own_end else query_end
+}
+
+// The matches in a log whose records are in the order that they're taken in. Each record that fits
+// the first step begins its own attempt.
+pub spec fn matches(query: Query, log: [Frozen<Record>]) -> [Outline] {
+  record = log.first() else return []
+  begun = if begins(query, record) { outcomes(query, 1, start_at(record), log[1..]) } else { [] }
+  begun + matches(query, log[1..])
+}
+
+pub spec fn begins(query: Query, record: Record) -> Bool {
+  query.steps.first() is some(step)
+    and step.wanted is some(pattern)
+    and fits(pattern, Context {}, record)
+}
+
+pub spec fn start_at(record: Frozen<Record>) -> Outline {
+  Outline { records: [record], end: record.time }
+}
+
+// The matches that come of an attempt that waits at this step, with these records still ahead.
+pub spec fn outcomes(
+  query: Query,
+  position: Int,
+  so_far: Outline,
+  ahead: [Frozen<Record>],
+) -> [Outline] {
+  opaque
+
+  decreases (max(query.steps.size - position, 0), ahead.size)
+
+  step = query.steps.get(position) else return [so_far]
+  deadline = window_end(query, position, so_far)
+  if ahead.size == 0 or (deadline is some(end) and ahead[0].time > end) {
+    // The window is over. That completes an absence, and fails a step that wants an event.
+    if step.wanted is none and deadline is some(end) {
+      return outcomes(query, position + 1, so_far.silent_until(end), ahead)
+    }
+
+    return []
+  }
+
+  record = ahead[0]
+  context = Context { variables: query.variables, records: so_far.records }
+  taken = if wants(step, context, record) {
+    outcomes(query, position + 1, so_far.taking(record, step), ahead[1..])
+  } else {
+    []
+  }
+
+  is_ended =
+    forbids(step, context, record) or (wants(step, context, record) and not step.takes_every)
+  if is_ended { taken } else { taken + outcomes(query, position, so_far, ahead[1..]) }
+}
+
+pub spec fn wants(step: Step, context: Context, record: Record) -> Bool {
+  step.wanted is some(pattern) and fits(pattern, context, record)
+}
+
+pub spec fn forbids(step: Step, context: Context, record: Record) -> Bool {
+  step.forbidden.any(pattern => fits(pattern, context, record))
+}
+
+pub spec fn Outline.silent_until(self, end: Int) -> Outline {
+  Outline { ..self, end, absent_until: end }
+}
+
+pub spec fn Outline.taking(self, record: Frozen<Record>, step: Step) -> Outline {
+  Outline {
+    records: @records + [record],
+    end: record.time,
+    absent_until: if step.forbidden.size > 0 { record.time } else { @absent_until },
+  }
 }

@@ -2,6 +2,7 @@
 import ./attempts { Match }
 import ./clock { Instant, Span, Watermark }
 import ./matcher { Matcher }
+import ./meaning
 import ./plan { Query }
 import ./records { Record }
 import ./reorder { Reorder }
@@ -33,6 +34,8 @@ fn verdict_on(found: Match, watermark: Watermark) -> Verdict {
 pub type Search { reorder: Reorder, matchers: List<Matcher> }
 
 pub fn Search.new(queries: [Query], lateness: Span) -> Search {
+  proved require every query in queries { meaning.can_start(query) }
+
   Search { reorder: Reorder.new(lateness), matchers: queries.map(query => Matcher.new(query)) }
 }
 
@@ -49,8 +52,9 @@ pub fn Search.settle(edit self) -> List<Finding> {
   claim every finding in result { is_judged_rightly(finding, (old self).watermark()) }
 
   watermark = @watermark()
+  horizon = watermark.horizon() else return []
   feed(edit @matchers, @reorder.release())
-  for edit matcher in @matchers { matcher.close_windows(end => watermark.has_passed(end)) }
+  for edit matcher in @matchers { matcher.close_windows(horizon) }
   collect(edit @matchers, watermark)
 }
 
@@ -61,7 +65,7 @@ pub fn Search.finish(take self) -> List<Finding> {
   watermark = @watermark()
   var matchers = take @matchers
   feed(edit matchers, (take @reorder).finish())
-  for edit matcher in matchers { matcher.close_windows(_ => true) }
+  for edit matcher in matchers { matcher.close_windows(none) }
   collect(edit matchers, watermark)
 }
 
@@ -69,7 +73,7 @@ fn feed(edit matchers: List<Matcher>, take in_order: List<Record>) {
   var frozen = List<Frozen<Record>>()
   for record in take in_order { frozen.push(Frozen.of(record)) }
   for tied in frozen.chunks_by(record => record.time) {
-    for edit matcher in matchers { matcher.feed(tied[0].time, tied) }
+    for edit matcher in matchers { matcher.feed(tied) }
   }
 }
 

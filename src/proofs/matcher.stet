@@ -1,0 +1,222 @@
+// Counts the matches that a matcher's attempts will give, even partway through offering a record.
+part of matcher
+
+// The attempts have yet to meet `record` as each of the first `unmet` of the query's patterns, and
+// those in `pending` as the next pattern too. The future comes after that record.
+spec data View {
+  future: Future,
+  record: Frozen<Record>? = none,
+  unmet: Int = 0,
+  pending: [AttemptId] = [],
+}
+
+spec fn offering(future: Future, record: Frozen<Record>, unmet: Int) -> View {
+  View { future, record, unmet }
+}
+
+spec fn View.owing(self, pending: [AttemptId]) -> View { View { ..self, pending } }
+
+// A new attempt isn't among those that are pending.
+spec fn View.suits(self, matcher: Matcher) -> Bool {
+  every id in @pending { id < matcher.attempts.next_id }
+}
+
+spec fn Matcher.keeps_others(self, before: Matcher, id: AttemptId) -> Bool {
+  @attempts.next_id >= before.attempts.next_id and every other, attempt in before.attempts.by_id {
+    other == id or @attempts.by_id.get(other) == attempt
+  }
+}
+
+spec fn Matcher.worth(self, view: View) -> Int {
+  copies(@found, view.future.sought) + shares(@attempts, @attempts.next_id, view)
+}
+
+spec fn shares(attempts: Attempts, below: AttemptId, view: View) -> Int {
+  if below <= 0 {
+    0
+  } else {
+    shares(attempts, below - 1, view) + share(attempts, below - 1, view)
+  }
+}
+
+spec fn share(attempts: Attempts, id: AttemptId, view: View) -> Int {
+  attempt = attempts.by_id.get(id) else return 0
+  unmet = if view.pending.has(id) { view.unmet + 1 } else { view.unmet }
+  worth_at(attempts.query, attempt.step, attempt.so_far.outline(), view.future, view.record, unmet)
+}
+
+spec fn worth_of(query: Query, step: Int, so_far: Outline, view: View) -> Int {
+  worth_at(query, step, so_far, view.future, view.record, view.unmet)
+}
+
+spec fn worth_of_taking(query: Query, attempt: Attempt, record: Frozen<Record>, view: View) -> Int {
+  step = query.steps.get(attempt.step) else return 0
+  worth_of(query, attempt.step + 1, attempt.so_far.outline().taking(record, step), view)
+}
+
+spec fn ways(query: Query, step: Int, so_far: Outline, future: Future) -> Int {
+  meaning.outcomes(query, step, so_far, future.ahead).count_of(future.sought)
+}
+
+// Whether the record fits one of the first `unmet` patterns that has this step and this part.
+spec fn meets(
+  query: Query,
+  position: Int,
+  so_far: Outline,
+  record: Record,
+  unmet: Int,
+  is_forbidden: Bool,
+) -> Bool {
+  context = Context { variables: query.variables, records: so_far.records }
+  any at, mention in meaning.mentions(query.steps) {
+    at < unmet
+      and mention.step == position
+      and mention.is_forbidden == is_forbidden
+      and meaning.fits(mention.pattern, context, record)
+  }
+}
+
+spec fn worth_at(
+  query: Query,
+  position: Int,
+  so_far: Outline,
+  future: Future,
+  offered: Frozen<Record>?,
+  unmet: Int,
+) -> Int {
+  record = offered else return ways(query, position, so_far, future)
+  step = query.steps.get(position) else return ways(query, position, so_far, future)
+  is_wanted = meets(query, position, so_far, record, unmet, false)
+  is_ended =
+    meets(query, position, so_far, record, unmet, true) or (is_wanted and not step.takes_every)
+  (if is_wanted {
+    ways(query, position + 1, so_far.taking(record, step), future)
+  } else {
+    0
+  }) + (if is_ended { 0 } else { ways(query, position, so_far, future) })
+}
+
+// Two totals differ only by the one share that differs. An `id` of -1 stands for none.
+proof fn shares_agree(
+  a: Attempts,
+  view_a: View,
+  b: Attempts,
+  view_b: View,
+  below: AttemptId,
+  id: AttemptId,
+) {
+  require every other in 0..below {
+    other == id or share(a, other, view_a) == share(b, other, view_b)
+  }
+
+  claim shares(a, below, view_a) - shares(b, below, view_b)
+    == if 0 <= id < below { share(a, id, view_a) - share(b, id, view_b) } else { 0 }
+
+  if below > 0 { shares_agree(a, view_a, b, view_b, below - 1, id) }
+}
+
+proof fn complete_is_worth_one(query: Query, so_far: Outline, view: View) {
+  claim worth_of(query, query.steps.size, so_far, view)
+    == if so_far == view.future.sought { 1 } else { 0 }
+
+  unfold meaning.outcomes(query, query.steps.size, so_far, view.future.ahead)
+}
+
+proof fn offer_begins(matcher: Matcher, record: Frozen<Record>, future: Future) {
+  require matcher.has_closed(record.time)
+
+  spec before = View { future: future.after([record]) }
+  spec begun = offering(future, record, matcher.attempts.mentions().size)
+  claim matcher.worth(before) == matcher.worth(begun)
+
+  prove every id, attempt in matcher.attempts.by_id {
+    share(matcher.attempts, id, before) == share(matcher.attempts, id, begun)
+  } by {
+    record_is_unmet(matcher.attempts.query, attempt.step, attempt.so_far.outline(), record, future)
+  }
+
+  shares_agree(matcher.attempts, before, matcher.attempts, begun, matcher.attempts.next_id, -1)
+}
+
+proof fn record_is_unmet(
+  query: Query,
+  position: Int,
+  so_far: Outline,
+  record: Frozen<Record>,
+  future: Future,
+) {
+  require 0 <= position < query.steps.size
+  require if meaning.window_end(query, position, so_far) is some(end) { record.time <= end }
+
+  spec all = meaning.mentions(query.steps).size
+  claim ways(query, position, so_far, future.after([record]))
+    == worth_at(query, position, so_far, future, record, all)
+
+  context = Context { variables: query.variables, records: so_far.records }
+  meaning.mentions_are_complete(query.steps, position, context, record)
+  prove meets(query, position, so_far, record, all, false)
+    == meaning.wants(query.steps[position], context, record)
+  prove meets(query, position, so_far, record, all, true)
+    == meaning.forbids(query.steps[position], context, record)
+  prove ([record] + future.ahead)[1..] == future.ahead
+  unfold meaning.outcomes(query, position, so_far, [record] + future.ahead)
+}
+
+proof fn offer_ends(matcher: Matcher, record: Frozen<Record>, future: Future) {
+  claim matcher.worth(offering(future, record, 1)) == matcher.worth(View { future })
+
+  meaning.mentions_start(matcher.attempts.query)
+  shares_agree(
+    matcher.attempts,
+    offering(future, record, 1),
+    matcher.attempts,
+    View { future },
+    matcher.attempts.next_id,
+    -1,
+  )
+}
+
+proof fn only_these_are_met(
+  matcher: Matcher,
+  record: Frozen<Record>,
+  mention: Size,
+  ids: [AttemptId],
+  future: Future,
+) {
+  require mention < matcher.attempts.mentions().size
+  require every id: AttemptId { ids.has(id) == matcher.attempts.is_met(id, mention, record) }
+
+  spec before = offering(future, record, mention + 1)
+  spec sorted = offering(future, record, mention).owing(ids)
+  claim matcher.worth(before) == matcher.worth(sorted)
+
+  shares_agree(matcher.attempts, before, matcher.attempts, sorted, matcher.attempts.next_id, -1)
+}
+
+// What an attempt gains and loses as it meets the record.
+proof fn one_is_met(
+  matcher: Matcher,
+  record: Frozen<Record>,
+  mention: Size,
+  id: AttemptId,
+  others: [AttemptId],
+  future: Future,
+) {
+  require mention < matcher.attempts.mentions().size
+  require matcher.attempts.is_met(id, mention, record), not others.has(id)
+
+  spec query = matcher.attempts.query
+  spec before = offering(future, record, mention).owing([id] + others)
+  spec met = offering(future, record, mention).owing(others)
+  claim matcher.attempts.by_id.get(id) is some(attempt)
+    and matcher.worth(before) - matcher.worth(met)
+      == if matcher.attempts.mentions()[mention].is_forbidden {
+        -share(matcher.attempts, id, met)
+      } else {
+        worth_of_taking(query, attempt, record, met)
+          - if query.steps[attempt.step].takes_every { 0 } else { share(matcher.attempts, id, met) }
+      }
+
+  meaning.mentions_are_ordered(query.steps)
+  shares_agree(matcher.attempts, before, matcher.attempts, met, matcher.attempts.next_id, id)
+}

@@ -1,0 +1,117 @@
+// Facts about the definitions in meaning.stet, for the proofs that use them.
+part of meaning
+
+pub proof fn context_is_ignored(condition: Condition<Operand>, context: Context, record: Record) {
+  require not mentions_variable(condition)
+  claim satisfies(condition, context, record) == satisfies(condition, Context {}, record)
+}
+
+// A step's patterns come together, and the one that it wants is the last of them.
+pub proof fn mentions_are_ordered(steps: [Step]) {
+  spec all = mentions(steps)
+  claim every mention in all { 0 <= mention.step < steps.size }
+  claim every j in 0..all.size {
+    every i in 0..j {
+      all[i].step < all[j].step or (all[i].step == all[j].step and all[i].is_forbidden)
+    }
+  }
+
+  if steps.size > 0 { mentions_are_ordered(steps[..steps.size - 1]) }
+}
+
+pub spec fn has_fitting(
+  all: [Mention],
+  position: Int,
+  is_forbidden: Bool,
+  context: Context,
+  record: Record,
+) -> Bool {
+  any mention in all {
+    mention.step == position
+      and mention.is_forbidden == is_forbidden
+      and fits(mention.pattern, context, record)
+  }
+}
+
+pub proof fn mentions_are_complete(steps: [Step], position: Int, context: Context, record: Record) {
+  require 0 <= position < steps.size
+  claim has_fitting(mentions(steps), position, false, context, record)
+    == wants(steps[position], context, record)
+  claim has_fitting(mentions(steps), position, true, context, record)
+    == forbids(steps[position], context, record)
+
+  earlier = steps[..steps.size - 1]
+  if position < earlier.size {
+    mentions_are_complete(earlier, position, context, record)
+  } else {
+    mentions_are_ordered(earlier)
+  }
+}
+
+// The first pattern is the one that begins an attempt, and it has no variables.
+pub spec fn can_start(query: Query) -> Bool {
+  query.is_well_formed()
+    and query.steps[0].wanted is some(pattern)
+    and every condition in pattern.conditions { not mentions_variable(condition) }
+}
+
+pub proof fn mentions_start(query: Query) {
+  require can_start(query)
+  claim mentions(query.steps).first() is some(first)
+    and first.step == 0
+    and query.steps[0].wanted == first.pattern
+
+  prove every count in 1..=query.steps.size {
+    mentions(query.steps[..count]).first() is some(first)
+      and first.step == 0
+      and query.steps[0].wanted == first.pattern
+  }
+}
+
+pub proof fn first_step_is_decided_alone(query: Query, record: Record) {
+  require can_start(query)
+  claim query.steps[0].wanted is some(pattern)
+    and could_fit(pattern, record) == begins(query, record)
+
+  if query.steps[0].wanted is some(pattern) {
+    prove every condition in pattern.conditions {
+      could_satisfy(condition, record) == satisfies(condition, Context {}, record)
+    } by {
+      nothing_to_ignore(condition, record)
+    }
+  }
+}
+
+proof fn nothing_to_ignore(condition: Condition<Operand>, record: Record) {
+  require not mentions_variable(condition)
+  claim could_satisfy(condition, record) == satisfies(condition, Context {}, record)
+}
+
+// No variable is bound before the first step, so an accepted query's first step uses none.
+pub proof fn accepted_can_start(query: Query, events: [plan.Event]) {
+  require query.is_well_formed(), query.is_sound(events)
+  claim can_start(query)
+
+  if query.steps[0].wanted is some(pattern) {
+    prove pattern.is_sound(events, query.variables, 0)
+    prove every condition in pattern.conditions { not mentions_variable(condition) } by {
+      nothing_is_bound(condition, events[pattern.event].fields, query.variables)
+    }
+  }
+}
+
+proof fn nothing_is_bound(
+  condition: Condition<Operand>,
+  fields: [plan.Field],
+  variables: [Variable],
+) {
+  require plan.is_sound(condition, fields, variables, 0)
+  claim not mentions_variable(condition)
+
+  if condition is :negation(inner) { nothing_is_bound(inner, fields, variables) }
+  if condition is :all_of(parts) | :any_of(parts) {
+    prove every part in parts { not mentions_variable(part) } by {
+      nothing_is_bound(part, fields, variables)
+    }
+  }
+}
