@@ -173,8 +173,9 @@ pub fn Attempts.could_fit(self, mention: Size, record: Record) -> Bool {
   @watches[mention].filter.fits_alone(record)
 }
 
-pub fn Attempts.first_that_could_fit(self, record: Record) -> Size? {
-  claim result == @mentions().find_where(mention => meaning.could_fit(mention.pattern, record))
+// Returns the first of the query's patterns that the record could fit.
+pub fn Attempts.rank(self, record: Record) -> Size? {
+  claim result == meaning.rank(@query, record)
 
   @watches.find_where(watch => watch.filter.fits_alone(record))
 }

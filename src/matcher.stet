@@ -42,19 +42,7 @@ pub fn Matcher.new(take query: Query) -> Matcher {
   Matcher { attempts: Attempts.new(query) }
 }
 
-// Takes all the records that have one timestamp, which is later than any before it.
-pub fn Matcher.feed(edit self, tied: [Frozen<Record>]) {
-  // The order of arrival mustn't count, so a tie goes to the record that the query mentions first,
-  // and then to the lesser text. A shipment in the same second as its payment thus follows it.
-  var ranked = List<(Int, Str, Int)>()
-  for at, record in tied {
-    if @attempts.first_that_could_fit(record) is some(rank) { ranked.push((rank, record.line, at)) }
-  }
-
-  ranked.sort()
-  for (_, _, at) in ranked { @accept(tied[at]) }
-}
-
+// Takes the next record.
 pub fn Matcher.accept(edit self, record: Frozen<Record>) {
   claim every future: Future {
     @expects(future) == (old self).expects(future.after([record]))

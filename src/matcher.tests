@@ -1,4 +1,5 @@
 import ./samples
+import ./tracker { Tracker }
 
 // Runs a query over records that are in time order, and then lets every window close.
 fn matches(query: Str, script: Str) -> List<Text> {
@@ -8,10 +9,10 @@ fn matches(query: Str, script: Str) -> List<Text> {
     Frozen.of(record)
   })
 
-  var matcher = Matcher.new(compiled.queries[0])
-  for tied in log.chunks_by(record => record.time) { matcher.feed(tied) }
-  matcher.close_windows(none)
-  matcher.collect().map(found => samples.script_of(found.records)).sorted()
+  Tracker.new(compiled.queries[0])
+    .finish(log)
+    .map(found => samples.script_of(found.records))
+    .sorted()
 }
 
 test "steps come in order, and join on their variables" {
@@ -48,7 +49,7 @@ test "nothing is kept of an attempt that has ended" {
   var matcher = Matcher.new(compiled.queries[0])
   for line in samples.lines_of("a1@0 a2@1 b2@2") {
     :record(record) = records.read_entry(compiled.format, line) else panic("not a record")
-    matcher.feed([Frozen.of(record)])
+    matcher.accept(Frozen.of(record))
   }
 
   expect matcher.attempts.by_id.is_empty() and matcher.attempts.first_due() is none

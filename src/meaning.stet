@@ -198,3 +198,33 @@ pub spec fn Outline.taking(self, record: Frozen<Record>, step: Step) -> Outline 
     absent_until: if step.forbidden.size > 0 { record.time } else { @absent_until },
   }
 }
+
+// Records are taken by time. The order of arrival mustn't count, so a tie goes to the record that
+// the query mentions first, and then to the lesser text.
+pub spec fn is_taken_before(query: Query, a: Record, b: Record) -> Bool {
+  if a.time != b.time { return a.time < b.time }
+  (rank_a, rank_b) = (rank(query, a) else -1, rank(query, b) else -1)
+  if rank_a != rank_b { rank_a < rank_b } else { a.line < b.line }
+}
+
+// This is none for a record that can play no part in a match.
+pub spec fn rank(query: Query, record: Record) -> Int? {
+  opaque
+  mentions(query.steps).find_where(mention => could_fit(mention.pattern, record))
+}
+
+// `log` has each of the records that can play a part, in the order that they're taken in.
+pub spec fn is_log_of(query: Query, log: [Frozen<Record>], records: [Frozen<Record>]) -> Bool {
+  is_permutation(log, records.filter(record => rank(query, record) is not none))
+    and log.sorted((a, b) => is_taken_before(query, a, b))
+}
+
+pub spec data Log { records: [Frozen<Record>] }
+
+// `found` has each of the query's matches among these records once, and nothing else.
+pub spec fn are_the_matches(found: [Outline], query: Query, records: [Frozen<Record>]) -> Bool {
+  opaque
+  any log: Log {
+    is_log_of(query, log.records, records) and is_permutation(found, matches(query, log.records))
+  }
+}

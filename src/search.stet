@@ -1,11 +1,11 @@
 // Runs all of a plan's queries over records as they arrive, and decides which matches are certain.
 import ./attempts { Match }
 import ./clock { Instant, Span, Watermark }
-import ./matcher { Matcher }
 import ./meaning
 import ./plan { Query }
 import ./records { Record }
 import ./reorder { Reorder }
+import ./tracker { Tracker }
 
 // An undecided match would be confirmed by a timestamp after the one that it holds.
 pub type Verdict = confirmed | undecided(Instant)
@@ -31,12 +31,12 @@ fn verdict_on(found: Match, watermark: Watermark) -> Verdict {
   :confirmed
 }
 
-pub type Search { reorder: Reorder, matchers: List<Matcher> }
+pub type Search { reorder: Reorder, trackers: List<Tracker> }
 
 pub fn Search.new(queries: [Query], lateness: Span) -> Search {
   proved require every query in queries { meaning.can_start(query) }
 
-  Search { reorder: Reorder.new(lateness), matchers: queries.map(query => Matcher.new(query)) }
+  Search { reorder: Reorder.new(lateness), trackers: queries.map(query => Tracker.new(query)) }
 }
 
 pub fn Search.watermark(self) -> Watermark { @reorder.watermark }
@@ -53,9 +53,13 @@ pub fn Search.settle(edit self) -> List<Finding> {
 
   watermark = @watermark()
   horizon = watermark.horizon() else return []
-  feed(edit @matchers, @reorder.release())
-  for edit matcher in @matchers { matcher.close_windows(horizon) }
-  collect(edit @matchers, watermark)
+  batch = frozen(@reorder.release())
+  var findings = List<Finding>()
+  for query in 0..@trackers.size {
+    judge(edit findings, query, @trackers[query].advance(batch, horizon), watermark)
+  }
+
+  in_order(findings)
 }
 
 // Returns the remaining matches when the input stops. Only these can be undecided.
@@ -63,32 +67,33 @@ pub fn Search.finish(take self) -> List<Finding> {
   claim every finding in result { is_judged_rightly(finding, (old self).watermark()) }
 
   watermark = @watermark()
-  var matchers = take @matchers
-  feed(edit matchers, (take @reorder).finish())
-  for edit matcher in matchers { matcher.close_windows(none) }
-  collect(edit matchers, watermark)
+  trackers = take @trackers
+  batch = frozen((take @reorder).finish())
+  var findings = List<Finding>()
+  for query, each in take trackers { judge(edit findings, query, each.finish(batch), watermark) }
+  in_order(findings)
 }
 
-fn feed(edit matchers: List<Matcher>, take in_order: List<Record>) {
-  var frozen = List<Frozen<Record>>()
-  for record in take in_order { frozen.push(Frozen.of(record)) }
-  for tied in frozen.chunks_by(record => record.time) {
-    for edit matcher in matchers { matcher.feed(tied) }
+fn frozen(take records: List<Record>) -> List<Frozen<Record>> {
+  var shared = List<Frozen<Record>>()
+  for record in take records { shared.push(Frozen.of(record)) }
+  shared
+}
+
+fn judge(
+  edit findings: List<Finding>,
+  query: Size,
+  take matches: List<Match>,
+  watermark: Watermark,
+) {
+  for found in take matches {
+    verdict = verdict_on(found, watermark)
+    findings.push(Finding { query, found, verdict })
   }
 }
 
 // Sorting makes the output the same however the arrivals split it among calls.
-fn collect(edit matchers: List<Matcher>, watermark: Watermark) -> List<Finding> {
-  claim every finding in result { is_judged_rightly(finding, watermark) }
-
-  var findings = List<Finding>()
-  for query in 0..matchers.size {
-    for found in take matchers[query].collect() {
-      verdict = verdict_on(found, watermark)
-      findings.push(Finding { query, found, verdict })
-    }
-  }
-
+fn in_order(take findings: List<Finding>) -> List<Finding> {
   findings.sort_with(is_reported_before)
   findings
 }

@@ -220,3 +220,21 @@ proof fn one_is_met(
   meaning.mentions_are_ordered(query.steps)
   shares_agree(matcher.attempts, before, matcher.attempts, met, matcher.attempts.next_id, id)
 }
+
+// Once every window has closed, an attempt that's left is waiting for an event that won't come.
+pub proof fn expects_no_more(matcher: Matcher, sought: Outline) {
+  require matcher.has_closed(none)
+
+  spec future = Future { ahead: [], sought }
+  claim matcher.expects(future) == copies(matcher.found, sought)
+
+  prove every id, attempt in matcher.attempts.by_id {
+    share(matcher.attempts, id, View { future }) == 0
+  } by {
+    unfold meaning.outcomes(matcher.attempts.query, attempt.step, attempt.so_far.outline(), [])
+  }
+
+  prove every below in 0..=matcher.attempts.next_id {
+    shares(matcher.attempts, below, View { future }) == 0
+  }
+}

@@ -115,3 +115,34 @@ proof fn nothing_is_bound(
     }
   }
 }
+
+pub proof fn logs_join(
+  query: Query,
+  first_log: [Frozen<Record>],
+  first: [Frozen<Record>],
+  later_log: [Frozen<Record>],
+  later: [Frozen<Record>],
+) {
+  require is_log_of(query, first_log, first), is_log_of(query, later_log, later)
+  require every a in first {
+    every b in later { a.time < b.time }
+  }
+
+  claim is_log_of(query, first_log + later_log, first + later)
+
+  prove every a in first_log { first.has(a) }
+  prove every b in later_log { later.has(b) }
+}
+
+pub proof fn counts_agree(found: [Outline], query: Query, records: [Frozen<Record>], log: Log) {
+  require is_log_of(query, log.records, records)
+  require every sought: Outline {
+    found.count_of(sought) == matches(query, log.records).count_of(sought)
+  }
+
+  claim are_the_matches(found, query, records)
+
+  prove is_permutation(found, matches(query, log.records))
+
+  unfold are_the_matches(found, query, records)
+}
