@@ -5,7 +5,7 @@ import ./records { Record }
 pub type Reorder {
   pub readonly watermark: Watermark,
   held: Heap<Record>,
-  released: ProofOnly<List<Record>> = proof_only([]),
+  pub readonly released: ProofOnly<List<Record>> = proof_only([]),
 }
   claim is_heap(@held.items(), is_earlier)
   claim every gone in @released {
@@ -28,7 +28,9 @@ pub type Reorder {
 pub spec fn Reorder.records(self) -> [Record] { @held.items() }
 
 pub fn Reorder.new(lateness: Span) -> Reorder {
-  claim result.records().size == 0 and result.watermark == Watermark.new(lateness)
+  claim result.records().size == 0
+    and result.released.size == 0
+    and result.watermark == Watermark.new(lateness)
 
   Reorder { watermark: Watermark.new(lateness), held: Heap() }
 }
@@ -41,7 +43,7 @@ spec fn is_in_time_order(records: [Record]) -> Bool {
 
 // Notes the timestamp of a line that has no record to hold.
 pub fn Reorder.see(edit self, time: Instant) {
-  claim @records() == (old self).records()
+  claim @records() == (old self).records() and @released == old @released
   claim @watermark.newest == max(old @watermark.newest else time, time)
 
   @watermark.see(time)
@@ -57,6 +59,7 @@ pub fn Reorder.add(edit self, take record: Record) -> Bool {
     if result { (old self).records() + [old record] } else { (old self).records() },
   )
   claim @watermark.newest == max(old @watermark.newest else record.time, record.time)
+  claim @released == old @released
 
   if @watermark.has_passed(record.time) { return false }
   @watermark.see(record.time)

@@ -146,3 +146,19 @@ pub proof fn counts_agree(found: [Outline], query: Query, records: [Frozen<Recor
 
   unfold are_the_matches(found, query, records)
 }
+
+pub proof fn order_is_ignored(
+  found: [Outline],
+  same_found: [Outline],
+  query: Query,
+  records: [Frozen<Record>],
+  same_records: [Frozen<Record>],
+) {
+  require are_the_matches(found, query, records)
+  require is_permutation(found, same_found), is_permutation(records, same_records)
+  claim are_the_matches(same_found, query, same_records)
+
+  unfold are_the_matches(found, query, records)
+  unfold are_the_matches(same_found, query, same_records)
+  permutation_filter(records, same_records, record => rank(query, record) is not none)
+}
