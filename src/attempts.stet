@@ -18,6 +18,10 @@ pub spec fn Match.outline(self) -> Outline {
   Outline { records: @records, end: @end, absent_until: @absent_until }
 }
 
+pub spec fn Match.is_decided_by(self, limit: Int) -> Bool {
+  if @absent_until is some(end) { end < limit }
+}
+
 // `so_far` has the steps before `step`. The deadline itself is still inside the step's window.
 pub data Attempt { so_far: Match, step: Size, deadline: Instant? }
 

@@ -48,6 +48,10 @@ pub fn Matcher.accept(edit self, record: Frozen<Record>) {
     @expects(future) == (old self).expects(future.after([record]))
   }
 
+  claim every limit: Instant {
+    if (old self).is_decided_by(limit) and record.time < limit { @is_decided_by(limit) }
+  }
+
   @close_windows(record.time)
   spec closed = self
   @offer(record)
@@ -63,6 +67,12 @@ pub fn Matcher.close_windows(edit self, horizon: Instant?) {
     if future.starts_from(horizon) { @expects(future) == (old self).expects(future) }
   }
 
+  claim every limit: Instant {
+    if (old self).is_decided_by(limit) and horizon is some(time) and time <= limit {
+      @is_decided_by(limit)
+    }
+  }
+
   claim @has_closed(horizon)
 
   while @attempts.first_due() is some((deadline, id))
@@ -71,6 +81,12 @@ pub fn Matcher.close_windows(edit self, horizon: Instant?) {
     invariant every future: Future {
       if future.starts_from(horizon) {
         @worth(View { future }) == (old self).worth(View { future })
+      }
+    }
+
+    invariant every limit: Instant {
+      if (old self).is_decided_by(limit) and horizon is some(time) and time <= limit {
+        @is_decided_by(limit)
       }
     }
 
@@ -84,6 +100,10 @@ fn Matcher.expire(edit self, id: AttemptId, deadline: Instant) {
     if future.starts_from(deadline + 1) {
       @worth(View { future }) == (old self).worth(View { future })
     }
+  }
+
+  claim every limit: Instant {
+    if (old self).is_decided_by(limit) and deadline < limit { @is_decided_by(limit) }
   }
 
   Attempt { so_far, step, .. } = @withdraw(id)
@@ -125,6 +145,10 @@ fn Matcher.offer(edit self, record: Frozen<Record>) {
     @expects(future) == (old self).expects(future.after([record]))
   }
 
+  claim every limit: Instant {
+    if (old self).is_decided_by(limit) and record.time < limit { @is_decided_by(limit) }
+  }
+
   prove every future: Future {
     @worth(View { future: future.after([record]) })
       == @worth(offering(future, record, @attempts.mentions().size))
@@ -138,6 +162,10 @@ fn Matcher.offer(edit self, record: Frozen<Record>) {
     invariant every future: Future {
       @worth(offering(future, record, at))
         == (old self).worth(View { future: future.after([record]) })
+    }
+
+    invariant every limit: Instant {
+      if (old self).is_decided_by(limit) and record.time < limit { @is_decided_by(limit) }
     }
 
     @offer_as(at, record)
@@ -161,6 +189,10 @@ fn Matcher.offer_as(edit self, mention: Size, record: Frozen<Record>) {
       == (old self).worth(offering(future, record, mention + 1))
   }
 
+  claim every limit: Instant {
+    if (old self).is_decided_by(limit) and record.time < limit { @is_decided_by(limit) }
+  }
+
   ids = @attempts.met_by(mention, record)
   prove every future: Future {
     @worth(offering(future, record, mention + 1))
@@ -175,6 +207,10 @@ fn Matcher.offer_as(edit self, mention: Size, record: Frozen<Record>) {
     invariant every future: Future {
       @worth(offering(future, record, mention).owing(ids[at..]))
         == (old self).worth(offering(future, record, mention + 1))
+    }
+
+    invariant every limit: Instant {
+      if (old self).is_decided_by(limit) and record.time < limit { @is_decided_by(limit) }
     }
 
     spec before = self
@@ -207,6 +243,10 @@ fn Matcher.advance(edit self, id: AttemptId, record: Frozen<Record>) {
     }
   }
 
+  claim every limit: Instant {
+    if (old self).is_decided_by(limit) and record.time < limit { @is_decided_by(limit) }
+  }
+
   step = @attempts.get(id).step
   var so_far = if @attempts.query.steps[step].takes_every {
     @attempts.get(id).so_far
@@ -229,6 +269,10 @@ fn Matcher.proceed(edit self, take so_far: Match, step: Size) {
       @worth(view)
         == (old self).worth(view) + worth_of(@attempts.query, step, so_far.outline(), view)
     }
+  }
+
+  claim every limit: Instant {
+    if (old self).is_decided_by(limit) and so_far.is_decided_by(limit) { @is_decided_by(limit) }
   }
 
   spec outline = so_far.outline()
@@ -257,6 +301,10 @@ fn Matcher.withdraw(edit self, id: AttemptId) -> Attempt {
     @worth(view) == (old self).worth(view) - share(old @attempts, id, view)
   }
 
+  claim every limit: Instant {
+    if (old self).is_decided_by(limit) { @is_decided_by(limit) }
+  }
+
   attempt = @attempts.withdraw(id)
   prove every view: View {
     @worth(view) == (old self).worth(view) - share(old @attempts, id, view)
@@ -272,6 +320,12 @@ pub spec fn Matcher.has_closed(self, horizon: Int?) -> Bool {
   every _, attempt in @attempts.by_id {
     if attempt.deadline is some(deadline) { horizon is some(time) and deadline >= time }
   }
+}
+
+// Each absence that it has accepted ended before the limit.
+pub spec fn Matcher.is_decided_by(self, limit: Int) -> Bool {
+  @found.all(found => found.is_decided_by(limit))
+    and every _, attempt in @attempts.by_id { attempt.so_far.is_decided_by(limit) }
 }
 
 pub spec fn copies(matches: [Match], sought: Outline) -> Int {

@@ -116,6 +116,7 @@ pub fn Search.add(edit self, take record: Record) -> Bool {
 // Returns the matches that no record still to come can change, and that weren't returned before.
 pub fn Search.settle(edit self) -> List<Finding> {
   claim every finding in result { is_judged_rightly(finding, (old self).watermark()) }
+  claim every finding in result { finding.verdict is :confirmed }
   claim @reported == old @reported + result
   claim @accepted == old @accepted and @watermark() == (old self).watermark()
 
@@ -196,6 +197,7 @@ fn advance_all(
   }
 
   proved require every record in batch { record.time < horizon }
+  proved require watermark.newest == horizon + watermark.lateness
   claim trackers.size == old trackers.size
   claim every query, each in trackers {
     each.query() == (old trackers)[query].query()
@@ -204,7 +206,9 @@ fn advance_all(
       and is_permutation(each.returned, (old trackers)[query].returned + matches_for(result, query))
   }
 
-  claim every finding in result { is_judged_rightly(finding, watermark) }
+  claim every finding in result {
+    is_judged_rightly(finding, watermark) and finding.verdict is :confirmed
+  }
 
   var findings = List<Finding>()
   for query in 0..trackers.size {
@@ -221,7 +225,9 @@ fn advance_all(
     }
 
     invariant every finding in findings {
-      finding.query < query and is_judged_rightly(finding, watermark)
+      finding.query < query
+        and is_judged_rightly(finding, watermark)
+        and finding.verdict is :confirmed
     }
 
     judge(edit findings, query, trackers[query].advance(batch, horizon), watermark)
@@ -318,7 +324,9 @@ fn judge(
 
   claim every finding in findings {
     (old findings).has(finding)
-      or (finding.query == query and is_judged_rightly(finding, watermark))
+      or (finding.query == query
+        and matches.has(finding.found)
+        and is_judged_rightly(finding, watermark))
   }
 
   for found in take matches {

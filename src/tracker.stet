@@ -16,6 +16,9 @@ pub type Tracker {
 }
   claim meaning.is_log_of(@matcher.attempts.query, @log, @given)
   claim every record in @given { @horizon is some(time) and record.time < time }
+  claim every limit: Instant {
+    if (@horizon else limit) <= limit { @matcher.is_decided_by(limit) }
+  }
 
   // However the logs go on, the matches will be those that it has returned and those that it
   // expects.
@@ -51,6 +54,7 @@ pub fn Tracker.advance(edit self, batch: [Frozen<Record>], horizon: Instant) -> 
   proved require if @horizon is some(earlier) { earlier <= horizon }
   claim @query() == (old self).query() and @horizon == horizon
   claim @given == old @given + batch and @returned == old @returned + outlines(result)
+  claim every found in result { found.is_decided_by(horizon) }
 
   log = feed(edit @matcher, batch)
   spec fed = @matcher
@@ -123,12 +127,25 @@ fn feed(edit matcher: Matcher, batch: [Frozen<Record>]) -> ProofOnly<List<Frozen
     matcher.expects(future) == (old matcher).expects(future.after(result))
   }
 
+  claim every limit: Instant {
+    if (old matcher).is_decided_by(limit) and batch.all(record => record.time < limit) {
+      matcher.is_decided_by(limit)
+    }
+  }
+
   ranked = in_order(matcher.attempts, batch)
   spec log = records_of(ranked)
+  prove every record in log { batch.has(record) }
   for at, each in ranked {
     invariant matcher.attempts.query == old matcher.attempts.query
     invariant every future: Future {
       matcher.expects(future) == (old matcher).expects(future.after(log[..at]))
+    }
+
+    invariant every limit: Instant {
+      if (old matcher).is_decided_by(limit) and batch.all(record => record.time < limit) {
+        matcher.is_decided_by(limit)
+      }
     }
 
     spec before = matcher
