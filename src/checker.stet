@@ -88,6 +88,10 @@ fn check_query(query: syntax.Query, events: [Event]) -> plan.Query {
   for position, step in query.steps {
     invariant plan.record_events(steps) == named_events(query.steps[..position], events)
     invariant steps.size == position
+    invariant if position > 0 {
+      (steps[position - 1].wanted is none) == (query.steps[position - 1].wanted is none)
+    }
+
     invariant if query.has_no_gaps() and position > 0 { plan.is_well_formed(steps, query.window) }
 
     if misplaced_step(query, position) is some(message) {

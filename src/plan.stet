@@ -25,15 +25,18 @@ pub type Operand = field(Size) | variable(Size) | literal(Value)
 
 pub fn path_text(path: [Text]) -> Text { path.join(".") }
 
-// A query starts with an event, and each absence that stands by itself comes to an end.
+// A query starts with an event, and each absence that stands by itself comes to an end. It can
+// only borrow the query's window after an event, or that might end before the absence began.
 pub spec fn Query.is_well_formed(self) -> Bool { is_well_formed(@steps, @window) }
 
 pub spec fn is_well_formed(steps: [Step], query_window: Span?) -> Bool {
   steps.first() is some(first)
     and first.wanted is not none
     and first.forbidden.size == 0
-    and every step in steps {
-      step.wanted is not none or step.window is not none or query_window is not none
+    and every at in 1..steps.size {
+      steps[at].wanted is not none
+        or steps[at].window is not none
+        or (query_window is not none and steps[at - 1].wanted is not none)
     }
 }
 

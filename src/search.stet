@@ -6,6 +6,7 @@ import ./plan { Query }
 import ./records { Record }
 import ./reorder { Reorder }
 import ./tracker { Tracker, outlines }
+import ./truth
 
 // An undecided match would be confirmed by a timestamp after the one that it holds.
 pub type Verdict = confirmed | undecided(Instant)
@@ -44,7 +45,7 @@ pub type Search {
   pub readonly reported: ProofOnly<List<Finding>> = proof_only([]),
 }
   claim is_permutation(@accepted, shared(@reorder.released + @reorder.records()))
-  claim @trackers.size == @queries.size
+  claim @trackers.size == @queries.size and every query in @queries { meaning.can_start(query) }
   claim every query, each in @trackers {
     each.query() == @queries[query]
       and each.given == shared(@reorder.released)
@@ -152,6 +153,13 @@ pub fn Search.finish(take self) -> List<Finding> {
   // every match whose absence is still open.
   claim every at, query in @queries {
     meaning.are_the_matches(matches_for(@reported + result, at), query, @accepted)
+  }
+
+  // None says that an event didn't come when it did, or is judged by too early an end.
+  claim every at, query in @queries {
+    every found in matches_for(@reported + result, at) { truth.is_true(found, query, @accepted) }
+  } by {
+    truth.matches_are_true(matches_for(@reported + result, at), query, @accepted)
   }
 
   claim every finding in result { is_judged_rightly(finding, (old self).watermark()) }

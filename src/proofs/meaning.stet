@@ -162,3 +162,31 @@ pub proof fn order_is_ignored(
   unfold are_the_matches(same_found, query, same_records)
   permutation_filter(records, same_records, record => rank(query, record) is not none)
 }
+
+// A record that a step forbids is never left out of the log.
+pub proof fn forbidden_has_rank(query: Query, position: Int, context: Context, record: Record) {
+  require 0 <= position < query.steps.size
+  claim if forbids(query.steps[position], context, record) { rank(query, record) is not none }
+
+  mentions_are_complete(query.steps, position, context, record)
+  prove every condition: Condition<Operand> {
+    if satisfies(condition, context, record) { could_satisfy(condition, record) }
+  } by {
+    satisfied_could_be(condition, context, record)
+  }
+
+  unfold rank(query, record)
+}
+
+proof fn satisfied_could_be(condition: Condition<Operand>, context: Context, record: Record) {
+  require satisfies(condition, context, record)
+  claim could_satisfy(condition, record)
+
+  if condition is :all_of(parts) {
+    prove every part in parts { could_satisfy(part, record) } by {
+      satisfied_could_be(part, context, record)
+    }
+  } else if not mentions_variable(condition) {
+    context_is_ignored(condition, context, record)
+  }
+}
