@@ -228,3 +228,52 @@ pub spec fn are_the_matches(found: [Outline], query: Query, records: [Frozen<Rec
     is_log_of(query, log.records, records) and is_permutation(found, matches(query, log.records))
   }
 }
+
+// Two records that were read from the same text are the same, as `records.line_decides_record`
+// shows.
+pub spec fn are_told_by_lines(records: [Frozen<Record>]) -> Bool {
+  every a in records {
+    every b in records {
+      if a.line == b.line { a == b }
+    }
+  }
+}
+
+// However the records arrived, there's only one order that they can be taken in, even if they tie.
+pub proof fn there_is_one_log(
+  query: Query,
+  a: [Frozen<Record>],
+  b: [Frozen<Record>],
+  records: [Frozen<Record>],
+) {
+  require is_log_of(query, a, records), is_log_of(query, b, records), are_told_by_lines(records)
+  claim a == b
+
+  prove every record in b { records.has(record) }
+
+  permutation_sorted(a, b, (left, right) => is_taken_before(query, left, right))
+}
+
+pub proof fn there_is_one_answer(
+  query: Query,
+  a: [Outline],
+  b: [Outline],
+  records: [Frozen<Record>],
+) {
+  require are_the_matches(a, query, records),
+    are_the_matches(b, query, records),
+    are_told_by_lines(records)
+  claim is_permutation(a, b)
+
+  unfold are_the_matches(a, query, records)
+  unfold are_the_matches(b, query, records)
+  prove every first: Log {
+    every second: Log {
+      if is_log_of(query, first.records, records) and is_log_of(query, second.records, records) {
+        first.records == second.records
+      }
+    }
+  } by {
+    there_is_one_log(query, first.records, second.records, records)
+  }
+}

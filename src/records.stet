@@ -38,6 +38,15 @@ pub fn read_entry(format: LogFormat, bytes: [u8]) -> Entry {
   :record(Record { time, event, values, line })
 }
 
+// So two records that tie on their text are interchangeable.
+pub proof fn line_decides_record(format: LogFormat, left: [u8], right: [u8]) {
+  claim if read_entry(format, left) is :record(a)
+      and read_entry(format, right) is :record(b)
+      and a.line == b.line {
+    a == b
+  }
+}
+
 fn member(root: json.Node, path: [Text]) -> json.Node {
   var node = root
   for name in path { node = node.at(name) }

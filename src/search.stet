@@ -1,4 +1,6 @@
 // Runs all of a plan's queries over records as they arrive, and decides which matches are certain.
+part proofs/reordering
+
 import ./attempts { Match }
 import ./clock { Instant, Span, Watermark }
 import ./meaning { Outline }
