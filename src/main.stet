@@ -43,6 +43,9 @@ type Run {
 }
 
 fn Run.read_logs(edit self) {
+  claim after Logs.next returned some(line) { Run.take_line(line: line) called }
+  claim after Search.settle returned settled { print(findings: settled) called }
+
   while @logs.next(@plan.format) is some(line) {
     @take_line(line)
     print(@search.settle(), @plan, @form, edit @tally)
@@ -50,6 +53,26 @@ fn Run.read_logs(edit self) {
 }
 
 fn Run.take_line(edit self, take line: Line) {
+  spec before = (old @search).watermark()
+  spec is_skipped = match (old line).entry {
+    :record(record) => before.newest is some(time) and time - record.time > before.lateness
+    :unreadable(_, _) => true
+    :undeclared(_) => false
+  }
+
+  // Each record is searched unless it's too late, and no line is skipped without a warning.
+  claim @search.accepted
+    == old @search.accepted
+      + if line.entry is :record(record) and not is_skipped { search.shared([record]) } else { [] }
+  claim io.print_error.calls.size == if is_skipped { 1 } else { 0 }
+  claim @tally.has_skipped() == ((old @tally).has_skipped() or is_skipped)
+  claim @search.watermark().newest
+    == if line.entry.time() is some(time) {
+      max(before.newest else time, time)
+    } else {
+      before.newest
+    }
+
   newest = @search.watermark().newest
   @tally.count_line()
   match take line.entry {
@@ -79,6 +102,8 @@ fn Run.warn_late(edit self, place: Place, time: Instant) {
 }
 
 fn print(findings: [Finding], plan: Plan, form: Form, edit tally: Tally) {
+  claim Console.print.calls.size == findings.size
+
   for finding in findings {
     query = plan.queries[finding.query]
     match form {
@@ -105,6 +130,10 @@ fn open_logs(names: [cli.FileOrDash]) -> Logs {
 
 fn search_logs(take plan: Plan, options: Options) -> u8 {
   proved require every query in plan.queries { meaning.can_start(query) }
+
+  // However the input stops, what's still open is printed.
+  claim after open_logs returned _ { Search.finish called }
+  claim after Search.finish returned remaining { print(findings: remaining) called }
 
   logs = open_logs(options.logs) catch e { return io.report(exit_refused, "evq: {e}") }
   lateness = clock.span_of(options.lateness) else panic("a Lateness isn't negative")

@@ -7,8 +7,8 @@ pub type Tally {
   lines: Int = 0,
   confirmed: Int = 0,
   undecided: Int = 0,
-  unreadable: Int = 0,
-  late: Int = 0,
+  unreadable: Size = 0,
+  late: Size = 0,
   worst_delay: Span = 0,
   events_seen: Set<Size> = Set(),
 }
