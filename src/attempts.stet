@@ -130,7 +130,6 @@ pub fn Attempts.new(take query: Query) -> Attempts {
 
   var watches = List<Watch>()
   for position, step in query.steps {
-    invariant stand_for(watches, meaning.mentions(query.steps[..position]))
     invariant every watch in watches { watch.waiting.is_empty() }
 
     watches.append(watches_for(step, position))

@@ -100,21 +100,7 @@ fn Filter.add_all(edit self, conditions: [Condition<Operand>]) {
         and conditions.all(condition => could_satisfy(condition, record)))
   }
 
-  for at, condition in conditions {
-    invariant every trial: Trial {
-      @accepts(trial.context, trial.record)
-        == ((old self).accepts(trial.context, trial.record)
-          and conditions[..at].all(each => satisfies(each, trial.context, trial.record)))
-    }
-
-    invariant every record: Record {
-      @accepts_alone(record)
-        == ((old self).accepts_alone(record)
-          and conditions[..at].all(each => could_satisfy(each, record)))
-    }
-
-    @add(condition)
-  }
+  for condition in conditions { @add(condition) }
 }
 
 fn Filter.add(edit self, condition: Condition<Operand>) {
@@ -175,12 +161,7 @@ pub fn Filter.offered_key(self, record: Record) -> List<Value>? {
   }
 
   var key = List<Value>()
-  for at, join in @joins {
-    invariant key.size == at
-      and every i in 0..at { meaning.field_of(record, @joins[i].field) == key[i] }
-
-    key.push(try record.values[join.field])
-  }
+  for join in @joins { key.push(try record.values[join.field]) }
 
   key
 }
@@ -190,12 +171,7 @@ pub fn Filter.needed_key(self, bound: Bound) -> List<Value>? {
   claim every key: List<Value> { @needs(bound.context(), key) == (result == key) }
 
   var key = List<Value>()
-  for at, join in @joins {
-    invariant key.size == at
-      and every i in 0..at { bound.context().value(@joins[i].variable) == key[i] }
-
-    key.push(try bound.value(join.variable))
-  }
+  for join in @joins { key.push(try bound.value(join.variable)) }
 
   key
 }

@@ -53,11 +53,7 @@ pub fn Matcher.accept(edit self, record: Frozen<Record>) {
   }
 
   @close_windows(record.time)
-  spec closed = self
   @offer(record)
-  prove every future: Future {
-    closed.expects(future.after([record])) == (old self).expects(future.after([record]))
-  }
 }
 
 // Ends each wait whose deadline is before the horizon, or every one if there's none, earliest
@@ -77,19 +73,6 @@ pub fn Matcher.close_windows(edit self, horizon: Instant?) {
 
   while @attempts.first_due() is some((deadline, id))
       and (horizon is none or (horizon is some(time) and deadline < time)) {
-    invariant @attempts.query == old @attempts.query
-    invariant every future: Future {
-      if future.starts_from(horizon) {
-        @worth(View { future }) == (old self).worth(View { future })
-      }
-    }
-
-    invariant every limit: Instant {
-      if (old self).is_decided_by(limit) and horizon is some(time) and time <= limit {
-        @is_decided_by(limit)
-      }
-    }
-
     @expire(id, deadline)
   }
 }
@@ -118,8 +101,6 @@ fn Matcher.expire(edit self, id: AttemptId, deadline: Instant) {
           0
         }
     }
-  } by {
-    unfold meaning.outcomes(@attempts.query, step, so_far.outline(), future.ahead)
   }
 
   if @attempts.query.steps[step].wanted is none {
@@ -197,20 +178,13 @@ fn Matcher.offer_as(edit self, mention: Size, record: Frozen<Record>) {
   prove every future: Future {
     @worth(offering(future, record, mention + 1))
       == @worth(offering(future, record, mention).owing(ids))
-  } by {
-    only_these_are_met(self, record, mention, ids, future)
   }
 
   for at, id in ids {
-    invariant @attempts.query == old @attempts.query
     invariant every i in at..ids.size { @attempts.is_met(ids[i], mention, record) }
     invariant every future: Future {
       @worth(offering(future, record, mention).owing(ids[at..]))
         == (old self).worth(offering(future, record, mention + 1))
-    }
-
-    invariant every limit: Instant {
-      if (old self).is_decided_by(limit) and record.time < limit { @is_decided_by(limit) }
     }
 
     spec before = self
@@ -275,24 +249,7 @@ fn Matcher.proceed(edit self, take so_far: Match, step: Size) {
     if (old self).is_decided_by(limit) and so_far.is_decided_by(limit) { @is_decided_by(limit) }
   }
 
-  spec outline = so_far.outline()
-  if step == @attempts.query.steps.size {
-    @found.push(so_far)
-    prove every view: View {
-      worth_of(@attempts.query, step, outline, view)
-        == if outline == view.future.sought { 1 } else { 0 }
-    } by {
-      complete_is_worth_one(@attempts.query, outline, view)
-    }
-  } else {
-    @attempts.add(so_far, step)
-    prove every view: View {
-      shares(@attempts, old @attempts.next_id, view)
-        == shares(old @attempts, old @attempts.next_id, view)
-    } by {
-      shares_agree(@attempts, view, old @attempts, view, old @attempts.next_id, -1)
-    }
-  }
+  if step == @attempts.query.steps.size { @found.push(so_far) } else { @attempts.add(so_far, step) }
 }
 
 fn Matcher.withdraw(edit self, id: AttemptId) -> Attempt {

@@ -251,6 +251,7 @@ pub proof fn there_is_one_log(
 
   prove every record in b { records.has(record) }
 
+  // Only identical records are left tied, and such a list has just one sorted order.
   permutation_sorted(a, b, (left, right) => is_taken_before(query, left, right))
 }
 
@@ -265,8 +266,6 @@ pub proof fn there_is_one_answer(
     are_told_by_lines(records)
   claim is_permutation(a, b)
 
-  unfold are_the_matches(a, query, records)
-  unfold are_the_matches(b, query, records)
   prove every first: Log {
     every second: Log {
       if is_log_of(query, first.records, records) and is_log_of(query, second.records, records) {

@@ -138,11 +138,6 @@ pub fn Search.settle(edit self) -> List<Finding> {
     is_permutation(each.returned, matches_for(@reported + findings, at))
   } by {
     reports_add_up((old @trackers)[at].returned, @reported, findings, at)
-    permutation_transitive(
-      each.returned,
-      (old @trackers)[at].returned + matches_for(findings, at),
-      matches_for(@reported + findings, at),
-    )
   }
 
   @reported = proof_only(@reported + findings)

@@ -57,9 +57,7 @@ pub fn Tracker.advance(edit self, batch: [Frozen<Record>], horizon: Instant) -> 
   claim every found in result { found.is_decided_by(horizon) }
 
   log = feed(edit @matcher, batch)
-  spec fed = @matcher
   @matcher.close_windows(horizon)
-  spec closed = @matcher
   found = @matcher.collect()
   proof meaning.logs_join(@matcher.attempts.query, @log, @given, log, batch)
   prove every record in log { batch.has(record) }
@@ -71,9 +69,6 @@ pub fn Tracker.advance(edit self, batch: [Frozen<Record>], horizon: Instant) -> 
   } by {
     prove old @horizon is none or future.after(log).starts_from(old @horizon)
     prove @log + log + future.ahead == @log + future.after(log).ahead
-    prove fed.expects(future) == (old @matcher).expects(future.after(log))
-    prove closed.expects(future) == fed.expects(future)
-    prove outlines(found).count_of(future.sought) == copies(found, future.sought)
   }
 
   @log = proof_only(@log + log)
@@ -91,7 +86,6 @@ pub fn Tracker.finish(take self, batch: [Frozen<Record>]) -> List<Match> {
   spec before = self
   var rest = @matcher
   log = feed(edit rest, batch)
-  spec fed = rest
   rest.close_windows(none)
   spec closed = rest
   found = rest.collect()
@@ -102,10 +96,7 @@ pub fn Tracker.finish(take self, batch: [Frozen<Record>]) -> List<Match> {
       == meaning.matches(before.query(), before.log + log).count_of(sought)
   } by {
     future = Future { ahead: [], sought }
-    prove future.after(log).ahead == log
     prove before.horizon is none or future.after(log).starts_from(before.horizon)
-    prove fed.expects(future) == before.matcher.expects(future.after(log))
-    prove closed.expects(future) == fed.expects(future)
     matcher.expects_no_more(closed, sought)
     prove outlines(found).count_of(sought) == copies(found, sought)
   }
@@ -135,26 +126,12 @@ fn feed(edit matcher: Matcher, batch: [Frozen<Record>]) -> ProofOnly<List<Frozen
 
   ranked = in_order(matcher.attempts, batch)
   spec log = records_of(ranked)
-  prove every record in log { batch.has(record) }
   for at, each in ranked {
-    invariant matcher.attempts.query == old matcher.attempts.query
-    invariant every future: Future {
-      matcher.expects(future) == (old matcher).expects(future.after(log[..at]))
-    }
-
-    invariant every limit: Instant {
-      if (old matcher).is_decided_by(limit) and batch.all(record => record.time < limit) {
-        matcher.is_decided_by(limit)
-      }
-    }
-
-    spec before = matcher
     matcher.accept(each.record)
     prove every future: Future {
       matcher.expects(future) == (old matcher).expects(future.after(log[..at + 1]))
     } by {
       prove future.after([each.record]).after(log[..at]) == future.after(log[..at + 1])
-      prove matcher.expects(future) == before.expects(future.after([each.record]))
     }
   }
 

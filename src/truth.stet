@@ -70,13 +70,11 @@ pub proof fn matches_are_true(all: [Outline], query: Query, records: [Frozen<Rec
   require meaning.can_start(query), meaning.are_the_matches(all, query, records)
   claim every found in all { is_true(found, query, records) }
 
-  unfold meaning.are_the_matches(all, query, records)
   prove every log: meaning.Log {
     if meaning.is_log_of(query, log.records, records) {
       every found in meaning.matches(query, log.records) { is_true(found, query, records) }
     }
   } by {
-    log_covers(query, log.records, records)
     prove every found in meaning.matches(query, log.records) { is_true(found, query, records) } by {
       match_is_true(found, query, log.records, records, 0)
     }

@@ -115,13 +115,6 @@ proof fn shares_agree(
   if below > 0 { shares_agree(a, view_a, b, view_b, below - 1, id) }
 }
 
-proof fn complete_is_worth_one(query: Query, so_far: Outline, view: View) {
-  claim worth_of(query, query.steps.size, so_far, view)
-    == if so_far == view.future.sought { 1 } else { 0 }
-
-  unfold meaning.outcomes(query, query.steps.size, so_far, view.future.ahead)
-}
-
 proof fn offer_begins(matcher: Matcher, record: Frozen<Record>, future: Future) {
   require matcher.has_closed(record.time)
 
@@ -134,8 +127,6 @@ proof fn offer_begins(matcher: Matcher, record: Frozen<Record>, future: Future) 
   } by {
     record_is_unmet(matcher.attempts.query, attempt.step, attempt.so_far.outline(), record, future)
   }
-
-  shares_agree(matcher.attempts, before, matcher.attempts, begun, matcher.attempts.next_id, -1)
 }
 
 proof fn record_is_unmet(
@@ -154,43 +145,12 @@ proof fn record_is_unmet(
 
   context = Context { variables: query.variables, records: so_far.records }
   meaning.mentions_are_complete(query.steps, position, context, record)
-  prove meets(query, position, so_far, record, all, false)
-    == meaning.wants(query.steps[position], context, record)
-  prove meets(query, position, so_far, record, all, true)
-    == meaning.forbids(query.steps[position], context, record)
-  prove ([record] + future.ahead)[1..] == future.ahead
-  unfold meaning.outcomes(query, position, so_far, [record] + future.ahead)
 }
 
 proof fn offer_ends(matcher: Matcher, record: Frozen<Record>, future: Future) {
   claim matcher.worth(offering(future, record, 1)) == matcher.worth(View { future })
 
   meaning.mentions_start(matcher.attempts.query)
-  shares_agree(
-    matcher.attempts,
-    offering(future, record, 1),
-    matcher.attempts,
-    View { future },
-    matcher.attempts.next_id,
-    -1,
-  )
-}
-
-proof fn only_these_are_met(
-  matcher: Matcher,
-  record: Frozen<Record>,
-  mention: Size,
-  ids: [AttemptId],
-  future: Future,
-) {
-  require mention < matcher.attempts.mentions().size
-  require every id: AttemptId { ids.has(id) == matcher.attempts.is_met(id, mention, record) }
-
-  spec before = offering(future, record, mention + 1)
-  spec sorted = offering(future, record, mention).owing(ids)
-  claim matcher.worth(before) == matcher.worth(sorted)
-
-  shares_agree(matcher.attempts, before, matcher.attempts, sorted, matcher.attempts.next_id, -1)
 }
 
 // What an attempt gains and loses as it meets the record.
@@ -227,14 +187,4 @@ pub proof fn expects_no_more(matcher: Matcher, sought: Outline) {
 
   spec future = Future { ahead: [], sought }
   claim matcher.expects(future) == copies(matcher.found, sought)
-
-  prove every id, attempt in matcher.attempts.by_id {
-    share(matcher.attempts, id, View { future }) == 0
-  } by {
-    unfold meaning.outcomes(matcher.attempts.query, attempt.step, attempt.so_far.outline(), [])
-  }
-
-  prove every below in 0..=matcher.attempts.next_id {
-    shares(matcher.attempts, below, View { future }) == 0
-  }
 }

@@ -41,11 +41,7 @@ pub proof fn mentions_are_complete(steps: [Step], position: Int, context: Contex
     == forbids(steps[position], context, record)
 
   earlier = steps[..steps.size - 1]
-  if position < earlier.size {
-    mentions_are_complete(earlier, position, context, record)
-  } else {
-    mentions_are_ordered(earlier)
-  }
+  if position < earlier.size { mentions_are_complete(earlier, position, context, record) }
 }
 
 // The first pattern is the one that begins an attempt, and it has no variables.
@@ -60,12 +56,6 @@ pub proof fn mentions_start(query: Query) {
   claim mentions(query.steps).first() is some(first)
     and first.step == 0
     and query.steps[0].wanted == first.pattern
-
-  prove every count in 1..=query.steps.size {
-    mentions(query.steps[..count]).first() is some(first)
-      and first.step == 0
-      and query.steps[0].wanted == first.pattern
-  }
 }
 
 pub proof fn first_step_is_decided_alone(query: Query, record: Record) {
@@ -93,7 +83,6 @@ pub proof fn accepted_can_start(query: Query, events: [plan.Event]) {
   claim can_start(query)
 
   if query.steps[0].wanted is some(pattern) {
-    prove pattern.is_sound(events, query.variables, 0)
     prove every condition in pattern.conditions { not mentions_variable(condition) } by {
       nothing_is_bound(condition, events[pattern.event].fields, query.variables)
     }
@@ -129,9 +118,6 @@ pub proof fn logs_join(
   }
 
   claim is_log_of(query, first_log + later_log, first + later)
-
-  prove every a in first_log { first.has(a) }
-  prove every b in later_log { later.has(b) }
 }
 
 pub proof fn counts_agree(found: [Outline], query: Query, records: [Frozen<Record>], log: Log) {
@@ -141,10 +127,6 @@ pub proof fn counts_agree(found: [Outline], query: Query, records: [Frozen<Recor
   }
 
   claim are_the_matches(found, query, records)
-
-  prove is_permutation(found, matches(query, log.records))
-
-  unfold are_the_matches(found, query, records)
 }
 
 pub proof fn order_is_ignored(
@@ -157,10 +139,6 @@ pub proof fn order_is_ignored(
   require are_the_matches(found, query, records)
   require is_permutation(found, same_found), is_permutation(records, same_records)
   claim are_the_matches(same_found, query, same_records)
-
-  unfold are_the_matches(found, query, records)
-  unfold are_the_matches(same_found, query, same_records)
-  permutation_filter(records, same_records, record => rank(query, record) is not none)
 }
 
 // A record that a step forbids is never left out of the log.
@@ -174,8 +152,6 @@ pub proof fn forbidden_has_rank(query: Query, position: Int, context: Context, r
   } by {
     satisfied_could_be(condition, context, record)
   }
-
-  unfold rank(query, record)
 }
 
 proof fn satisfied_could_be(condition: Condition<Operand>, context: Context, record: Record) {

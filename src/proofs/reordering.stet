@@ -28,7 +28,6 @@ pub fn reordering_changes_nothing(
   (first, first_watermark) = replay(queries, lateness, arrivals)
   (second, second_watermark) = replay(queries, lateness, reordered)
   prove first_watermark == second_watermark
-  proof permutation_map(reordered, arrivals, record => Frozen.of(record))
   prove every at in 0..queries.size {
     is_permutation(matches_for(first, at), matches_for(second, at))
   } by {

@@ -8,11 +8,6 @@ spec fn covers(query: Query, log: [Frozen<Record>], records: [Frozen<Record>]) -
     and every record in records { meaning.rank(query, record) is none or log.has(record) }
 }
 
-proof fn log_covers(query: Query, log: [Frozen<Record>], records: [Frozen<Record>]) {
-  require meaning.is_log_of(query, log, records)
-  claim covers(query, log, records)
-}
-
 proof fn match_is_true(
   found: Outline,
   query: Query,
@@ -25,13 +20,10 @@ proof fn match_is_true(
   decreases log.size - at
   claim is_true(found, query, records)
 
-  prove at < log.size and log[at..][1..] == log[at + 1..]
-
   if meaning.matches(query, log[at + 1..]).has(found) {
     match_is_true(found, query, log, records, at + 1)
   } else {
     outcome_is_true(found, query, log, records, 1, meaning.start_at(log[at]), at + 1)
-    unfold is_true(found, query, records)
   }
 }
 
@@ -82,31 +74,25 @@ proof fn outcome_is_true(
   claim goes_on_from(found, so_far)
   claim is_true_from(found, query, records, position, so_far.records.size, so_far.end)
 
-  unfold meaning.outcomes(query, position, so_far, log[at..])
-  unfold is_true_from(found, query, records, position, so_far.records.size, so_far.end)
   if position == query.steps.size { return }
 
   step = query.steps[position]
   deadline = meaning.window_end(query, position, so_far)
   context = Context { variables: query.variables, records: so_far.records }
   if at == log.size or (deadline is some(end) and log[at].time > end) {
-    prove step.wanted is none and deadline is not none
     end = deadline else so_far.end
-    prove end >= so_far.end
     outcome_is_true(found, query, log, records, position + 1, so_far.silent_until(end), at)
     nothing_was_passed(query, log, records, position, so_far, at, end)
-    prove found.records[..so_far.records.size] == so_far.records
     return
   }
 
-  prove log[at..][1..] == log[at + 1..]
   taken = so_far.taking(log[at], step)
   if meaning.wants(step, context, log[at])
       and meaning.outcomes(query, position + 1, taken, log[at + 1..]).has(found) {
     outcome_is_true(found, query, log, records, position + 1, taken, at + 1)
+
+    // An absence before an event lasts until that event.
     nothing_was_passed(query, log, records, position, so_far, at, log[at].time - 1)
-    prove found.records[..so_far.records.size] == so_far.records
-    prove found.records[so_far.records.size] == log[at]
   } else {
     outcome_is_true(found, query, log, records, position, so_far, at + 1)
   }
