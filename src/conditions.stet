@@ -51,6 +51,7 @@ pub type Filter {
   rest: List<Condition<Operand>> = [],
 }
 
+// Any record, after any earlier ones.
 pub spec data Trial { context: Context, record: Record }
 
 // The filter's three tests come to the same as the pattern's conditions.

@@ -2,7 +2,8 @@
 //
 // Each record that fits the first step begins an attempt, which then waits at each later step in
 // turn. The claims say that no method changes `expects`, which is the matches that have been found
-// and those that the attempts and the records ahead will give.
+// and those that the attempts and the records ahead will give. A second claim on each method says
+// that no absence is accepted until its end has been passed.
 part proofs/matcher
 
 import ./attempts { Attempt, AttemptId, Attempts, Match }
@@ -71,8 +72,8 @@ pub fn Matcher.close_windows(edit self, horizon: Instant?) {
 
   claim @has_closed(horizon)
 
-  while @attempts.first_due() is some((deadline, id))
-      and (horizon is none or (horizon is some(time) and deadline < time)) {
+  while @attempts.first_due() is some((deadline, id)) {
+    if horizon is some(time) and deadline >= time { break }
     @expire(id, deadline)
   }
 }

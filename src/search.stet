@@ -39,6 +39,8 @@ pub spec fn matches_for(findings: [Finding], query: Int) -> [Outline] {
   findings.filter(finding => finding.query == query).map(finding => finding.found.outline())
 }
 
+// For the proofs, it remembers the records that were in time, and the findings that it has
+// returned.
 pub type Search {
   reorder: Reorder,
   trackers: List<Tracker>,

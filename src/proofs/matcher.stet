@@ -21,12 +21,14 @@ spec fn View.suits(self, matcher: Matcher) -> Bool {
   every id in @pending { id < matcher.attempts.next_id }
 }
 
+// No attempt has changed but this one. An `id` of -1 stands for none.
 spec fn Matcher.keeps_others(self, before: Matcher, id: AttemptId) -> Bool {
   @attempts.next_id >= before.attempts.next_id and every other, attempt in before.attempts.by_id {
     other == id or @attempts.by_id.get(other) == attempt
   }
 }
 
+// The copies of the sought match that have been found, or that the attempts will give.
 spec fn Matcher.worth(self, view: View) -> Int {
   copies(@found, view.future.sought) + shares(@attempts, @attempts.next_id, view)
 }
@@ -76,6 +78,7 @@ spec fn meets(
   }
 }
 
+// An attempt's copies: those from taking the offered record, and those from waiting on.
 spec fn worth_at(
   query: Query,
   position: Int,
@@ -115,6 +118,7 @@ proof fn shares_agree(
   if below > 0 { shares_agree(a, view_a, b, view_b, below - 1, id) }
 }
 
+// A record that no pattern has met yet is as good as one that's still ahead.
 proof fn offer_begins(matcher: Matcher, record: Frozen<Record>, future: Future) {
   require matcher.has_closed(record.time)
 
@@ -147,6 +151,7 @@ proof fn record_is_unmet(
   meaning.mentions_are_complete(query.steps, position, context, record)
 }
 
+// No attempt waits at the first step, so the first pattern makes no difference to them.
 proof fn offer_ends(matcher: Matcher, record: Frozen<Record>, future: Future) {
   claim matcher.worth(offering(future, record, 1)) == matcher.worth(View { future })
 
