@@ -7,6 +7,9 @@
   the place of the timestamp that did it.
 - **Several logs share one newest timestamp.** If the shipping log stops at 10:00 and the payment
   log goes on to 12:00, shipments count as absent until 12:00. Should each log have its own?
+- **Does a record that ties with the start of an absence end it?** Usually, but not if the rule for
+  ties puts it first. In `b then a then no b within 5s`, a `b` with the `a`'s timestamp counts as
+  coming before the `a`, so the absence is still reported. The spec doesn't say.
 
 ## Rules that must always hold
 1. I'm never told that an event didn't come while it still could: an absence is confirmed only once
@@ -30,6 +33,9 @@
 - The merge needs a line from each open log, so one quiet pipe holds back the others.
 - SIGTERM acts as Ctrl-C does. After the report, the program ends by the signal that it received.
 - Timestamps keep nanoseconds, and are printed in UTC. Durations are rounded down to a microsecond.
+- A leap second is read as the second after it. A timestamp outside the years 0 to 9999 in UTC is
+  unreadable.
+- In a text, half of a surrogate pair such as `\ud800` is read as U+FFFD.
 - A window that ends after the year 9999 is printed as "the end of the year 9999", in JSON too.
 - `as` is refused inside an absence, and for a variable that's already bound.
 - Variables are printed in one spelling for each value, so 1.50 is 1.5.

@@ -7,6 +7,15 @@ test "timestamps are read to the nanosecond, in any zone" {
   expect parse_instant("2027-02-30T10:00:00Z") is none
 }
 
+test "a leap second is the second after it, and digits past the nanosecond are dropped" {
+  expect at("2016-12-31T23:59:60Z") == at("2017-01-01T00:00:00Z")
+  expect at("1970-01-01T00:00:00.0000000019Z") == 1
+}
+
+test "a time outside the years 0 to 9999 in UTC is unreadable" {
+  expect parse_instant(each("0000-01-01T00:00:00+01:00", "9999-12-31T23:59:59-01:00")) is none
+}
+
 test "an instant is written as it was read" {
   text = each("0000-01-01T00:00:00Z", "1969-12-31T23:59:59.5Z", "9999-12-31T23:59:59.999999999Z")
   expect instant_text(at(text)) == text

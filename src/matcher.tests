@@ -62,6 +62,11 @@ test "an absence covers both ends of its window" {
   expect matches(unshipped, each("a1@1 b1@1", "b1@1 a1@1", "a1@1 b1@6")) == []
 }
 
+test "a forbidden record that ties with the start is outside if an earlier step could take it" {
+  query = `{ b then a then no b within 5s }`
+  expect matches(query, each("b1@0 a1@1 b2@1", "b1@0 b2@1 a1@1")) == ["b1@0 a1@1", "b2@1 a1@1"]
+}
+
 test "any of several events ends an absence" {
   expect matches(`{ a then no b or c within 5s }`, "a1@0 b1@1 a2@10 c1@11 a3@20") == ["a3@20"]
 }

@@ -31,6 +31,10 @@ test "the last of a repeated name counts" {
   expect values_json(paid(`"order":1,"order":2,"user":{"name":""}`))[0] == "2"
 }
 
+test "half of a surrogate pair is read as the replacement character" {
+  expect values_json(paid(`"order":1,"user":{"name":"\ud800"}`))[1] == "\"\u{fffd}\""
+}
+
 test "a record with a bad field still has a time" {
   expect paid(`"user":{"name":""}`) == :unreadable(second, "the field order of paid is missing")
   expect paid(each(`"order":"1"`, `"order":[1]`))
