@@ -99,17 +99,40 @@ step a `field == $variable` condition where you can: those are indexed, and othe
 variables are tried against each attempt that the index leaves.
 
 ## What's proved, and what's tested
-Proved, for all inputs:
-- In an accepted query, every comparison has matching types, and every variable that's used is
-  bound by an earlier step and has its field's type. No log is read until the query is accepted.
-- The reordering buffer turns a record away exactly when it's more than the lateness behind the
-  newest timestamp. It releases each other record once, in time order, and never lets one in that's
-  as early as one it has released.
-- Given when a match's absences end, it's confirmed exactly when the newest timestamp has passed
-  that end plus the lateness, and is otherwise undecided.
+[src/meaning.stet](src/meaning.stet) defines a query's matches, in a few slow and plain functions
+that follow the rules above. These are proved for all inputs, of any run that doesn't panic:
+- **Refusal.** In an accepted query, every comparison has matching types, and every variable that's
+  used is bound by an earlier step and has its field's type. It starts with an event, and each
+  absence has an end. No log is read until the query is accepted.
+- **Every match, once.** By the time the input stops, the search has returned each match that the
+  definition gives for the records that were in time, once, and no others. That includes the
+  matches whose absences are still open.
+- **Matches are true.** A match's records were in the logs, fit their steps, and came in order and
+  within their windows. No forbidden record that was in time lies inside one of its absences.
+  [src/truth.stet](src/truth.stet) says this as a check on the definition, and takes from it only
+  when a record fits a pattern. It leaves a record that ties with an absence's start, or with the
+  event that ends it, to the rule for ties.
+- **Verdicts.** A match is confirmed exactly when the newest timestamp has passed the end of all its
+  absences plus the lateness. Otherwise it's undecided, and is only returned once the input stops.
+- **Reordering.** Two orders of the same records, both within the lateness, give the same matches
+  with the same verdicts. Records with one timestamp can only be taken in one order.
+- **Skipped lines.** A record is turned away exactly when it's more than the lateness behind the
+  newest timestamp, and each other record is searched. Each late or unreadable line gets a warning.
+- **Printing.** Whatever the search returns is printed, even after Ctrl-C or a log that fails.
 
-Only tested:
-- Finding the matches and the ends of their absences, and that reordering within the lateness
-  doesn't change them. Random queries and logs are compared with a slow model, and half a million
-  lines in two orders give the same output, byte for byte.
-- Parsing, that valid queries are accepted, reading and merging logs, the warnings and the output.
+The proofs start from a query that's been parsed and checked, and from lines that have been read and
+merged. They end where a match is handed over to be written. So these are only tested:
+- That a query's text is turned into the steps and conditions that it says, that valid queries are
+  accepted, and that the search is given the queries and the lateness that you asked for.
+- Reading and merging logs, and telling a record from an undeclared or an unreadable line.
+- Which of two numbers is the lesser, and that 1.50 equals 1.5.
+- That a match is printed as soon as it's settled, and in order.
+- The words of the output, the warnings and the summary, and the exit code.
+- That reordering changes no byte of the output, and the same with other lines among the records.
+- That it doesn't panic or hang, and its speed. Some things are checked as it runs, and would stop
+  it: that compared values have one type, that indexes are in range, and that nothing overflows.
+
+The tests compare the whole command with a slow model, which shares no code with the search or the
+definition. They use random queries, and up to three logs with late, undeclared and unreadable
+lines, and check the line at which each match is printed. Half a million lines in two orders give
+the same output, byte for byte.
