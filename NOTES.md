@@ -32,6 +32,8 @@
 - If one log can't be read partway through, all input stops there, and open absences are undecided.
 - The merge needs a line from each open log, so one quiet pipe holds back the others.
 - SIGTERM acts as Ctrl-C does. After the report, the program ends by the signal that it received.
+  The report waits for a slow reader, such as `less`. A second Ctrl-C, but not a second SIGTERM,
+  gives it up.
 - Timestamps keep nanoseconds, and are printed in UTC. Durations are rounded down to a microsecond.
 - A leap second is read as the second after it. A timestamp outside the years 0 to 9999 in UTC is
   unreadable.

@@ -118,7 +118,8 @@ that follow the rules above. These are proved for all inputs, of any run that do
   with the same verdicts. Records with one timestamp can only be taken in one order.
 - **Skipped lines.** A record is turned away exactly when it's more than the lateness behind the
   newest timestamp, and each other record is searched. Each late or unreadable line gets a warning.
-- **Printing.** Whatever the search returns is printed, even after Ctrl-C or a log that fails.
+- **Printing.** Whatever the search returns is printed, even after Ctrl-C or a log that fails,
+  unless the program is killed first or its reader goes away.
 
 The proofs start from a query that's been parsed and checked, and from lines that have been read and
 merged. They end where a match is handed over to be written. So these are only tested:

@@ -28,7 +28,10 @@ Options is cli.Cli { query as "QUERY", logs as "LOG", lateness as "-l --lateness
 
 const exit_skipped_lines = 1
 const exit_refused = 2
-const signal_grace = 5s
+
+// In effect there's no limit, since a slow reader such as `less` mustn't cost the user the list of
+// what's undecided. A second Ctrl-C still ends the program at once.
+const signal_grace = 365 * 24h
 
 type Form = text | json
 

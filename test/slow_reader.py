@@ -1,0 +1,63 @@
+#!/usr/bin/env python3
+"""Signals the built program, $PROGRAM, while nobody is reading its output, as under `| less`."""
+import datetime
+import os
+import re
+import select
+import signal
+import subprocess
+import time
+
+START = datetime.datetime(2027, 1, 6)
+
+with open("query", "w") as file:
+    file.write("event paid { order: number } event shipped { order: number }\n")
+    file.write("query q { paid(order as $id) then no shipped(order == $id) within 1m }\n")
+with open("log", "w") as file:
+    for order in range(100_000):
+        stamp = (START + datetime.timedelta(seconds=order)).isoformat()
+        file.write(f'{{"time":"{stamp}Z","type":"paid","order":{order}}}\n')
+
+
+def start_and_stall():
+    process = subprocess.Popen(
+        [os.environ["PROGRAM"], "query", "log"],
+        stdout=subprocess.PIPE,
+        stderr=subprocess.PIPE,
+        text=True,
+        preexec_fn=lambda: signal.signal(signal.SIGINT, signal.SIG_DFL),
+    )
+    assert select.select([process.stdout], [], [], 60)[0]
+    time.sleep(1)  # The pipe fills.
+    return process
+
+
+def test_what_is_undecided_waits_for_the_reader():
+    process = start_and_stall()
+    process.send_signal(signal.SIGINT)
+    time.sleep(7)
+    output, errors = process.communicate(timeout=60)
+    assert process.returncode == -signal.SIGINT
+
+    summary = re.search(r"undecided in ([\d,]+) lines", errors)
+    assert summary, errors
+    lines = int(summary[1].replace(",", ""))
+    reported = re.findall(r"^(match|undecided) .*\$id=(\d+)$", output, re.MULTILINE)
+    assert reported == [
+        ("match" if order + 60 < lines - 1 else "undecided", str(order)) for order in range(lines)
+    ]
+
+
+def test_a_second_ctrl_c_ends_it_at_once():
+    process = start_and_stall()
+    try:
+        process.send_signal(signal.SIGINT)
+        time.sleep(1)
+        process.send_signal(signal.SIGINT)
+        assert process.wait(timeout=30) == -signal.SIGINT
+    finally:
+        process.kill()
+
+
+test_what_is_undecided_waits_for_the_reader()
+test_a_second_ctrl_c_ends_it_at_once()
