@@ -9,6 +9,7 @@ import subprocess
 import time
 
 START = datetime.datetime(2027, 1, 6)
+ALL_UNDECIDED = ["--lateness", "2d"]  # So nothing is printed until the input has ended.
 
 with open("query", "w") as file:
     file.write("event paid { order: number } event shipped { order: number }\n")
@@ -19,9 +20,9 @@ with open("log", "w") as file:
         file.write(f'{{"time":"{stamp}Z","type":"paid","order":{order}}}\n')
 
 
-def start_and_stall():
+def start_and_stall(*options):
     process = subprocess.Popen(
-        [os.environ["PROGRAM"], "query", "log"],
+        [os.environ["PROGRAM"], "query", "log", *options],
         stdout=subprocess.PIPE,
         stderr=subprocess.PIPE,
         text=True,
@@ -48,8 +49,20 @@ def test_what_is_undecided_waits_for_the_reader():
     ]
 
 
-def test_a_second_ctrl_c_ends_it_at_once():
-    process = start_and_stall()
+def test_a_signal_after_the_input_has_ended_loses_nothing(kind):
+    process = start_and_stall(*ALL_UNDECIDED)
+    process.send_signal(kind)
+    time.sleep(1)
+    output, errors = process.communicate(timeout=60)
+    assert process.returncode == -kind
+
+    reported = re.findall(r"^undecided .*\$id=(\d+)$", output, re.MULTILINE)
+    assert reported == [str(order) for order in range(100_000)], f"got {len(reported)}"
+    assert "0 matches and 100,000 undecided in 100,000 lines" in errors
+
+
+def test_a_second_ctrl_c_ends_it_at_once(*options):
+    process = start_and_stall(*options)
     try:
         process.send_signal(signal.SIGINT)
         time.sleep(1)
@@ -60,4 +73,7 @@ def test_a_second_ctrl_c_ends_it_at_once():
 
 
 test_what_is_undecided_waits_for_the_reader()
+test_a_signal_after_the_input_has_ended_loses_nothing(signal.SIGINT)
+test_a_signal_after_the_input_has_ended_loses_nothing(signal.SIGTERM)
 test_a_second_ctrl_c_ends_it_at_once()
+test_a_second_ctrl_c_ends_it_at_once(*ALL_UNDECIDED)
