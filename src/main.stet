@@ -162,6 +162,9 @@ fn search_logs(take plan: Plan, options: Options) -> u8 {
   if has_failed { exit_refused } else if run.tally.has_skipped() { exit_skipped_lines } else { 0 }
 }
 
+// A print can wait for a slow reader, and one Ctrl-C mustn't kill the program while it does.
+claim before Console.print(_) inside sockets.until_signal { true }
+
 fn main() -> u8 {
   // No log is opened or read until the query file has been accepted.
   claim before search_logs(_, _) { checker.compile returned _ }
