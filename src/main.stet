@@ -28,6 +28,7 @@ Options is cli.Cli { query as "QUERY", logs as "LOG", lateness as "-l --lateness
 
 const exit_skipped_lines = 1
 const exit_refused = 2
+const exit_closed_pipe = 141
 
 // In effect there's no limit, since a slow reader such as `less` mustn't cost the user the list of
 // what's undecided. A second Ctrl-C still ends the program at once.
@@ -144,21 +145,17 @@ fn search_logs(take plan: Plan, options: Options) -> u8 {
   form: Form = if options.json { :json } else { :text }
   var run = Run { plan, logs, search, form, tally: Tally.new() }
 
-  // Ctrl-C only stops the input, so that the end of `tail -f` still lists what's undecided.
-  (has_failed, signal) = sockets.until_signal([:int, :term], signal_grace, () => {
-    // If one log fails, they all stop. The others would confirm absences that it might have ended.
-    run.read_logs() catch e {
-      if tasks.is_canceled() { return false }
-      warn("{e}")
-      return true
-    }
-
-    false
-  })
+  // If one log fails, they all stop. The others would confirm absences that it might have ended.
+  var has_failed = false
+  run.read_logs() catch e {
+    has_failed = not tasks.is_canceled()
+    if has_failed { warn("{e}") }
+  }
 
   print((take run.search).finish(), run.plan, form, edit run.tally)
+  if Stdout.flush() is :failed(:closed) { return exit_closed_pipe }  // As after `| head`.
+
   for note in run.tally.summary(run.plan.format.events) { warn(note) }
-  if signal is some(kind) { Signals.exit_with_signal(kind) }
   if has_failed { exit_refused } else if run.tally.has_skipped() { exit_skipped_lines } else { 0 }
 }
 
@@ -179,5 +176,11 @@ fn main() -> u8 {
     return exit_refused
   }
 
-  if options.check { 0 } else { search_logs(plan, options) }
+  if options.check { return 0 }
+
+  // Ctrl-C only stops the input, so that the end of `tail -f` still lists what's undecided.
+  (exit_code, signal) =
+    sockets.until_signal([:int, :term], signal_grace, () => search_logs(plan, options))
+  if signal is some(kind) { Signals.exit_with_signal(kind) }
+  exit_code
 }

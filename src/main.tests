@@ -136,11 +136,11 @@ test "a match is printed as soon as it's confirmed, while the input is still ope
   })
 }
 
-test "a reader that goes away ends the tool with 141" with scenarios {
+test "a reader that goes away ends the tool quietly, with 141" with scenarios {
   with_tool(() => {
     process = start_command("q log -l 5m")
     process.close_output()
-    expect process.wait_for_exit(1m) == 141
+    expect process.wait_for_exit(1m) == 141 and process.stderr() == ""
   })
 }
 
