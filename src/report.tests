@@ -30,3 +30,9 @@ test "a record can't send control characters to the terminal" {
   hostile = line.replace("\"id\"", "\"note\":\"\u{9b}2J\",\r\"id\"")
   expect written(:confirmed, hostile, as_text).contains("\"\u{fffd}2J\",\u{fffd}\"id\"")
 }
+
+test "a byte-order mark after a space, or after another, isn't part of the record" {
+  marked = each(" \u{feff}", "\u{feff}\u{feff}") + line
+  expect written(:confirmed, marked, as_json) == written(:confirmed, line, as_json)
+  expect written(:confirmed, marked, as_text) == written(:confirmed, line, as_text)
+}
