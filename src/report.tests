@@ -36,3 +36,20 @@ test "a byte-order mark after a space, or after another, isn't part of the recor
   expect written(:confirmed, marked, as_json) == written(:confirmed, line, as_json)
   expect written(:confirmed, marked, as_text) == written(:confirmed, line, as_text)
 }
+
+// What one JSON library might pass over, and another refuse.
+const strays: [Str] = ["", " ", "\t", "\r", "\u{feff}", "\u{c}", "\u{a0}", "\u{0}", "/**/", ","]
+
+test "any line that's read as a record can be written as JSON" {
+  format = samples.plan_for(`query q { a }`).format
+  at = each(0, 1, line.size - 1, line.size)
+  first = each(strays)
+  for middle in strays {
+    for last in strays {
+      odd = "{line[..at]}{first}{middle}{last}{line[at..]}"
+      if records.read_entry(format, odd) is :record(_) {
+        expect json.RawJson.read_json(written(:confirmed, odd, as_json)) is not none
+      }
+    }
+  }
+}
