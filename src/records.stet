@@ -25,7 +25,7 @@ const json_options = json.Options { allow_duplicates: true, keep_deeper_raw: tru
 
 pub fn read_entry(format: LogFormat, bytes: [u8]) -> Entry {
   text = bytes.utf8() else return :unreadable(none, "the line isn't UTF-8")
-  line = text.trim_prefix("\u{feff}").trim()
+  line = without_padding(text)
   document = json.parse_with(line, json_options) catch _ {
     return :unreadable(none, "the line isn't JSON")
   }
@@ -36,6 +36,14 @@ pub fn read_entry(format: LogFormat, bytes: [u8]) -> Entry {
   event = format.events.find_where(each => each.name == name) else return :undeclared(time)
   values = read_values(root, format.events[event]) catch e { return :unreadable(time, e.reason) }
   :record(Record { time, event, values, line })
+}
+
+// The parser would pass over a byte-order mark, but a record's line has to be plain JSON, since
+// --json prints it inside an object.
+fn without_padding(text: Str) -> Str {
+  var rest = text.trim()
+  while rest.strip_prefix("\u{feff}") is some(unmarked) { rest = unmarked.trim_start() }
+  rest
 }
 
 // So two records that tie on their text are interchangeable.
