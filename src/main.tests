@@ -157,6 +157,23 @@ test "Ctrl-C stops the input, and what's open is reported as undecided" with sce
   })
 }
 
+test "Ctrl-C says where a log was held back by a quiet pipe" with scenarios {
+  with_tool(() => {
+    write_file("payments", line("09:00", "paid", 1) + line("09:20", "paid", 2))
+    process = start_command("q payments -")
+    process.type_text(line("09:10", "shipped", 1))
+    scenarios.wait(1s)
+    process.signal(:int)
+    expect process.wait_for_exit(1s) == 130 and process.stdout() == ""
+    expect process.stderr() == """
+      evq: payments:2: not searched from here on, since it was waiting for another log
+      evq: 0 matches and 0 undecided in 2 lines
+      evq: found no readable record of the event cancelled
+
+      """
+  })
+}
+
 test "a log that can't be read stops the others, so that they confirm nothing" with scenarios {
   with_tool(() => {
     write_file("folder/file", "")
