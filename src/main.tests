@@ -183,6 +183,8 @@ test "a log that can't be read stops the others, so that they confirm nothing" w
   })
 }
 
+fn text_of(lines: [transcript.Line]) -> Text { lines.map(each => each.text()).join("") }
+
 test "the command agrees with the model on several logs with bad lines" (seed: u32) with scenarios {
   var rng = random.new(seed)
   with_tool(
@@ -192,7 +194,7 @@ test "the command agrees with the model on several logs with bad lines" (seed: u
       logs = transcript.random_logs(edit rng, 1 + rng.below(3))
       names = List.filled_by(logs.size, at => "log{at}")
       write_file("q", model.query_file(patterns))
-      for at, name in names { write_file(name, logs[at].map(each => each.text()).join("")) }
+      for at, name in names { write_file(name, text_of(logs[at])) }
 
       expected = transcript.of(patterns, names, logs, lateness)
       expect run_command("q {names.join(" ")} -l {lateness}s") == CommandResult {
@@ -230,5 +232,41 @@ test "each match is printed at the line that settles it, and no sooner" (seed: u
 
     expect process.stdout() == expected.stdout
     expect process.stderr() == expected.stderr
+  })
+}
+
+test "after Ctrl-C, each line has been searched, or is said not to be" (seed: u32) with scenarios {
+  var rng = random.new(seed)
+  patterns = List.filled_by(3, _ => model.random_pattern(edit rng))
+  lateness = rng.below(5)
+  logs = transcript.random_logs(edit rng, 2 + rng.below(2))
+  piped = rng.below(logs.size)
+  operands: List<Text> = List.filled_by(logs.size, at => if at == piped { "-" } else { "log{at}" })
+  names = operands.map(operand => operand.replace("-", "standard input"))
+  with_tool(() => {
+    write_file("q", model.query_file(patterns))
+    for at, log_lines in logs { write_file("log{at}", text_of(log_lines)) }
+    process = start_command("q {operands.join(" ")} -l {lateness}s")
+    process.type_text(text_of(logs[piped]))
+    scenarios.wait(1s)
+    process.signal(:int)
+    expect process.wait_for_exit(1s) == 130
+
+    // The rest of what it says has to be the whole truth about the logs, cut where it said.
+    var searched = copy logs, other_notes = ""
+    for note in process.stderr().lines() {
+      (place, some(_)) = note.trim_prefix("evq: ").cut_text(": not searched from here on") else {
+        other_notes.add("{note}\n")
+        continue
+      }
+
+      (name, some(number)) = place.cut(':') else panic("a place has a line number")
+      at = names.find_where(each => each == name) else panic("a place is in a log")
+      searched[at].truncate((number.to_int() else panic("not a number")) - 1)
+    }
+
+    expected = transcript.of(patterns, names, searched, lateness)
+    expect other_notes == expected.stderr
+    expect process.stdout() == expected.stdout
   })
 }
