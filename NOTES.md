@@ -18,7 +18,8 @@
 3. Reordering records within my lateness never changes the matches.
 4. I get every match that my query describes, once, and no others.
 5. A query with mismatched types or an unbound variable is refused before any log is read.
-6. A record that's too late or can't be read is never left out without my being told.
+6. A record that's too late, can't be read, or is held back for another log when the input stops is
+   never left out without my being told.
 
 ## Other rules that a user would notice
 - Matches are printed in the order of their ends, then of the queries, then of their records.
@@ -30,7 +31,6 @@
 - The summary names each declared event that had no readable record, since a misspelled name would
   otherwise look like an absence.
 - If one log can't be read partway through, all input stops there, and open absences are undecided.
-- The merge needs a line from each open log, so one quiet pipe holds back the others.
 - SIGTERM acts as Ctrl-C does. After the report, the program ends by the signal that it received.
   The report waits for a slow reader, such as `less`. A second Ctrl-C, but not a second SIGTERM,
   gives it up.

@@ -29,7 +29,9 @@ evq: 1 match and 1 undecided in 7 lines
 ## The command
 `evq QUERY [LOG...]` merges its logs by time, or reads standard input if there are none (or for
 `-`). It prints each match once nothing can change it, so it can follow `tail -f`. Ctrl-C stops the
-input and lists what's undecided. Warnings and a summary go to standard error.
+input and lists what's undecided. The merge needs a line from each open log, so a quiet pipe holds
+back the others. If the input stops then, a warning says from which line each of them wasn't
+searched. Warnings and a summary go to standard error.
 
 | Option | |
 |-|-|

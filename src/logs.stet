@@ -37,6 +37,12 @@ pub fn Logs.next(edit self, format: LogFormat) -> Line? {
   line
 }
 
+// After `next` has failed, says where each of the other logs stopped, unless it had ended.
+pub fn Logs.held_back(self) -> List<Place> {
+  unread = @unread.map(log => Place { log, line_number: @logs[log].lines_read + 1 })
+  (@heads.unordered().map(line => line.place) + unread).sorted_by(place => place.log)
+}
+
 pub fn Logs.describe(self, place: Place) -> Text {
   "{@logs[place.log].reader.name}:{place.line_number}"
 }

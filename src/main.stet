@@ -145,7 +145,8 @@ fn search_logs(take plan: Plan, options: Options) -> u8 {
   form: Form = if options.json { :json } else { :text }
   var run = Run { plan, logs, search, form, tally: Tally.new() }
 
-  // If one log fails, they all stop. The others would confirm absences that it might have ended.
+  // If one log fails or is interrupted, they all stop. The others would confirm absences that it
+  // might have ended.
   var has_failed = false
   run.read_logs() catch e {
     has_failed = not tasks.is_canceled()
@@ -154,6 +155,12 @@ fn search_logs(take plan: Plan, options: Options) -> u8 {
 
   print((take run.search).finish(), run.plan, form, edit run.tally)
   if Stdout.flush() is :failed(:closed) { return exit_closed_pipe }  // As after `| head`.
+
+  for place in run.logs.held_back() {
+    warn(
+      "{run.logs.describe(place)}: not searched from here on, since it was waiting for another log"
+    )
+  }
 
   for note in run.tally.summary(run.plan.format.events) { warn(note) }
   if has_failed { exit_refused } else if run.tally.has_skipped() { exit_skipped_lines } else { 0 }

@@ -179,7 +179,7 @@ test "a log that can't be read stops the others, so that they confirm nothing" w
     write_file("folder/file", "")
     result = run_command("q log folder")
     expect result.exit_code == 2 and result.stdout == ""
-    expect result.stderr.starts_with("evq: \"folder\": it's a folder\n")
+    expect result.stderr.starts_with("evq: \"folder\": it's a folder\nevq: log:1: not searched")
   })
 }
 
