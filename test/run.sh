@@ -42,3 +42,12 @@ code=0
 timeout 30 "$PROGRAM" bad pipe 2> err || code=$?
 test "$code" = 2
 grep -q 'mismatched types' err
+
+# Lost output has its own exit code, whether or not a line was skipped too.
+for extra in '' 'not JSON'; do
+  { record 09:00 paid 1; echo "$extra"; } > log
+  code=0
+  "$PROGRAM" q log > /dev/full 2> err || code=$?
+  test "$code" = 101 || { echo "exited with $code after '$extra'"; exit 1; }
+  grep -q "couldn't write" err
+done
