@@ -39,8 +39,8 @@ searched. Warnings and a summary go to standard error.
 | `--json` | One object per match, with `query`, `status` (`match` or `undecided`), `until` if it's undecided, `end`, `variables` and `records`. |
 | `--check` | Check the query file, and read no log. |
 
-It exits with 0 whether or not anything matched, with 1 if it skipped a line, and with 2 for a
-refused query, a bad option or a log that can't be read.
+It exits with 0 whether or not anything matched, with 1 if it skipped a line, with 2 for a refused
+query, a bad option or a log that can't be read, and with 101 if its output can't be written.
 
 ## Logs
 Each line is a JSON object with an RFC 3339 `time`, and its event's name in `type`. To use other

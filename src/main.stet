@@ -28,6 +28,7 @@ Options is cli.Cli { query as "QUERY", logs as "LOG", lateness as "-l --lateness
 
 const exit_skipped_lines = 1
 const exit_refused = 2
+const exit_lost_output = 101
 const exit_closed_pipe = 141
 
 // In effect there's no limit, since a slow reader such as `less` mustn't cost the user the list of
@@ -154,7 +155,11 @@ fn search_logs(take plan: Plan, options: Options) -> u8 {
   }
 
   print((take run.search).finish(), run.plan, form, edit run.tally)
-  if Stdout.flush() is :failed(:closed) { return exit_closed_pipe }  // As after `| head`.
+  match Stdout.flush() {
+    :done => {}
+    :failed(:closed) => return exit_closed_pipe  // As after `| head`.
+    :failed(_) => return io.report(exit_lost_output, "evq: couldn't write all of the output")
+  }
 
   for place in run.logs.held_back() {
     warn(
