@@ -4,12 +4,22 @@
 - **One wrong timestamp far in the future** becomes "the newest timestamp seen", so it confirms
   every open absence and makes the records after it late. The spec defines confirmation that way,
   and gives no limit on a jump, so none is applied. Each record that it makes late is reported, with
-  the place of the timestamp that did it.
+  the place of the timestamp that did it. If no record follows it, there's no warning at all.
 - **Several logs share one newest timestamp.** If the shipping log stops at 10:00 and the payment
   log goes on to 12:00, shipments count as absent until 12:00. Should each log have its own?
 - **Does a record that ties with the start of an absence end it?** Usually, but not if the rule for
-  ties puts it first. In `b then a then no b within 5s`, a `b` with the `a`'s timestamp counts as
-  coming before the `a`, so the absence is still reported. The spec doesn't say.
+  ties puts it first, and then the absence is confirmed with no warning. The spec doesn't say.
+  - In `b then a then no b within 5s`, a `b` with the `a`'s timestamp counts as before the `a`.
+  - In `order(id as $id) then no order(id == $id, state == "done") within 1h`, an order that's
+    "new" and then "done" in one second is reported as never done, since "done" sorts first.
+  - If a tie always ended an absence, a last heartbeat that's logged twice would hide the silence.
+- **Should Ctrl-C search the lines that a quiet pipe has held back?** It only warns of them, so
+  their open absences aren't listed. Searching them would confirm absences that the quiet log might
+  still have ended, unless each log had its own newest timestamp.
+- **Should a line with no usable type get a warning?** If its type is missing, is a number, or is
+  overwritten by a second member of that name, it's ignored, and its event may be reported absent.
+- **Is a sequence undecided if it still needs an event after an open absence?** If the input stops
+  during the absence in `a then no b within 1h then c`, nothing is reported.
 
 ## Rules that must always hold
 1. I'm never told that an event didn't come while it still could: an absence is confirmed only once
@@ -24,7 +34,8 @@
 ## Other rules that a user would notice
 - Matches are printed in the order of their ends, then of the queries, then of their records.
 - Only the first mistake in a query file is reported.
-- A repeated line is two records. If a line repeats a member's name, the last value counts.
+- A repeated line is two records, even if it's because one log was named twice. If a line repeats a
+  member's name, the last value counts.
 - Blank lines are passed over. A line whose type is missing or isn't text counts as undeclared, and
   an undeclared line is never reported as late.
 - The timestamp of a line that's skipped for a bad field still counts as seen.
@@ -33,13 +44,15 @@
 - If one log can't be read partway through, all input stops there, and open absences are undecided.
 - SIGTERM acts as Ctrl-C does. After the report, the program ends by the signal that it received.
   The report waits for a slow reader, such as `less`. A second Ctrl-C, but not a second SIGTERM,
-  gives it up.
+  gives it up. SIGHUP ends the program with no report.
 - Timestamps keep nanoseconds, and are printed in UTC. Durations are rounded down to a microsecond.
 - A leap second is read as the second after it. A timestamp outside the years 0 to 9999 in UTC is
   unreadable.
-- In a text, half of a surrogate pair such as `\ud800` is read as U+FFFD.
+- In a text, half of a surrogate pair such as `\ud800` is read as U+FFFD, so two texts that differ
+  only there are equal.
 - A window that ends after the year 9999 is printed as "the end of the year 9999", in JSON too.
 - `as` is refused inside an absence, and for a variable that's already bound.
-- Variables are printed in one spelling for each value, so 1.50 is 1.5.
+- Variables are printed in one spelling for each value, so 1.50 is 1.5. A number with over 21
+  digits before its point gets an exponent, but isn't rounded.
 - A number whose exponent has over 15 digits is unreadable, and a condition that's nested over 200
   deep is refused.

@@ -89,7 +89,9 @@ with `every`.
 
 **Ties.** A window includes its end. Records with one timestamp are taken in the order of the first
 pattern that each fits (ignoring conditions that have variables), and then of their text. So a
-`shipped` with the same timestamp as its `paid` follows it, whichever was logged first.
+`shipped` with the same timestamp as its `paid` follows it, whichever was logged first. But if
+both records fit the first step, their text decides, and an absence can miss the one that's put
+first. Keep the first step narrow, as in `order(id as $id, state == "new")`.
 
 **Undecided matches.** An absence is confirmed once the newest timestamp is past its end plus the
 lateness. If the input stops sooner, a match that has all its events is reported as undecided. A
@@ -112,8 +114,8 @@ that follow the rules above. These are proved for all inputs, of any run that do
 - **Matches are true.** A match's records were in the logs, fit their steps, and came in order and
   within their windows. No forbidden record that was in time lies inside one of its absences.
   [src/truth.stet](src/truth.stet) says this as a check on the definition, and takes from it only
-  when a record fits a pattern. It leaves a record that ties with an absence's start, or with the
-  event that ends it, to the rule for ties.
+  when a record fits a pattern. It doesn't cover a forbidden record that has the same timestamp as
+  the start of the absence, or as the event that ends it: see Ties.
 - **Verdicts.** A match is confirmed exactly when the newest timestamp has passed the end of all its
   absences plus the lateness. Otherwise it's undecided, and is only returned once the input stops.
 - **Reordering.** Two orders of the same records, both within the lateness, give the same matches
@@ -121,13 +123,15 @@ that follow the rules above. These are proved for all inputs, of any run that do
 - **Skipped lines.** A record is turned away exactly when it's more than the lateness behind the
   newest timestamp, and each other record is searched. Each late or unreadable line gets a warning.
 - **Printing.** Whatever the search returns is printed, even after Ctrl-C or a log that fails,
-  unless the program is killed first or its reader goes away.
+  unless the program is killed first or its output can't be written.
 
 The proofs start from a query that's been parsed and checked, and from lines that have been read and
 merged. They end where a match is handed over to be written. So these are only tested:
 - That a query's text is turned into the steps and conditions that it says, that valid queries are
   accepted, and that the search is given the queries and the lateness that you asked for.
 - Reading and merging logs, and telling a record from an undeclared or an unreadable line.
+- That each log is read to its end, or that you're warned if it's held back when the input stops.
+- That the first Ctrl-C doesn't cut the report short, however slow its reader is.
 - Which of two numbers is the lesser, and that 1.50 equals 1.5.
 - That a match is printed as soon as it's settled, and in order.
 - The words of the output, the warnings and the summary, and the exit code.
