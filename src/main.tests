@@ -183,6 +183,113 @@ test "a log that can't be read stops the others, so that they confirm nothing" w
   })
 }
 
+fn logged(clock_time: Str, event: Str, members: Str) -> Text {
+  "\{\"time\":\"2027-01-06T{clock_time}Z\",\"type\":\"{event}\",{members}}\n"
+}
+
+const tick = `{"time":"2027-01-06T11:00:00Z","type":"tick"}`
+
+fn shown(heading: Str, lines: [Text]) -> Text { "{heading}\n  {lines.join("  ")}" }
+
+fn expect_output(source: Str, lines: [Text], findings: [Text], command: Str = "q log") {
+  with_tool(() => {
+    write_file("q", source)
+    write_file("log", lines.join(""))
+    result = run_command(command)
+    expect result.stdout == findings.join("")
+    expect result.exit_code == 0
+  })
+}
+
+fn bid(item: Str, amount: Int, clock_time: Str = "09:00:00") -> Text {
+  logged(clock_time, "bid", "\"item\":\"{item}\",\"amount\":{amount}")
+}
+
+// An absence of higher bids, with the given end.
+fn auction(name: Str, end: Str) -> Text {
+  events = `event bid { item: text, amount: number } event closed { item: text }`
+  steps = `bid(item as $item, amount as $a) then no bid(item == $item, amount > $a)`
+  "{events} query {name} \{ {steps} {end} }"
+}
+
+test "only the highest of tied bids wins, however they're spelled" with scenarios {
+  lines = [bid("vase", 95), bid("vase", 100), bid("lamp", 85), bid("lamp", 90), tick]
+  expect_output(auction("winner", "within 5m"), lines, [
+    shown(`match winner at 2027-01-06T09:05:00Z: $item="lamp" $a=90`, [bid("lamp", 90)]),
+    shown(`match winner at 2027-01-06T09:05:00Z: $item="vase" $a=100`, [bid("vase", 100)]),
+  ])
+}
+
+test "a tied bid that lost isn't undecided, even if it's logged late" with scenarios {
+  lamp = bid("lamp", 7, "09:00:30")
+  until = "undecided winner until the logs pass 2027-01-06T09:06"
+  findings = [
+    shown(until + `:00Z: $item="vase" $a=100`, [bid("vase", 100)]),
+    shown(until + `:30Z: $item="lamp" $a=7`, [lamp]),
+  ]
+  lines = [bid("vase", 100), lamp, bid("vase", 95)]
+  expect_output(auction("winner", "within 5m"), lines, findings, "q log -l 1m")
+}
+
+test "a tied bid also breaks an absence that lasts until an event" with scenarios {
+  closed = logged("09:01:00", "closed", `"item":"vase"`)
+  lines = [bid("vase", 100), bid("vase", 95), closed, tick]
+  expect_output(auction("sold", `before closed(item == $item)`), lines, [
+    shown(`match sold at 2027-01-06T09:01:00Z: $item="vase" $a=100`, [bid("vase", 100), closed]),
+  ])
+}
+
+test "tied last beats give one match, whether or not they're identical" with scenarios {
+  source = `event beat { host: text }`
+    + `query silent { beat(host as $h) then no beat(host == $h) within 1m }`
+  a = logged("09:00:00", "beat", `"host":"a"`)
+  b1 = logged("09:00:00", "beat", `"host":"b","n":1`)
+  b2 = logged("09:00:00", "beat", `"host":"b","n":2`)
+  expect_output(
+    source,
+    [a, b2, a, b1, tick],
+    [
+      shown(`match silent at 2027-01-06T09:01:00Z: $h="a"`, [a]),
+      shown(`match silent at 2027-01-06T09:01:00Z: $h="b"`, [b2]),
+    ],
+  )
+}
+
+fn move(from: Str, to: Str, clock_time: Str = "09:00:00") -> Text {
+  logged(clock_time, "move", "\"from\":\"{from}\",\"to\":\"{to}\"")
+}
+
+test "a match's own record, or a repeat of it, doesn't break its absence" with scenarios {
+  source = `event move { from: text, to: text }`
+    + `query drained { move(to as $u) then move(from == $u) then no move(to == $u) within 1h }`
+  (ab, bc, oq, qr) = (move("a", "b"), move("b", "c"), move("o", "q"), move("q", "r"))
+  expect_output(
+    source,
+    [move("p", "q", "08:59:00"), qr, oq, bc, ab, ab, tick],
+    [
+      shown(`match drained at 2027-01-06T10:00:00Z: $u="b"`, [ab, bc]),
+      shown(`match drained at 2027-01-06T10:00:00Z: $u="b"`, [ab, bc]),
+      shown(`match drained at 2027-01-06T10:00:00Z: $u="q"`, [oq, qr]),
+    ],
+  )
+}
+
+test "a tied record that fits an earlier pattern is still before the absence" with scenarios {
+  source = `event attempt { job: number } event failed { job: number } query gave_up {`
+    + `attempt(job as $j) then failed(job == $j) then no attempt(job == $j) within 1m }`
+  first = logged("08:59:50", "attempt", `"job":1`)
+  failed = logged("09:00:00", "failed", `"job":1`)
+  again = logged("09:00:00", "attempt", `"job":1`)
+  expect_output(
+    source,
+    [first, failed, again, tick],
+    [
+      shown(`match gave_up at 2027-01-06T09:01:00Z: $j=1`, [first, failed]),
+      shown(`match gave_up at 2027-01-06T09:01:00Z: $j=1`, [again, failed]),
+    ],
+  )
+}
+
 fn text_of(lines: [transcript.Line]) -> Text { lines.map(each => each.text()).join("") }
 
 test "the command agrees with the model on several logs with bad lines" (seed: u32) with scenarios {
