@@ -116,6 +116,8 @@ fn completions(
   so_far: Progress,
 ) -> List<Progress> {
   stage = stages.first() else return [so_far]
+  if is_broken_by_tie(pattern, pattern.stages.size - stages.size, log, so_far.taken) { return [] }
+
   query_end = pattern.window.map(window => so_far.taken[0].time + window)
   stage_end = stage.window.map(window => so_far.end + window)
 
@@ -154,6 +156,23 @@ fn completions(
   }
 
   complete
+}
+
+// Whether the absence at this stage directly follows a step that took a record, and forbids one
+// that only its text puts before that record.
+fn is_broken_by_tie(pattern: Pattern, at: Int, log: [Event], taken: [Event]) -> Bool {
+  if at > 0 and pattern.stages[at - 1].wanted is none { return false }
+
+  opening = taken[taken.size - 1]
+  forbidden =
+    log.filter(event => pattern.stages[at].forbidden.any(shape => shape.fits(event, taken)))
+  not forbidden.has(opening)
+    and forbidden.any(
+      event => event.time == opening.time
+        and tie_rank(pattern, event) == tie_rank(pattern, opening)
+        and event.line() < opening.line()
+        and not taken.has(event)
+    )
 }
 
 fn tie_rank(pattern: Pattern, event: Event) -> Int {
@@ -410,6 +429,45 @@ test "the search agrees with the model, even when some records are too late" {
   }
 
   expect confirmed > 500 and undecided > 500 and late > 500
+}
+
+// Gives most of a query's patterns the event a, so that an absence often forbids the event that
+// opens it.
+fn crowd(edit rng: random.Rng, edit pattern: Pattern) {
+  pattern.first.name = "a"
+  for edit stage in pattern.stages {
+    for edit shape in stage.forbidden { shape.name = "a" }
+    if edit stage.wanted is some(shape) and rng.below(3) > 0 { shape.name = "a" }
+  }
+}
+
+// Most of its records are a's, a few times serve for all, and some are logged twice.
+fn crowded_log(edit rng: random.Rng) -> List<Event> {
+  var log = List<Event>()
+  for event in random_log(edit rng).first_items(10) {
+    name: Text = if rng.below(4) > 0 { "a" } else { event.name }
+    log.grow_by([1, 1, 1, 2][rng.below(4)], Event { ..event, name, time: event.time % 3 * 2 })
+  }
+
+  log
+}
+
+test "the search agrees with the model when most records are level with others" {
+  var rng = random.new(1), broken = 0
+  for _ in 0..3000 {
+    var pattern = random_pattern(edit rng)
+    crowd(edit rng, edit pattern)
+    lateness = rng.below(3)
+    log = crowded_log(edit rng)
+    arrivals = delayed(edit rng, log, lateness)
+    expect actual([pattern], arrivals, lateness) == expected([pattern], arrivals, lateness)
+
+    if not pattern.stages.is_empty() {
+      broken += log.count(event => is_broken_by_tie(pattern, 0, log, [event]))
+    }
+  }
+
+  expect broken > 500
 }
 
 test "reordering within the lateness never changes the matches" (seed: u32) {

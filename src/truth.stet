@@ -37,6 +37,7 @@ spec fn is_true_from(
   if step.wanted is none {
     end = if step.window is some(window) { start + window } else { began + (query.window else 0) }
     return is_silent(step, context, records, start, end)
+      and is_level_silent(query, position, context, records, none)
       and found.absent_until is some(until)
       and until >= end
       and is_true_from(found, query, records, position + 1, used, end)
@@ -49,11 +50,12 @@ spec fn is_true_from(
     and (if step.window is some(window) { next.time - start <= window })
     and (if query.window is some(window) { next.time - began <= window })
     and is_silent(step, context, records, start, next.time - 1)
+    and is_level_silent(query, position, context, records, next)
     and (if step.forbidden.size > 0 { found.absent_until is some(until) and until >= next.time })
     and is_true_from(found, query, records, position + 1, used + 1, next.time)
 }
 
-// A record that has the same timestamp as one of the match's own is left to the rule for ties.
+// This says nothing of a record at the very start, which is left to `is_level_silent`.
 spec fn is_silent(
   step: Step,
   context: Context,
@@ -63,6 +65,32 @@ spec fn is_silent(
 ) -> Bool {
   every record in records {
     if start < record.time <= end { not meaning.forbids(step, context, record) }
+  }
+}
+
+// If the step before an absence took a record, none that's level with that one is forbidden,
+// whichever text is the lesser. That's unless the absence forbids its opening record too, or the
+// level record repeats one of the match's own, or it's taken no sooner than the event that ends the
+// absence.
+spec fn is_level_silent(
+  query: Query,
+  position: Int,
+  context: Context,
+  records: [Frozen<Record>],
+  ending: Frozen<Record>?,
+) -> Bool {
+  step = query.steps.get(position) else return true
+  earlier = query.steps.get(position - 1) else return true
+  opening = context.records.last() else return true
+  if earlier.wanted is none or meaning.forbids(step, context, opening) { return true }
+
+  every record in records {
+    if record.time == opening.time
+        and meaning.rank(query, record) == meaning.rank(query, opening)
+        and meaning.forbids(step, context, record) {
+      context.records.any(own => own.line == record.line)
+        or (ending is some(next) and not meaning.is_taken_before(query, record, next))
+    }
   }
 }
 
