@@ -7,12 +7,6 @@
   the place of the timestamp that did it. If no record follows it, there's no warning at all.
 - **Several logs share one newest timestamp.** If the shipping log stops at 10:00 and the payment
   log goes on to 12:00, shipments count as absent until 12:00. Should each log have its own?
-- **Does a record that ties with the start of an absence end it?** Usually, but not if the rule for
-  ties puts it first, and then the absence is confirmed with no warning. The spec doesn't say.
-  - In `b then a then no b within 5s`, a `b` with the `a`'s timestamp counts as before the `a`.
-  - In `order(id as $id) then no order(id == $id, state == "done") within 1h`, an order that's
-    "new" and then "done" in one second is reported as never done, since "done" sorts first.
-  - If a tie always ended an absence, a last heartbeat that's logged twice would hide the silence.
 - **Should Ctrl-C search the lines that a quiet pipe has held back?** It only warns of them, so
   their open absences aren't listed. Searching them would confirm absences that the quiet log might
   still have ended, unless each log had its own newest timestamp.
@@ -30,9 +24,13 @@
 5. A query with mismatched types or an unbound variable is refused before any log is read.
 6. A record that's too late, can't be read, or is held back for another log when the input stops is
    never left out without my being told.
+7. I'm never given a match whose absence a level record breaks, but for the two exceptions in
+   README.md's Ties.
 
 ## Other rules that a user would notice
 - Matches are printed in the order of their ends, then of the queries, then of their records.
+- In `no b before c`, a level record that's put before the opening record breaks the absence if it's
+  forbidden, even if it would also fit `c`.
 - Only the first mistake in a query file is reported.
 - A repeated line is two records, even if it's because one log was named twice. If a line repeats a
   member's name, the last value counts.

@@ -89,9 +89,22 @@ with `every`.
 
 **Ties.** A window includes its end. Records with one timestamp are taken in the order of the first
 pattern that each fits (ignoring conditions that have variables), and then of their text. So a
-`shipped` with the same timestamp as its `paid` follows it, whichever was logged first. But if
-both records fit the first step, their text decides, and an absence can miss the one that's put
-first. Keep the first step narrow, as in `order(id as $id, state == "new")`.
+`shipped` with the same timestamp as its `paid` follows it, whichever was logged first.
+
+Two records are *level* if only their text orders them. Where an absence directly follows a step
+that took a record, its *opening record*, one that's level with that record is inside the absence,
+whichever text is the lesser. So with bids of 95 and 100 in one second,
+`bid(amount as $a) then no bid(amount > $a) within 5m` matches only the 100. There are two
+exceptions, in which a level record that's put first stays outside:
+- The absence forbids the opening record itself. So `beat then no beat within 1m` gives one match
+  after two tied last beats.
+- The level record is one of the match's own, or an exact repeat of one.
+
+A log can't settle any other tie, so the order above decides it, and an absence may then be
+confirmed though its event came. In `attempt then failed then no attempt`, an `attempt` with the
+`failed`'s timestamp counts as before it. At the end of `no b before c`, a `b` with the `c`'s
+timestamp counts as after it if the `c` fits an earlier pattern, or if they're level and the `c` has
+the lesser text. Only finer timestamps can tell these apart.
 
 **Undecided matches.** An absence is confirmed once the newest timestamp is past its end plus the
 lateness. If the input stops sooner, a match that has all its events is reported as undecided. A
@@ -113,9 +126,11 @@ that follow the rules above. These are proved for all inputs, of any run that do
   matches whose absences are still open.
 - **Matches are true.** A match's records were in the logs, fit their steps, and came in order and
   within their windows. No forbidden record that was in time lies inside one of its absences.
-  [src/truth.stet](src/truth.stet) says this as a check on the definition, and takes from it only
-  when a record fits a pattern. It doesn't cover a forbidden record that has the same timestamp as
-  the start of the absence, or as the event that ends it: see Ties.
+  Nor is one level with an absence's opening record, unless it's one of the two exceptions, or isn't
+  taken before the event that ends the absence. [src/truth.stet](src/truth.stet) says this as a
+  check on the definition, and takes from it only when a record fits a pattern, and the order of
+  ties. It doesn't cover any other record that has the same timestamp as the start of an absence,
+  or as the event that ends it: see Ties.
 - **Verdicts.** A match is confirmed exactly when the newest timestamp has passed the end of all its
   absences plus the lateness. Otherwise it's undecided, and is only returned once the input stops.
 - **Reordering.** Two orders of the same records, both within the lateness, give the same matches

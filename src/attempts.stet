@@ -19,7 +19,8 @@ pub spec fn Match.outline(self) -> Outline {
 }
 
 pub spec fn Match.is_decided_by(self, limit: Int) -> Bool {
-  if @absent_until is some(end) { end < limit }
+  (if @absent_until is some(end) { end < limit })
+    and every record in @records { record.time < limit }
 }
 
 // `so_far` has the steps before `step`. The deadline itself is still inside the step's window.
@@ -32,10 +33,10 @@ spec fn Attempt.context(self, variables: [Variable]) -> Context {
 }
 
 // One of the query's patterns, and the attempts that are looking out for it.
-type Watch {
-  step: Size,
-  is_forbidden: Bool,
-  filter: Filter,
+pub type Watch {
+  pub readonly step: Size,
+  pub readonly is_forbidden: Bool,
+  pub readonly filter: Filter,
   waiting: Map<List<Value>, Set<AttemptId>> = Map(),
 }
 
@@ -100,7 +101,7 @@ pub type Attempts {
   pub readonly query: Query,
   pub readonly by_id: Map<AttemptId, Attempt> = Map(),
   pub readonly next_id: AttemptId = 0,
-  watches: List<Watch>,  // In the order that the query mentions them.
+  pub readonly watches: List<Watch>,  // In the order that the query mentions them.
   deadlines: sorted.SortedMap<(Instant, AttemptId), ()>,
 }
   claim @next_id >= 0

@@ -39,6 +39,12 @@ pub fn Bound.holds(self, condition: Condition<Operand>, record: Record) -> Bool 
   }
 }
 
+pub fn Bound.fits(self, pattern: Pattern, record: Record) -> Bool {
+  claim result == meaning.fits(pattern, @context(), record)
+
+  record.event == pattern.event and pattern.conditions.all(condition => @holds(condition, record))
+}
+
 // A condition of the form `field == $variable`.
 data Join { field: Size, variable: Size }
 
@@ -155,8 +161,14 @@ pub spec fn Filter.needs(self, context: Context, key: [Value]) -> Bool {
   key.size == @joins.size and every at, join in @joins { context.value(join.variable) == key[at] }
 }
 
+pub spec fn Filter.is_offered(self, record: Record, key: [Value]) -> Bool {
+  key.size == @joins.size
+    and every at, join in @joins { meaning.field_of(record, join.field) == key[at] }
+}
+
 // The values that a record offers to the joins, or none if it lacks one.
 pub fn Filter.offered_key(self, record: Record) -> List<Value>? {
+  claim every key: List<Value> { @is_offered(record, key) == (result == key) }
   claim every context: Context {
     @joins_with(context, record) == (result is some(key) and @needs(context, key))
   }
@@ -170,6 +182,9 @@ pub fn Filter.offered_key(self, record: Record) -> List<Value>? {
 // The values that a match needs from the joins, or none if it lacks one.
 pub fn Filter.needed_key(self, bound: Bound) -> List<Value>? {
   claim every key: List<Value> { @needs(bound.context(), key) == (result == key) }
+  claim every record: Record {
+    @joins_with(bound.context(), record) == (result is some(key) and @is_offered(record, key))
+  }
 
   var key = List<Value>()
   for join in @joins { key.push(try bound.value(join.variable)) }

@@ -11,10 +11,13 @@ import ./clock { Instant }
 import ./meaning { Context, Mention, Outline }
 import ./plan { Query }
 import ./records { Record }
+import ./ties { Ranked, Ties, records_of }
 
 pub type Matcher { pub readonly attempts: Attempts, pub readonly found: List<Match> = [] }
   claim meaning.can_start(@attempts.query)
-  claim every method { @attempts.query == old @attempts.query }
+  claim every method {
+    @attempts.query == old @attempts.query and @only_adds_new(old self)
+  }
 
 // Any way that the log might go on, and any match whose copies are to be counted.
 pub spec data Future { ahead: [Frozen<Record>], sought: Outline }
@@ -28,16 +31,27 @@ pub spec fn Future.starts_from(self, horizon: Int?) -> Bool {
   @ahead.size == 0 or (horizon is some(time) and @ahead[0].time >= time)
 }
 
+// It comes after a batch, and a matcher that has taken that batch could expect this many copies.
+pub spec fn Future.follows(self, query: Query, batch: [Frozen<Record>], expected: Int) -> Bool {
+  meaning.all_precede(batch, @ahead)
+    and (expected == 0 or ties.is_possible(query, @sought.records, batch))
+}
+
+pub spec fn Future.unless_broken(self, query: Query, log: [Frozen<Record>], expected: Int) -> Int {
+  if meaning.is_broken(query, @sought.records, log) { 0 } else { expected }
+}
+
 // How many copies of a match will have been found, once the records ahead have been taken.
 pub spec fn Matcher.expects(self, future: Future) -> Int {
-  @worth(View { future }) + meaning.matches(@attempts.query, future.ahead).count_of(future.sought)
+  @worth(View { future })
+    + meaning.candidates(@attempts.query, future.ahead).count_of(future.sought)
 }
 
 pub fn Matcher.new(take query: Query) -> Matcher {
   proved require meaning.can_start(query)
   claim result.attempts.query == query
   claim every future: Future {
-    result.expects(future) == meaning.matches(query, future.ahead).count_of(future.sought)
+    result.expects(future) == meaning.candidates(query, future.ahead).count_of(future.sought)
   }
 
   Matcher { attempts: Attempts.new(query) }
@@ -106,6 +120,105 @@ fn Matcher.expire(edit self, id: AttemptId, deadline: Instant) {
 
   if @attempts.query.steps[step].wanted is none {
     @proceed(Match { ..so_far, end: deadline, absent_until: deadline }, step + 1)
+  }
+}
+
+// Drops what a tie among the batch's records breaks, once they've all been taken. By then a later
+// record has often ended the attempt, so there's less to check. `first_new` is the batch's first
+// id.
+pub fn Matcher.break_ties(edit self, batch: [Ranked], first_new: AttemptId) {
+  spec query = (old @attempts).query
+  spec log = records_of(batch)
+  proved require ties.is_batch(query, batch)
+  proved require every id, attempt in @attempts.by_id {
+    id >= first_new or meaning.all_precede(attempt.so_far.records, log)
+  }
+
+  claim every future: Future {
+    if future.follows(query, log, (old self).expects(future)) {
+      @expects(future) == future.unless_broken(query, log, (old self).expects(future))
+    }
+  }
+
+  claim every limit: Instant {
+    if (old self).is_decided_by(limit) { @is_decided_by(limit) }
+  }
+
+  rivals = ties.rivals_in(@attempts.query, batch)
+  prove every record in records_of(rivals) { log.has(record) }
+  if not rivals.is_empty() { @drop_defeated(rivals, first_new) }
+}
+
+fn Matcher.drop_defeated(edit self, rivals: [Ranked], first_new: AttemptId) {
+  spec query = (old @attempts).query
+  spec log = records_of(rivals)
+  proved require ties.are_ranked(query, rivals)
+  proved require every id, attempt in @attempts.by_id {
+    id >= first_new or meaning.all_precede(attempt.so_far.records, log)
+  }
+
+  claim every future: Future {
+    if meaning.all_precede(log, future.ahead) {
+      @expects(future) == future.unless_broken(query, log, (old self).expects(future))
+    }
+  } by {
+    if meaning.is_broken(query, future.sought.records, log) { none_is_expected(self, log, future) }
+  }
+
+  claim every limit: Instant {
+    if (old self).is_decided_by(limit) { @is_decided_by(limit) }
+  }
+
+  tied = Ties.new(@attempts, rivals)
+  var defeated = List<AttemptId>()
+  for id in first_new..@attempts.next_id {
+    invariant every other in defeated { is_defeated(@attempts, other, log) }
+    invariant every other in first_new..id {
+      if is_defeated(@attempts, other, log) { defeated.has(other) }
+    }
+
+    if @attempts.by_id.get(id) is some(attempt) and tied.defeat(attempt.so_far.records) {
+      defeated.push(id)
+    }
+  }
+
+  @found.retain(found => not tied.defeat(found.records))
+  prove every sought: Outline {
+    meaning.is_broken(query, sought.records, log)
+      or copies(@found, sought) == copies(old @found, sought)
+  }
+
+  prove every id, attempt in @attempts.by_id {
+    meaning.is_broken(query, attempt.so_far.records, log) == defeated.has(id)
+  } by {
+    if id < first_new { meaning.breaker_is_tied(query, attempt.so_far.records, log) }
+  }
+
+  for at, id in defeated {
+    invariant @attempts.query == query and @only_adds_new(old self)
+    invariant every found in @found { not meaning.is_broken(query, found.records, log) }
+    invariant every other in defeated[..at] { not @attempts.by_id.has(other) }
+    invariant every other, attempt in @attempts.by_id {
+      meaning.is_broken(query, attempt.so_far.records, log) == defeated.has(other)
+    }
+
+    invariant every future: Future {
+      if meaning.all_precede(log, future.ahead)
+          and not meaning.is_broken(query, future.sought.records, log) {
+        @worth(View { future }) == (old self).worth(View { future })
+      }
+    }
+
+    spec before = self
+    _ = @withdraw(id)
+    prove every future: Future {
+      if meaning.all_precede(log, future.ahead)
+          and not meaning.is_broken(query, future.sought.records, log) {
+        share(before.attempts, id, View { future }) == 0
+      }
+    } by {
+      fates_are_shared(before.attempts, id, log, future)
+    }
   }
 }
 
@@ -255,6 +368,9 @@ fn Matcher.proceed(edit self, take so_far: Match, step: Size) {
 
 fn Matcher.withdraw(edit self, id: AttemptId) -> Attempt {
   claim (old @attempts).by_id.get(id) == result and @keeps_others(old self, id)
+  claim not @attempts.by_id.has(id)
+    and @attempts.next_id == old @attempts.next_id
+    and @found == old @found
   claim every view: View {
     @worth(view) == (old self).worth(view) - share(old @attempts, id, view)
   }
@@ -280,7 +396,15 @@ pub spec fn Matcher.has_closed(self, horizon: Int?) -> Bool {
   }
 }
 
-// Each absence that it has accepted ended before the limit.
+// An id that had been given out before stands for the same attempt, or for none.
+pub spec fn Matcher.only_adds_new(self, before: Matcher) -> Bool {
+  @attempts.next_id >= before.attempts.next_id and every id, attempt in @attempts.by_id {
+    id >= before.attempts.next_id or before.attempts.by_id.get(id) == attempt
+  }
+}
+
+// Each record that it holds came before the limit, and each absence that it has accepted ended
+// before it.
 pub spec fn Matcher.is_decided_by(self, limit: Int) -> Bool {
   @found.all(found => found.is_decided_by(limit))
     and every _, attempt in @attempts.by_id { attempt.so_far.is_decided_by(limit) }

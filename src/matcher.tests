@@ -67,6 +67,24 @@ test "a forbidden record that ties with the start is outside if an earlier step 
   expect matches(query, each("b1@0 a1@1 b2@1", "b1@0 b2@1 a1@1")) == ["b1@0 a1@1", "b2@1 a1@1"]
 }
 
+test "a level record is inside an absence that follows any step that took a record" {
+  expect matches(`{ a(id as $id) then no b or a(id < $id) within 5s }`, "a1@0 a2@0") == ["a1@0"]
+  expect matches(`{ b then every a(id as $id) then no a(id < $id) within 5s }`, "b1@0 a1@1 a2@1")
+    == ["b1@0 a1@1"]
+  expect matches(`{ a(id as $id) then no a(id < $id) before every c }`, "a1@0 a2@0 c1@0 c2@1")
+    == ["a1@0 c1@0", "a1@0 c2@1"]
+}
+
+test "a level record breaks an absence even if the absence's event is level too" {
+  expect matches(`{ a(id as $id) then no a(id < $id) before a }`, "a1@0 a2@0 a3@0") == ["a1@0 a2@0"]
+}
+
+test "a level record that's put first is still not taken by a step, or inside a later absence" {
+  expect matches(`{ a(id as $id) then a(id < $id) }`, "a1@0 a2@0") == []
+  expect matches(`{ a(id as $id) then no b within 0s then no a(id < $id) within 5s }`, "a1@0 a2@0")
+    == ["a1@0", "a2@0"]
+}
+
 test "any of several events ends an absence" {
   expect matches(`{ a then no b or c within 5s }`, "a1@0 b1@1 a2@10 c1@11 a3@20") == ["a3@20"]
 }

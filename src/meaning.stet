@@ -1,6 +1,6 @@
 // What a query means, as README.md describes it. This is the measure that the search is proved
 // against, so it's slow and plain. All that it shares with the search is how two numbers compare.
-part proofs/meaning
+part proofs/meaning, proofs/broken
 
 import ./plan { Operand, Pattern, Query, Step, Variable }
 import ./records { Record }
@@ -126,12 +126,17 @@ pub spec fn window_end(query: Query, position: Int, so_far: Outline) -> Int? {
   own_end else query_end
 }
 
-// The matches in a log whose records are in the order that they're taken in. Each record that fits
-// the first step begins its own attempt.
+// The matches in a log whose records are in the order that they're taken in.
 pub spec fn matches(query: Query, log: [Frozen<Record>]) -> [Outline] {
+  candidates(query, log).filter(found => not is_broken(query, found.records, log))
+}
+
+// What would match, if an absence only had to hold of the records that are taken after it opens.
+// Each record that fits the first step begins its own attempt.
+pub spec fn candidates(query: Query, log: [Frozen<Record>]) -> [Outline] {
   record = log.first() else return []
   begun = if begins(query, record) { outcomes(query, 1, start_at(record), log[1..]) } else { [] }
-  begun + matches(query, log[1..])
+  begun + candidates(query, log[1..])
 }
 
 pub spec fn begins(query: Query, record: Record) -> Bool {
@@ -144,7 +149,7 @@ pub spec fn start_at(record: Frozen<Record>) -> Outline {
   Outline { records: [record], end: record.time }
 }
 
-// The matches that come of an attempt that waits at this step, with these records still ahead.
+// The candidates that come of an attempt that waits at this step, with these records still ahead.
 pub spec fn outcomes(
   query: Query,
   position: Int,
@@ -197,6 +202,44 @@ pub spec fn Outline.taking(self, record: Frozen<Record>, step: Step) -> Outline 
     end: record.time,
     absent_until: if step.forbidden.size > 0 { record.time } else { @absent_until },
   }
+}
+
+// Whether one of these records breaks an absence by a tie. `taken` has the records of a match, or
+// of its first steps.
+pub spec fn is_broken(query: Query, taken: [Frozen<Record>], records: [Frozen<Record>]) -> Bool {
+  opaque
+  any record in records {
+    any position in 1..query.steps.size { breaks(query, position, taken, record) }
+  }
+}
+
+// If the step before an absence took a record, one that only its text puts before that record is
+// inside the absence. That's unless the absence forbids its opening record too, or the other
+// repeats one of the match's own.
+pub spec fn breaks(query: Query, position: Int, taken: [Frozen<Record>], record: Record) -> Bool {
+  opaque
+  step = query.steps.get(position) else return false
+  earlier = query.steps.get(position - 1) else return false
+  used = records_before(query, position)
+  opening = taken.get(used - 1) else return false
+  context = Context { variables: query.variables, records: taken[..used] }
+  earlier.wanted is not none
+    and is_level(query, record, opening)
+    and record.line < opening.line
+    and forbids(step, context, record)
+    and not forbids(step, context, opening)
+    and taken[..used].all(own => own.line != record.line)
+}
+
+// How many records the steps before this one take.
+pub spec fn records_before(query: Query, position: Int) -> Int {
+  if not (0 <= position <= query.steps.size) { return 0 }
+  query.steps[..position].count(step => step.wanted is not none)
+}
+
+// Only their text orders them.
+pub spec fn is_level(query: Query, a: Record, b: Record) -> Bool {
+  a.time == b.time and rank(query, a) == rank(query, b)
 }
 
 // Records are taken by time. The order of arrival mustn't count, so a tie goes to the record that

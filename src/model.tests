@@ -432,12 +432,22 @@ test "the search agrees with the model, even when some records are too late" {
 }
 
 // Gives most of a query's patterns the event a, so that an absence often forbids the event that
-// opens it.
+// opens it. Some get a test that spares the opening record.
 fn crowd(edit rng: random.Rng, edit pattern: Pattern) {
   pattern.first.name = "a"
+  var opening = 0
   for edit stage in pattern.stages {
-    for edit shape in stage.forbidden { shape.name = "a" }
-    if edit stage.wanted is some(shape) and rng.below(3) > 0 { shape.name = "a" }
+    for edit shape in stage.forbidden {
+      shape.name = "a"
+      if rng.below(2) == 0 {
+        shape.tests.push(:comparison(:own(:size), "<", :earlier(opening, :size)))
+      }
+    }
+
+    if edit stage.wanted is some(shape) {
+      if rng.below(3) > 0 { shape.name = "a" }
+      opening += 1
+    }
   }
 }
 
@@ -454,7 +464,7 @@ fn crowded_log(edit rng: random.Rng) -> List<Event> {
 
 test "the search agrees with the model when most records are level with others" {
   var rng = random.new(1), broken = 0
-  for _ in 0..3000 {
+  for _ in 0..5000 {
     var pattern = random_pattern(edit rng)
     crowd(edit rng, edit pattern)
     lateness = rng.below(3)

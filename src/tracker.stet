@@ -6,6 +6,7 @@ import ./matcher { Future, Matcher, copies }
 import ./meaning { Outline }
 import ./plan { Query }
 import ./records { Record }
+import ./ties { Ranked, records_of }
 
 pub type Tracker {
   matcher: Matcher,
@@ -16,6 +17,9 @@ pub type Tracker {
 }
   claim meaning.is_log_of(@matcher.attempts.query, @log, @given)
   claim every record in @given { @horizon is some(time) and record.time < time }
+  claim every found in @returned {
+    every record in found.records { @horizon is some(time) and record.time < time }
+  }
   claim every limit: Instant {
     if (@horizon else limit) <= limit { @matcher.is_decided_by(limit) }
   }
@@ -23,11 +27,20 @@ pub type Tracker {
   // However the logs go on, the matches will be those that it has returned and those that it
   // expects.
   claim every future: Future {
-    if @horizon is none or future.starts_from(@horizon) {
-      meaning.matches(@matcher.attempts.query, @log + future.ahead).count_of(future.sought)
+    if @is_ready_for(future.ahead) {
+      due(@matcher.attempts.query, @log, future)
         == @returned.count_of(future.sought) + @matcher.expects(future)
     }
   }
+
+// The copies of a candidate that the logs will give, unless a record that's been taken breaks it.
+spec fn due(query: Query, log: [Frozen<Record>], future: Future) -> Int {
+  future.unless_broken(
+    query,
+    log,
+    meaning.candidates(query, log + future.ahead).count_of(future.sought),
+  )
+}
 
 pub spec fn Tracker.query(self) -> Query { @matcher.attempts.query }
 
@@ -56,19 +69,32 @@ pub fn Tracker.advance(edit self, batch: [Frozen<Record>], horizon: Instant) -> 
   claim @given == old @given + batch and @returned == old @returned + outlines(result)
   claim every found in result { found.is_decided_by(horizon) }
 
+  spec before = self
   log = feed(edit @matcher, batch)
+  spec fed = @matcher
   @matcher.close_windows(horizon)
   found = @matcher.collect()
   proof meaning.logs_join(@matcher.attempts.query, @log, @given, log, batch)
   prove every record in log { batch.has(record) }
   prove every future: Future {
-    if future.starts_from(horizon) {
-      meaning.matches(@matcher.attempts.query, @log + log + future.ahead).count_of(future.sought)
+    if future.ahead.all(record => record.time >= horizon) {
+      due(@matcher.attempts.query, @log + log, future)
         == (@returned + outlines(found)).count_of(future.sought) + @matcher.expects(future)
     }
   } by {
-    prove old @horizon is none or future.after(log).starts_from(old @horizon)
-    prove @log + log + future.ahead == @log + future.after(log).ahead
+    batch_is_counted(before, log, fed, future)
+  }
+
+  prove every each in found { each.is_decided_by(horizon) }
+  prove every at in 0..found.size {
+    every record in outlines(found)[at].records { record.time < horizon }
+  } by {
+    prove found[at].is_decided_by(horizon)
+    prove outlines(found)[at].records == found[at].records
+  }
+
+  prove every each in @returned {
+    every record in each.records { record.time < horizon }
   }
 
   @log = proof_only(@log + log)
@@ -86,6 +112,7 @@ pub fn Tracker.finish(take self, batch: [Frozen<Record>]) -> List<Match> {
   spec before = self
   var rest = @matcher
   log = feed(edit rest, batch)
+  spec fed = rest
   rest.close_windows(none)
   spec closed = rest
   found = rest.collect()
@@ -96,7 +123,7 @@ pub fn Tracker.finish(take self, batch: [Frozen<Record>]) -> List<Match> {
       == meaning.matches(before.query(), before.log + log).count_of(sought)
   } by {
     future = Future { ahead: [], sought }
-    prove before.horizon is none or future.after(log).starts_from(before.horizon)
+    batch_is_counted(before, log, fed, future)
     matcher.expects_no_more(closed, sought)
     prove outlines(found).count_of(sought) == copies(found, sought)
   }
@@ -110,13 +137,47 @@ pub fn Tracker.finish(take self, batch: [Frozen<Record>]) -> List<Match> {
   found
 }
 
+// `fed` is what the matcher `before` became by taking the log and breaking its ties.
+spec fn has_taken(fed: Matcher, before: Matcher, log: [Frozen<Record>]) -> Bool {
+  every future: Future {
+    if future.follows(before.attempts.query, log, before.expects(future.after(log))) {
+      fed.expects(future)
+        == future.unless_broken(before.attempts.query, log, before.expects(future.after(log)))
+    }
+  }
+}
+
+proof fn batch_is_counted(before: Tracker, log: [Frozen<Record>], fed: Matcher, future: Future) {
+  require before.is_ready_for(log), has_taken(fed, before.matcher, log)
+  require before.is_ready_for(future.ahead), meaning.all_precede(log, future.ahead)
+  claim due(before.query(), before.log + log, future)
+    == before.returned.count_of(future.sought) + fed.expects(future)
+
+  (query, sought) = (before.query(), future.sought)
+  whole = before.log + log + future.ahead
+  prove before.is_ready_for(future.after(log).ahead)
+  prove whole == before.log + future.after(log).ahead
+  prove due(query, before.log, future.after(log))
+    == before.returned.count_of(sought) + before.matcher.expects(future.after(log))
+  prove before.matcher.expects(future.after(log)) >= 0
+  meaning.breakers_join(query, sought.records, before.log, log)
+  if before.returned.has(sought) { meaning.breaker_is_tied(query, sought.records, log) }
+  if meaning.candidates(query, whole).has(sought) {
+    meaning.candidate_is_from_log(sought, query, whole)
+    prove every record in before.log { before.given.has(record) }
+    prove meaning.all_precede(before.log, log)
+    prove ties.is_possible(query, sought.records, log)
+  }
+
+  prove future.follows(query, log, before.matcher.expects(future.after(log)))
+}
+
 // The result is the order that it took them in.
 fn feed(edit matcher: Matcher, batch: [Frozen<Record>]) -> ProofOnly<List<Frozen<Record>>> {
+  proved require every record in batch { matcher.is_decided_by(record.time) }
   claim matcher.attempts.query == old matcher.attempts.query
   claim meaning.is_log_of(matcher.attempts.query, result, batch)
-  claim every future: Future {
-    matcher.expects(future) == (old matcher).expects(future.after(result))
-  }
+  claim has_taken(matcher, old matcher, result)
 
   claim every limit: Instant {
     if (old matcher).is_decided_by(limit) and batch.all(record => record.time < limit) {
@@ -126,7 +187,13 @@ fn feed(edit matcher: Matcher, batch: [Frozen<Record>]) -> ProofOnly<List<Frozen
 
   ranked = in_order(matcher.attempts, batch)
   spec log = records_of(ranked)
+  first_new = matcher.attempts.next_id
   for at, each in ranked {
+    invariant matcher.only_adds_new(old matcher)
+    invariant every future: Future {
+      matcher.expects(future) == (old matcher).expects(future.after(log[..at]))
+    }
+
     matcher.accept(each.record)
     prove every future: Future {
       matcher.expects(future) == (old matcher).expects(future.after(log[..at + 1]))
@@ -135,15 +202,14 @@ fn feed(edit matcher: Matcher, batch: [Frozen<Record>]) -> ProofOnly<List<Frozen
     }
   }
 
+  prove every record in log { batch.has(record) }
+  matcher.break_ties(ranked, first_new)
   proof_only(log)
 }
 
-type Ranked { record: Frozen<Record>, rank: Size }
-
-spec fn records_of(ranked: [Ranked]) -> [Frozen<Record>] { ranked.map(each => each.record) }
-
 fn in_order(attempts: Attempts, batch: [Frozen<Record>]) -> List<Ranked> {
   claim meaning.is_log_of(attempts.query, records_of(result), batch)
+  claim ties.are_ranked(attempts.query, result)
 
   var ranked = List<Ranked>()
   for at, record in batch {

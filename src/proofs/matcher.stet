@@ -34,6 +34,8 @@ spec fn Matcher.worth(self, view: View) -> Int {
 }
 
 spec fn shares(attempts: Attempts, below: AttemptId, view: View) -> Int {
+  claim result >= 0
+
   if below <= 0 {
     0
   } else {
@@ -192,4 +194,62 @@ pub proof fn expects_no_more(matcher: Matcher, sought: Outline) {
 
   spec future = Future { ahead: [], sought }
   claim matcher.expects(future) == copies(matcher.found, sought)
+}
+
+spec fn is_defeated(attempts: Attempts, id: AttemptId, log: [Frozen<Record>]) -> Bool {
+  attempts.by_id.get(id) is some(attempt)
+    and meaning.is_broken(attempts.query, attempt.so_far.records, log)
+}
+
+// An attempt gives no copies of a match unless these records break both, or neither.
+proof fn fates_are_shared(
+  attempts: Attempts,
+  id: AttemptId,
+  log: [Frozen<Record>],
+  future: Future,
+) {
+  require meaning.all_precede(log, future.ahead)
+  claim if attempts.by_id.get(id) is some(attempt) and share(attempts, id, View { future }) != 0 {
+    meaning.is_broken(attempts.query, future.sought.records, log)
+      == meaning.is_broken(attempts.query, attempt.so_far.records, log)
+  }
+
+  attempt = attempts.by_id.get(id) else return
+  if share(attempts, id, View { future }) == 0 { return }
+
+  meaning.outcome_goes_on(
+    future.sought,
+    attempts.query,
+    attempt.step,
+    attempt.so_far.outline(),
+    future.ahead,
+  )
+  meaning.outcome_shares_fate(
+    attempts.query, future.sought.records, attempt.so_far.records, future.ahead, log,
+  )
+}
+
+// A matcher that holds nothing that these records break expects no match that they do.
+proof fn none_is_expected(matcher: Matcher, log: [Frozen<Record>], future: Future) {
+  spec query = matcher.attempts.query
+
+  require meaning.all_precede(log, future.ahead),
+    meaning.is_broken(query, future.sought.records, log)
+  require every found in matcher.found { not meaning.is_broken(query, found.records, log) }
+  require every _, attempt in matcher.attempts.by_id {
+    not meaning.is_broken(query, attempt.so_far.records, log)
+  }
+
+  claim matcher.expects(future) == 0
+
+  prove every id in 0..matcher.attempts.next_id {
+    share(matcher.attempts, id, View { future }) == 0
+  } by {
+    fates_are_shared(matcher.attempts, id, log, future)
+  }
+
+  if meaning.candidates(query, future.ahead).has(future.sought) {
+    meaning.candidate_is_from_log(future.sought, query, future.ahead)
+    meaning.breaker_is_tied(query, future.sought.records, log)
+  }
 }

@@ -1,0 +1,203 @@
+// Finds the matches whose absences are broken by a record that they never met, since its text put
+// it before their opening record.
+part proofs/ties
+
+import ./attempts { Attempts, Watch }
+import ./clock { Instant }
+import ./conditions { Bound }
+import ./meaning { Outline, breaks, is_broken }
+import ./plan { Query }
+import ./records { Record }
+import ./values { Value }
+
+// `rank` is the first of the query's patterns that the record could fit.
+pub data Ranked { record: Frozen<Record>, rank: Size }
+
+pub spec fn records_of(ranked: [Ranked]) -> [Frozen<Record>] { ranked.map(each => each.record) }
+
+pub spec fn are_ranked(query: Query, ranked: [Ranked]) -> Bool {
+  every each in ranked { meaning.rank(query, each.record) == each.rank }
+}
+
+// The records are ranked, and in the order that they're taken in.
+pub spec fn is_batch(query: Query, batch: [Ranked]) -> Bool {
+  are_ranked(query, batch)
+    and records_of(batch).sorted((a, b) => meaning.is_taken_before(query, a, b))
+}
+
+// These could be a match's records, if the batch has every record of its timestamps.
+pub spec fn is_possible(query: Query, taken: [Frozen<Record>], batch: [Frozen<Record>]) -> Bool {
+  opaque
+  meaning.has_events_from(query, 0, taken) and every own in taken {
+    every record in batch {
+      if record.time == own.time { batch.has(own) }
+    }
+  }
+}
+
+// Returns enough of a batch's records to break each match that the batch does. That's usually none.
+pub fn rivals_in(query: Query, batch: [Ranked]) -> List<Ranked> {
+  proved require is_batch(query, batch)
+  claim every rival in result { batch.has(rival) }
+  claim every found: Outline {
+    if is_possible(query, found.records, records_of(batch))
+        and is_broken(query, found.records, records_of(batch)) {
+      is_broken(query, found.records, records_of(result))
+    }
+  } by {
+    rivals_suffice(query, found.records, batch, result)
+  }
+
+  var rivals = List<Ranked>()
+  for at in 1..batch.size {
+    invariant every rival in rivals { batch.has(rival) }
+    invariant every i in 1..at {
+      if is_rival(query, batch[i - 1], batch[i]) { rivals.has(batch[i - 1]) }
+    }
+
+    if is_rival(query, batch[at - 1], batch[at]) { rivals.push(batch[at - 1]) }
+  }
+
+  rivals
+}
+
+// A record only matters if one that's level with it comes later, and one copy of it is enough.
+fn is_rival(query: Query, each: Ranked, next: Ranked) -> Bool {
+  each.record.time == next.record.time
+    and each.rank == next.rank
+    and opens_own_absence(query, each.record.event)
+    and each.record != next.record
+}
+
+// Whether one step takes this event, and the next forbids it.
+fn opens_own_absence(query: Query, event: Size) -> Bool {
+  for at in 1..query.steps.size {
+    if query.steps[at - 1].wanted is some(wanted)
+        and wanted.event == event
+        and query.steps[at].forbidden.any(pattern => pattern.event == event) {
+      return true
+    }
+  }
+
+  false
+}
+
+// A forbidden pattern, a level, and the values that a record offers to the pattern's joins.
+type Slot { mention: Size, time: Instant, rank: Size, key: List<Value> }
+
+// Rivals, indexed so that a match only meets those that it joins with.
+pub type Ties {
+  pub readonly attempts: read Attempts,
+  pub readonly rivals: [Ranked],
+  by_slot: Map<Slot, List<Frozen<Record>>>,
+}
+  claim indexes(@by_slot, @attempts.watches, @rivals) and are_ranked(@attempts.query, @rivals)
+
+pub fn Ties.new(attempts: Attempts, rivals: [Ranked]) -> Ties {
+  proved require are_ranked(attempts.query, rivals)
+  claim result.attempts.query == attempts.query and result.rivals == rivals
+
+  var by_slot = Map<Slot, List<Frozen<Record>>>()
+  for at, rival in rivals {
+    invariant indexes(by_slot, attempts.watches, rivals[..at])
+
+    add(edit by_slot, attempts.watches, rival)
+  }
+
+  Ties { attempts, rivals, by_slot }
+}
+
+fn add(edit by_slot: Map<Slot, List<Frozen<Record>>>, watches: [Watch], rival: Ranked) {
+  claim every slot: Slot {
+    every record: Frozen<Record> {
+      lists(by_slot, slot, record)
+        == (lists(old by_slot, slot, record)
+          or (record == rival.record and belongs(rival, slot, watches)))
+    }
+  }
+
+  for mention, watch in watches {
+    invariant every slot: Slot {
+      every record: Frozen<Record> {
+        lists(by_slot, slot, record)
+          == (lists(old by_slot, slot, record)
+            or (record == rival.record
+              and slot.mention < mention
+              and belongs(rival, slot, watches)))
+      }
+    }
+
+    if watch.is_forbidden
+        and watch.filter.fits_alone(rival.record)
+        and watch.filter.offered_key(rival.record) is some(key) {
+      slot = Slot { mention, time: rival.record.time, rank: rival.rank, key }
+      by_slot.get_or_insert(slot, []).push(rival.record)
+    }
+  }
+}
+
+// Whether they break an absence that one of these records opens. `taken` has the records of a
+// match, or of its first steps.
+pub fn Ties.defeat(self, taken: [Frozen<Record>]) -> Bool {
+  claim result == is_broken(@attempts.query, taken, records_of(@rivals)) by {
+    patterns_decide(@attempts.query, taken, records_of(@rivals))
+  }
+
+  for mention in 0..@attempts.mention_count() {
+    invariant every done in 0..mention {
+      not is_broken_as(@attempts.query, done, taken, records_of(@rivals))
+    }
+
+    if @defeat_as(mention, taken) { return true }
+  }
+
+  false
+}
+
+// The same, for just one of the query's patterns.
+fn Ties.defeat_as(self, mention: Size, taken: [Frozen<Record>]) -> Bool {
+  claim result == is_broken_as(@attempts.query, mention, taken, records_of(@rivals))
+
+  query = @attempts.query
+  watch = @attempts.watches[mention]
+  if not watch.is_forbidden or query.steps[watch.step - 1].wanted is none { return false }
+
+  used = query.steps[..watch.step].count(step => step.wanted is not none)
+  opening = taken.get(used - 1) else return false
+  bound = Bound { variables: query.variables, records: taken[..used] }
+  if query.steps[watch.step].forbidden.any(pattern => bound.fits(pattern, opening)) { return false }
+
+  rank = @attempts.rank(opening) else return false
+  key = watch.filter.needed_key(bound) else return false
+  slot = Slot { mention, time: opening.time, rank, key }
+  prove every record: Frozen<Record> {
+    lists(@by_slot, slot, record)
+      == (records_of(@rivals).has(record)
+        and meaning.is_level(query, record, opening)
+        and watch.filter.accepts_alone(record)
+        and watch.filter.joins_with(bound.context(), record))
+  }
+
+  prove every record in records_of(@rivals) {
+    watch.filter.accepts(bound.context(), record)
+      == meaning.fits(@attempts.mentions()[mention].pattern, bound.context(), record)
+  }
+
+  prove every record in records_of(@rivals) {
+    if watch.filter.accepts(bound.context(), record) {
+      breaks(query, watch.step, taken, record)
+        == (meaning.is_level(query, record, opening)
+          and record.line < opening.line
+          and bound.records.all(own => own.line != record.line))
+    }
+  } by {
+    meaning.mentions_are_complete(query.steps, watch.step, bound.context(), record)
+  }
+
+  rivals = @by_slot.get(slot) else return false
+  rivals.any(
+    rival => rival.line < opening.line
+      and watch.filter.passes_rest(bound, rival)
+      and bound.records.all(own => own.line != rival.line)
+  )
+}
