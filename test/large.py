@@ -7,18 +7,26 @@ import random
 import subprocess
 
 START = datetime.datetime(2027, 1, 6)
-EVENTS = "event paid { order: number } event shipped { order: number }\n"
+EVENTS = """
+event paid { order: number }
+event shipped { order: number }
+event bid { order: number, amount: number }
+"""
+WINNER = """
+query q { bid(order as $id, amount as $a) then no bid(order == $id, amount > $a) within 5m }
+"""
 
 
-def run(query, records, lateness):
+def run(query, records, lateness, timeout=120):
     with open("query", "w") as file:
         file.write(EVENTS + query)
     with open("log", "w") as file:
-        for second, event, order in records:
+        for second, event, order, *amounts in records:
             time = (START + datetime.timedelta(seconds=second)).isoformat()
-            file.write(f'{{"time":"{time}Z","type":"{event}","order":{order}}}\n')
+            more = "".join(f',"amount":{amount}' for amount in amounts)
+            file.write(f'{{"time":"{time}Z","type":"{event}","order":{order}{more}}}\n')
     command = [os.environ["PROGRAM"], "query", "log", "--json", "--lateness", f"{lateness}s"]
-    return subprocess.run(command, check=True, stdout=subprocess.PIPE, timeout=120).stdout
+    return subprocess.run(command, check=True, stdout=subprocess.PIPE, timeout=timeout).stdout
 
 
 def orders_with(status, output):
@@ -54,5 +62,31 @@ def test_a_burst_with_one_timestamp_takes_no_quadratic_time():
     assert len(orders_with("undecided", output)) == 1
 
 
+def winners(bids):
+    """This takes under a second, and minutes if each bid is tried against each other one."""
+    output = run(WINNER, [(0, "bid", order, amount) for order, amount in bids], 0, timeout=20)
+    variables = (json.loads(line)["variables"] for line in output.splitlines())
+    return sorted((each["id"], each["a"]) for each in variables)
+
+
+def test_tied_bids_for_different_orders_take_no_quadratic_time():
+    highest = [(order, 100) for order in range(100_000)]
+    assert winners(highest + [(order, 95) for order in range(100_000)]) == highest
+
+
+def test_tied_bids_that_keep_rising_take_no_quadratic_time():
+    assert winners([(1, amount) for amount in range(100_000, 300_000)]) == [(1, 299_999)]
+
+
+def test_repeats_of_a_match_s_own_record_take_no_quadratic_time():
+    steps = "paid(order as $id) then paid(order == 2) then no paid(order == $id) within 1m"
+    query = f"query q {{ {steps} }}"
+    output = run(query, [(0, "paid", 1)] * 200_000 + [(0, "paid", 2)], 0, timeout=20)
+    assert orders_with("undecided", output) == [1] * 200_000
+
+
 test_a_day_of_orders_in_two_arrival_orders()
 test_a_burst_with_one_timestamp_takes_no_quadratic_time()
+test_tied_bids_for_different_orders_take_no_quadratic_time()
+test_tied_bids_that_keep_rising_take_no_quadratic_time()
+test_repeats_of_a_match_s_own_record_take_no_quadratic_time()
