@@ -87,6 +87,34 @@ test "a late line of an undeclared type does no harm, so it isn't reported" with
   })
 }
 
+test "the summary counts the lines with no usable type, and says where the first is"
+    with scenarios {
+  lines: List<Text> = [
+    `{"time":"2027-01-06T09:00:00Z","type":"paid","order":1}`,
+    `{"time":"2027-01-06T09:10:00Z","event":"shipped","order":1}`,
+    `{"time":"2027-01-06T09:11:00Z","type":7}`,
+    `{"time":"2027-01-06T09:12:00Z","type":"shipped","order":2}`,
+    tick,
+  ]
+  source = `event paid { order: number } event shipped { order: number }`
+    + `query unshipped { paid(order as $order) then no shipped(order == $order) within 1h }`
+  with_tool(() => {
+    write_file("q", source)
+    write_file("shop.log", lines.join("\n"))
+    expect run_command("q shop.log") == CommandResult {
+      stdout: "match unshipped at 2027-01-06T10:00:00Z: $order=1\n  {lines[0]}\n",
+      stderr: """
+        evq: 1 match and 0 undecided in 5 lines
+        evq: ignored 2 lines with no usable type, the first at shop.log:2
+
+        """,
+    }
+
+    expect run_command("q", input: lines[2]).stderr
+      .contains("evq: ignored 1 line with no usable type, the first at standard input:1\n")
+  })
+}
+
 test "separate logs need no lateness, in either order" with scenarios {
   with_tool(() => {
     write_file(
