@@ -3,12 +3,31 @@
 import random
 import ./model { Event, Found, Pattern, stamp }
 
-pub type Line = record(Event) | undeclared(Int) | bad_field(Int) | no_time | not_json | blank
+pub type Line =
+  | record(Event)
+  | undeclared(Int)
+  | untyped(Int, members: Text)
+  | bad_field(Int)
+  | no_time
+  | not_json
+  | blank
+
+// The ways to have no usable type.
+const untyped_members: [Str] = [
+  `"event":"b"`,
+  `"type":null`,
+  `"type":7`,
+  `"type":true`,
+  `"type":["b"]`,
+  `"type":{"type":"b"}`,
+  `"type":"b","type":7`,
+]
 
 pub fn Line.text(self) -> Text {
   text: Text = match self {
     :record(event) => event.line()
     :undeclared(time) => "\{\"type\":\"d\",\"id\":0,\"time\":\"{stamp(time)}\"}"
+    :untyped(time, members) => "\{{members},\"id\":0,\"time\":\"{stamp(time)}\"}"
     :bad_field(time) => "\{\"type\":\"b\",\"id\":\"0\",\"time\":\"{stamp(time)}\"}"
     :no_time => `{"type":"b","id":0}`
     :not_json => `{"type":"b","id":`
@@ -21,7 +40,7 @@ pub fn Line.text(self) -> Text {
 fn Line.time(self) -> Int? {
   match self {
     :record(event) => event.time
-    :undeclared(time) | :bad_field(time) => time
+    :undeclared(time) | :untyped(time, _) | :bad_field(time) => time
     :no_time | :not_json | :blank => none
   }
 }
@@ -31,7 +50,7 @@ fn Line.flaw(self) -> Text? {
     :bad_field(_) => "the field id of b isn't a number"
     :no_time => "time has to be a timestamp such as 2027-01-06T09:00:00Z"
     :not_json => "the line isn't JSON"
-    :record(_) | :undeclared(_) | :blank => none
+    :record(_) | :undeclared(_) | :untyped(_, _) | :blank => none
   }
 }
 
@@ -125,6 +144,12 @@ fn summary(arrivals: [Arrival], confirmed: Int, undecided: Int, delays: [Int]) -
     notes.push("skipped {unreadable}, so the matches may be wrong")
   }
 
+  untyped = arrivals.filter(each => each.line is :untyped(_, _))
+  if untyped.first() is some(first) {
+    ignored = untyped.size.with_noun("line", "lines")
+    notes.push("ignored {ignored} with no usable type, the first at {first.place}")
+  }
+
   for name in ["a", "b", "c"] {
     if not arrivals.any(each => each.line is :record(event) and event.name == name) {
       notes.push("found no readable record of the event {name}")
@@ -146,6 +171,7 @@ pub fn random_logs(edit rng: random.Rng, count: Size) -> List<List<Line>> {
       3 if is_damaged => :bad_field(event.time)
       4 if is_damaged => :no_time
       5 if is_damaged => :not_json
+      6 => :untyped(event.time, untyped_members[rng.below(untyped_members.size)])
       else => :record(event)
     }
 
