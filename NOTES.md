@@ -10,8 +10,6 @@
 - **Should Ctrl-C search the lines that a quiet pipe has held back?** It only warns of them, so
   their open absences aren't listed. Searching them would confirm absences that the quiet log might
   still have ended, unless each log had its own newest timestamp.
-- **Should a line with no usable type get a warning?** If its type is missing, is a number, or is
-  overwritten by a second member of that name, it's ignored, and its event may be reported absent.
 - **Is a sequence undecided if it still needs an event after an open absence?** If the input stops
   during the absence in `a then no b within 1h then c`, nothing is reported.
 
@@ -34,8 +32,8 @@
 - Only the first mistake in a query file is reported.
 - A repeated line is two records, even if it's because one log was named twice. If a line repeats a
   member's name, the last value counts.
-- Blank lines are passed over. A line whose type is missing or isn't text counts as undeclared, and
-  an undeclared line is never reported as late.
+- Blank lines are passed over. A line whose type is undeclared or unusable is never reported as late.
+- With several logs, the first line with no usable type is the first in their merged order.
 - The timestamp of a line that's skipped for a bad field still counts as seen.
 - The summary names each declared event that had no readable record, since a misspelled name would
   otherwise look like an absence.

@@ -45,7 +45,8 @@ query, a bad option or a log that can't be read, and with 101 if its output can'
 ## Logs
 Each line is a JSON object with an RFC 3339 `time`, and its event's name in `type`. To use other
 members, put `log { time: ts, type: meta.kind }` in the query file. Undeclared members are ignored.
-So are lines of undeclared types, though their timestamps count as seen.
+So are lines of undeclared types, though their timestamps count as seen. The same goes for a line
+whose type is missing or isn't text, but the summary counts those, and says where the first is.
 
 A record that's later than the lateness, or a line that can't be read, is skipped with a warning,
 since the matches may then be wrong. The summary says what lateness would have been enough.
@@ -144,7 +145,7 @@ The proofs start from a query that's been parsed and checked, and from lines tha
 merged. They end where a match is handed over to be written. So these are only tested:
 - That a query's text is turned into the steps and conditions that it says, that valid queries are
   accepted, and that the search is given the queries and the lateness that you asked for.
-- Reading and merging logs, and telling a record from an undeclared or an unreadable line.
+- Reading and merging logs, and telling a record from an undeclared, untyped or unreadable line.
 - That each log is read to its end, or that you're warned if it's held back when the input stops.
 - That the first Ctrl-C doesn't cut the report short, however slow its reader is.
 - Which of two numbers is the lesser, and that 1.50 equals 1.5.
@@ -155,6 +156,6 @@ merged. They end where a match is handed over to be written. So these are only t
   it: that compared values have one type, that indexes are in range, and that nothing overflows.
 
 The tests compare the whole command with a slow model, which shares no code with the search or the
-definition. They use random queries, and up to three logs with late, undeclared and unreadable
-lines, and check the line at which each match is printed. Half a million lines in two orders give
-the same output, byte for byte.
+definition. They use random queries, and up to three logs with late, undeclared, untyped and
+unreadable lines, and check the line at which each match is printed. Half a million lines in two
+orders give the same output, byte for byte.

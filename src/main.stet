@@ -62,7 +62,7 @@ fn Run.take_line(edit self, take line: Line) {
   spec is_skipped = match (old line).entry {
     :record(record) => before.newest is some(time) and time - record.time > before.lateness
     :unreadable(_, _) => true
-    :undeclared(_) => false
+    :undeclared(_) | :untyped(_) => false
   }
 
   // Each record is searched unless it's too late, and no line is skipped without a warning.
@@ -82,6 +82,10 @@ fn Run.take_line(edit self, take line: Line) {
   @tally.count_line()
   match take line.entry {
     :undeclared(time) => @search.see(time)
+    :untyped(time) => {
+      @search.see(time)
+      @tally.count_untyped(line.place)
+    }
     :unreadable(time, reason) => {
       if time is some(known) { @search.see(known) }
       @tally.count_unreadable()
@@ -167,7 +171,7 @@ fn search_logs(take plan: Plan, options: Options) -> u8 {
     )
   }
 
-  for note in run.tally.summary(run.plan.format.events) { warn(note) }
+  for note in run.tally.summary(run.plan.format.events, run.logs) { warn(note) }
   if has_failed { exit_refused } else if run.tally.has_skipped() { exit_skipped_lines } else { 0 }
 }
 

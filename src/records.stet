@@ -8,12 +8,16 @@ import ./values { Number, Value }
 pub data Record { time: Instant, event: Size, values: List<Value?>, line: Text }
 
 // Any line that has a timestamp shows how far the log has got, even if it's of no other use.
-pub type Entry = record(Record) | undeclared(Instant) | unreadable(Instant?, reason: Text)
+pub type Entry =
+  | record(Record)
+  | undeclared(Instant)
+  | untyped(Instant)  // Its type is missing, or isn't text.
+  | unreadable(Instant?, reason: Text)
 
 pub fn Entry.time(self) -> Instant? {
   match self {
     :record(record) => record.time
-    :undeclared(time) => time
+    :undeclared(time) | :untyped(time) => time
     :unreadable(time, _) => time
   }
 }
@@ -32,7 +36,7 @@ pub fn read_entry(format: LogFormat, bytes: [u8]) -> Entry {
 
   root = document.root()
   time = read_time(root, format.time_path) catch e { return :unreadable(none, e.reason) }
-  name = member(root, format.type_path).as_text() else return :undeclared(time)
+  name = member(root, format.type_path).as_text() else return :untyped(time)
   event = format.events.find_where(each => each.name == name) else return :undeclared(time)
   values = read_values(root, format.events[event]) catch e { return :unreadable(time, e.reason) }
   :record(Record { time, event, values, line })

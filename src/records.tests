@@ -46,7 +46,9 @@ test "a record with a bad field still has a time" {
 }
 
 test "a line of another type, or of none, only has a time" {
-  expect entry("\{{stamp}{each("", `,"type":"viewed"`, `,"type":7`)}}") == :undeclared(second)
+  expect entry("\{{stamp}{each(`,"type":"viewed"`, `,"type":""`)}}") == :undeclared(second)
+  expect entry("\{{stamp}{each("", `,"type":7`)}}") == :untyped(second)
+  expect entry("\{{stamp},\"type\":\"paid\"}", "log \{ type: meta.kind }") == :untyped(second)
 }
 
 test "a line without a time" {

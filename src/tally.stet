@@ -1,5 +1,6 @@
 // Counts what a run found and what it left out, for the summary at its end.
 import ./clock { Span }
+import ./logs { Logs, Place }
 import ./plan { Event }
 import ./search { Verdict }
 
@@ -8,6 +9,8 @@ pub type Tally {
   confirmed: Int = 0,
   undecided: Int = 0,
   unreadable: Size = 0,
+  untyped: Size = 0,
+  first_untyped: Place? = none,
   late: Size = 0,
   worst_delay: Span = 0,
   events_seen: Set<Size> = Set(),
@@ -18,6 +21,11 @@ pub fn Tally.new() -> Tally { Tally {} }
 pub fn Tally.count_line(edit self) { @lines += 1 }
 pub fn Tally.count_event(edit self, event: Size) { @events_seen.add(event) }
 pub fn Tally.count_unreadable(edit self) { @unreadable += 1 }
+
+pub fn Tally.count_untyped(edit self, place: Place) {
+  @untyped += 1
+  if @first_untyped is none { @first_untyped = place }
+}
 
 pub fn Tally.count_late(edit self, delay: Span) {
   @late += 1
@@ -33,7 +41,7 @@ pub fn Tally.count_finding(edit self, verdict: Verdict) {
 
 pub fn Tally.has_skipped(self) -> Bool { @late > 0 or @unreadable > 0 }
 
-pub fn Tally.summary(self, events: [Event]) -> List<Text> {
+pub fn Tally.summary(self, events: [Event], logs: Logs) -> List<Text> {
   matches = @confirmed.with_noun("match", "matches")
   var notes: List<Text> = [
     "{matches} and {@undecided.with_commas()} undecided in {@lines.with_noun("line", "lines")}",
@@ -50,6 +58,11 @@ pub fn Tally.summary(self, events: [Event]) -> List<Text> {
     notes.push(
       "skipped {@unreadable.with_noun("unreadable line", "unreadable lines")}, so the matches may be wrong"
     )
+  }
+
+  if @first_untyped is some(place) {
+    ignored = @untyped.with_noun("line", "lines")
+    notes.push("ignored {ignored} with no usable type, the first at {logs.describe(place)}")
   }
 
   // A misspelled declaration would otherwise look like an event that never came.
