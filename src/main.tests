@@ -229,6 +229,27 @@ fn expect_output(source: Str, lines: [Text], findings: [Text], command: Str = "q
   })
 }
 
+test "an id of up to 40 digits is printed in full" with scenarios {
+  source = `event paid { order: number } event shipped { order: number }`
+    + `query unshipped { paid(order as $order) then no shipped(order == $order) within 1h }`
+  ids: [Str] = [
+    "1234567890123456789012",
+    "9876543210987654321098765432109876543210",
+    "10000000000000000000000000000000000000001",
+  ]
+  paid = List.filled_by(3, at => logged("09:00:0{at}", "paid", "\"order\":{ids[at]}"))
+  heading = "match unshipped at 2027-01-06T10:00"
+  expect_output(
+    source,
+    [paid[0], paid[1], paid[2], tick],
+    [
+      shown("{heading}:00Z: $order={ids[0]}", [paid[0]]),
+      shown("{heading}:01Z: $order={ids[1]}", [paid[1]]),
+      shown("{heading}:02Z: $order=1.0000000000000000000000000000000000000001e+40", [paid[2]]),
+    ],
+  )
+}
+
 fn bid(item: Str, amount: Int, clock_time: Str = "09:00:00") -> Text {
   logged(clock_time, "bid", "\"item\":\"{item}\",\"amount\":{amount}")
 }

@@ -26,6 +26,12 @@ test "for programs" {
     == `{"query":"lone","status":"undecided","until":"1970-01-01T00:00:12Z",` + rest
 }
 
+test "a long id has no exponent in JSON either" {
+  id = "340282366920938463463374607431768211455"
+  expect written(:confirmed, line.replace("1.50", id), as_json)
+    .contains("\"variables\":\{\"id\":{id},")
+}
+
 test "a record can't send control characters to the terminal" {
   hostile = line.replace("\"id\"", "\"note\":\"\u{9b}2J\",\r\"id\"")
   expect written(:confirmed, hostile, as_text).contains("\"\u{fffd}2J\",\u{fffd}\"id\"")
