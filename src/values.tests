@@ -31,3 +31,24 @@ test "texts compare by their bytes" {
   expect compare(:text("timed out"), :contains, :text("out"))
   expect not compare(:text("out"), :contains, :text("timed out"))
 }
+
+// Puts the point after the first `whole` of these digits, with no exponent.
+fn written_out(digits: Str, whole: Int) -> Text {
+  if whole <= 0 { return "0.{"0".repeat(-whole)}{digits}" }
+  if whole >= digits.size { return digits + "0".repeat(whole - digits.size) }
+  "{digits[..whole]}.{digits[whole..]}"
+}
+
+test "a number with up to 40 digits before its point has no exponent, unless it's a small fraction" {
+  sign = each("", "-")
+  for size in 1..=45 {
+    digits = "10203456789".repeat(5)[..size - 1] + "7"
+    for whole in -10..=45 {
+      plain = sign + written_out(digits, whole)
+      exponent = "e{if whole > 0 { "+" } else { "" }}{whole - 1}"
+      expected = if -6 < whole <= 40 { plain } else { sign + written_out(digits, 1) + exponent }
+      expect number(plain).json() == expected
+      expect number("{sign}0.{digits}00E{whole}").json() == expected
+    }
+  }
+}
