@@ -48,7 +48,7 @@
   only there are equal.
 - A window that ends after the year 9999 is printed as "the end of the year 9999", in JSON too.
 - `as` is refused inside an absence, and for a variable that's already bound.
-- Variables are printed in one spelling for each value, so 1.50 is 1.5. A number with over 21
+- Variables are printed in one spelling for each value, so 1.50 is 1.5. A number with over 40
   digits before its point gets an exponent, but isn't rounded.
 - A number whose exponent has over 15 digits is unreadable, and a condition that's nested over 200
   deep is refused.

@@ -20,7 +20,7 @@ pub fn Value.kind(self) -> Kind {
 pub fn Value.json(self) -> Text {
   match self {
     :text(text) => json.quote(text)
-    :number(number) => number.spelling
+    :number(number) => number.json()
     :bool(truth) => "{truth}"
   }
 }
@@ -35,6 +35,21 @@ pub fn Number.parse(text: Str) -> Number? {
   spelling = json.normalize(text) catch _ { return none }
   _ = try compare_spellings(spelling, "1")
   Number { spelling }
+}
+
+// This covers a 128-bit id, which has to be printed in full for anyone to find it in a log.
+const max_plain_digits = 40
+
+// The spelling of a large number is like -1.25e+21, with one digit before the point.
+fn Number.json(self) -> Text {
+  (mantissa, some(power)) = @spelling.cut_text("e+") else return @spelling
+  exponent = power.to_int() else panic("an exponent has at most 15 digits")
+  if exponent >= max_plain_digits { return @spelling }
+
+  (lead, fraction) = mantissa.cut('.')
+  digits = (fraction else "").pad_end(exponent, '0')
+  point = if digits.size > exponent { "." } else { "" }
+  "{lead}{digits[..exponent]}{point}{digits[exponent..]}"
 }
 
 // The result is negative if this number is the lesser, and 0 if they're equal.
