@@ -1,18 +1,5 @@
 # Notes
 
-## Open questions about the spec
-- **One wrong timestamp far in the future** becomes "the newest timestamp seen", so it confirms
-  every open absence and makes the records after it late. The spec defines confirmation that way,
-  and gives no limit on a jump, so none is applied. Each record that it makes late is reported, with
-  the place of the timestamp that did it. If no record follows it, there's no warning at all.
-- **Several logs share one newest timestamp.** If the shipping log stops at 10:00 and the payment
-  log goes on to 12:00, shipments count as absent until 12:00. Should each log have its own?
-- **Should Ctrl-C search the lines that a quiet pipe has held back?** It only warns of them, so
-  their open absences aren't listed. Searching them would confirm absences that the quiet log might
-  still have ended, unless each log had its own newest timestamp.
-- **Is a sequence undecided if it still needs an event after an open absence?** If the input stops
-  during the absence in `a then no b within 1h then c`, nothing is reported.
-
 ## Rules that must always hold
 1. I'm never told that an event didn't come while it still could: an absence is confirmed only once
    the newest timestamp has passed the window's end plus my lateness.
@@ -32,7 +19,7 @@
 - Only the first mistake in a query file is reported.
 - A repeated line is two records, even if it's because one log was named twice. If a line repeats a
   member's name, the last value counts.
-- Blank lines are passed over. A line whose type is undeclared or unusable is never reported as late.
+- Blank lines are passed over. A line of an undeclared or unusable type is never reported as late.
 - With several logs, the first line with no usable type is the first in their merged order.
 - The timestamp of a line that's skipped for a bad field still counts as seen.
 - The summary names each declared event that had no readable record, since a misspelled name would

@@ -109,12 +109,18 @@ the lesser text. Only finer timestamps can tell these apart.
 
 **Undecided matches.** An absence is confirmed once the newest timestamp is past its end plus the
 lateness. If the input stops sooner, a match that has all its events is reported as undecided. A
-sequence that still lacks an event isn't reported.
+sequence that still lacks an event isn't reported, even if the input stops inside an absence.
+
+**Beware of the newest timestamp.** There's one for all the logs, and no limit on how far it jumps.
+- One wrong timestamp far in the future confirms every open absence. The records after it are
+  reported as late, but if there are none, there's no warning.
+- A log that ends early counts as silent while the others go on. If the shipping log stops at 10:00
+  and the payment log goes on to 12:00, shipments count as absent until 12:00.
 
 **Speed.** It reads about 400,000 lines a second, and holds only the records inside the lateness
 and the attempts that are still open. A step with no window waits until the input ends. Give each
 step a `field == $variable` condition where you can: those are indexed, and other conditions with
-variables are tried against each attempt that the index leaves.
+variables are tried against each attempt that the index leaves, and each level record.
 
 ## What's proved, and what's tested
 [src/meaning.stet](src/meaning.stet) defines a query's matches, in a few slow and plain functions
@@ -148,7 +154,7 @@ merged. They end where a match is handed over to be written. So these are only t
 - Reading and merging logs, and telling a record from an undeclared, untyped or unreadable line.
 - That each log is read to its end, or that you're warned if it's held back when the input stops.
 - That the first Ctrl-C doesn't cut the report short, however slow its reader is.
-- Which of two numbers is the lesser, and that 1.50 equals 1.5.
+- Which of two numbers is the lesser, that 1.50 equals 1.5, and how a number is printed.
 - That a match is printed as soon as it's settled, and in order.
 - The words of the output, the warnings and the summary, and the exit code.
 - That reordering changes no byte of the output, and the same with other lines among the records.
