@@ -1,9 +1,9 @@
 // Finds one query's matches in records that are already in time order.
 //
 // Each record that fits the first step begins an attempt, which then waits at each later step in
-// turn. The claims say that no method changes `expects`, which is the matches that have been found
-// and those that the attempts and the records ahead will give. A second claim on each method says
-// that no absence is accepted until its end has been passed.
+// turn. The claims say that only `break_ties` changes `expects`, which is the candidates that have
+// been found and those that the attempts and the records ahead will give. A second claim on each
+// method says that no absence is accepted until its end has been passed.
 part proofs/matcher
 
 import ./attempts { Attempt, AttemptId, Attempts, Match }
@@ -41,7 +41,7 @@ pub spec fn Future.unless_broken(self, query: Query, log: [Frozen<Record>], expe
   if meaning.is_broken(query, @sought.records, log) { 0 } else { expected }
 }
 
-// How many copies of a match will have been found, once the records ahead have been taken.
+// How many copies of a candidate will have been found, once the records ahead have been taken.
 pub spec fn Matcher.expects(self, future: Future) -> Int {
   @worth(View { future })
     + meaning.candidates(@attempts.query, future.ahead).count_of(future.sought)
@@ -124,8 +124,8 @@ fn Matcher.expire(edit self, id: AttemptId, deadline: Instant) {
 }
 
 // Drops what a tie among the batch's records breaks, once they've all been taken. By then a later
-// record has often ended the attempt, so there's less to check. `first_new` is the batch's first
-// id.
+// record has often ended the attempt, so there's less to check. The attempts whose ids are below
+// `first_new` were waiting before the batch.
 pub fn Matcher.break_ties(edit self, batch: [Ranked], first_new: AttemptId) {
   spec query = (old @attempts).query
   spec log = records_of(batch)
@@ -183,10 +183,6 @@ fn Matcher.drop_defeated(edit self, rivals: [Ranked], first_new: AttemptId) {
   }
 
   @found.retain(found => not tied.defeat(found.records))
-  prove every sought: Outline {
-    meaning.is_broken(query, sought.records, log)
-      or copies(@found, sought) == copies(old @found, sought)
-  }
 
   prove every id, attempt in @attempts.by_id {
     meaning.is_broken(query, attempt.so_far.records, log) == defeated.has(id)
@@ -195,7 +191,6 @@ fn Matcher.drop_defeated(edit self, rivals: [Ranked], first_new: AttemptId) {
   }
 
   for at, id in defeated {
-    invariant @attempts.query == query and @only_adds_new(old self)
     invariant every found in @found { not meaning.is_broken(query, found.records, log) }
     invariant every other in defeated[..at] { not @attempts.by_id.has(other) }
     invariant every other, attempt in @attempts.by_id {

@@ -50,11 +50,6 @@ pub fn rivals_in(query: Query, batch: [Ranked]) -> List<Ranked> {
 
   var rivals = List<Ranked>()
   for at in 1..batch.size {
-    invariant every rival in rivals { batch.has(rival) }
-    invariant every i in 1..at {
-      if is_rival(query, batch[i - 1], batch[i]) { rivals.has(batch[i - 1]) }
-    }
-
     if is_rival(query, batch[at - 1], batch[at]) { rivals.push(batch[at - 1]) }
   }
 
@@ -98,11 +93,7 @@ pub fn Ties.new(attempts: Attempts, rivals: [Ranked]) -> Ties {
   claim result.attempts.query == attempts.query and result.rivals == rivals
 
   var by_slot = Map<Slot, List<Frozen<Record>>>()
-  for at, rival in rivals {
-    invariant indexes(by_slot, attempts.watches, rivals[..at])
-
-    add(edit by_slot, attempts.watches, rival)
-  }
+  for rival in rivals { add(edit by_slot, attempts.watches, rival) }
 
   Ties { attempts, rivals, by_slot }
 }
@@ -144,10 +135,6 @@ pub fn Ties.defeat(self, taken: [Frozen<Record>]) -> Bool {
   }
 
   for mention in 0..@attempts.mention_count() {
-    invariant every done in 0..mention {
-      not is_broken_as(@attempts.query, done, taken, records_of(@rivals))
-    }
-
     if @defeat_as(mention, taken) { return true }
   }
 

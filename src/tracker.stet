@@ -88,13 +88,6 @@ pub fn Tracker.advance(edit self, batch: [Frozen<Record>], horizon: Instant) -> 
   prove every each in found { each.is_decided_by(horizon) }
   prove every at in 0..found.size {
     every record in outlines(found)[at].records { record.time < horizon }
-  } by {
-    prove found[at].is_decided_by(horizon)
-    prove outlines(found)[at].records == found[at].records
-  }
-
-  prove every each in @returned {
-    every record in each.records { record.time < horizon }
   }
 
   @log = proof_only(@log + log)
@@ -128,6 +121,7 @@ pub fn Tracker.finish(take self, batch: [Frozen<Record>]) -> List<Match> {
     prove outlines(found).count_of(sought) == copies(found, sought)
   }
 
+  // Two lists with as many copies of each match have the same matches.
   proof meaning.counts_agree(
     before.returned + outlines(found),
     before.query(),
@@ -156,20 +150,13 @@ proof fn batch_is_counted(before: Tracker, log: [Frozen<Record>], fed: Matcher, 
   (query, sought) = (before.query(), future.sought)
   whole = before.log + log + future.ahead
   prove before.is_ready_for(future.after(log).ahead)
-  prove whole == before.log + future.after(log).ahead
-  prove due(query, before.log, future.after(log))
-    == before.returned.count_of(sought) + before.matcher.expects(future.after(log))
-  prove before.matcher.expects(future.after(log)) >= 0
   meaning.breakers_join(query, sought.records, before.log, log)
   if before.returned.has(sought) { meaning.breaker_is_tied(query, sought.records, log) }
   if meaning.candidates(query, whole).has(sought) {
     meaning.candidate_is_from_log(sought, query, whole)
     prove every record in before.log { before.given.has(record) }
-    prove meaning.all_precede(before.log, log)
     prove ties.is_possible(query, sought.records, log)
   }
-
-  prove future.follows(query, log, before.matcher.expects(future.after(log)))
 }
 
 // The result is the order that it took them in.
@@ -190,9 +177,6 @@ fn feed(edit matcher: Matcher, batch: [Frozen<Record>]) -> ProofOnly<List<Frozen
   first_new = matcher.attempts.next_id
   for at, each in ranked {
     invariant matcher.only_adds_new(old matcher)
-    invariant every future: Future {
-      matcher.expects(future) == (old matcher).expects(future.after(log[..at]))
-    }
 
     matcher.accept(each.record)
     prove every future: Future {

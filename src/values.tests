@@ -39,7 +39,7 @@ fn written_out(digits: Str, whole: Int) -> Text {
   "{digits[..whole]}.{digits[whole..]}"
 }
 
-test "a number with up to 40 digits before its point has no exponent, unless it's a small fraction" {
+test "only a small fraction, or a number with over 40 digits before its point, has an exponent" {
   sign = each("", "-")
   for size in 1..=45 {
     digits = "10203456789".repeat(5)[..size - 1] + "7"

@@ -40,7 +40,6 @@ pub proof fn outcome_goes_on(
   }
 
   step = query.steps.get(position) else return
-  step_is_counted(query, position)
   deadline = window_end(query, position, so_far)
   if ahead.size == 0 or (deadline is some(end) and ahead[0].time > end) {
     outcome_goes_on(found, query, position + 1, so_far.silent_until(deadline else 0), ahead)
@@ -52,7 +51,6 @@ pub proof fn outcome_goes_on(
   if wants(step, context, ahead[0])
       and outcomes(query, position + 1, taken, ahead[1..]).has(found) {
     outcome_goes_on(found, query, position + 1, taken, ahead[1..])
-    prove found.records[so_far.records.size] == ahead[0]
   } else {
     outcome_goes_on(found, query, position, so_far, ahead[1..])
   }
@@ -67,9 +65,7 @@ pub proof fn candidate_is_from_log(found: Outline, query: Query, log: [Frozen<Re
   if candidates(query, log[1..]).has(found) {
     candidate_is_from_log(found, query, log[1..])
   } else {
-    step_is_counted(query, 0)
     outcome_goes_on(found, query, 1, start_at(log[0]), log[1..])
-    prove found.records[0] == log[0]
   }
 }
 
@@ -95,15 +91,6 @@ pub proof fn outcome_shares_fate(
 ) {
   require goes_on(longer, taken, ahead), all_precede(records, ahead)
   claim is_broken(query, longer, records) == is_broken(query, taken, records)
-
-  prove every record in records {
-    every position in 1..query.steps.size {
-      breaks(query, position, longer, record) == breaks(query, position, taken, record)
-    }
-  } by {
-    used = records_before(query, position)
-    if 0 < used <= taken.size { prove longer[..used] == taken[..used] }
-  }
 }
 
 pub proof fn breakers_join(

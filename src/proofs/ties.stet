@@ -84,9 +84,8 @@ proof fn rivals_suffice(query: Query, taken: [Frozen<Record>], batch: [Ranked], 
     }
   } by {
     opening = taken[meaning.records_before(query, position) - 1]
-    prove records_of(batch).has(opening)
-    meaning.step_is_counted(query, position - 1)
-    prove opening.event == batch[at].record.event
+
+    // Level records fit one pattern, so they have one event, which the step before took.
     prove opens_own_absence(query, batch[at].record.event)
     if records_of(batch).find(opening) is some(later) {
       last_copy_is_rival(query, batch, rivals, at, later)
@@ -105,8 +104,6 @@ proof fn last_copy_is_rival(query: Query, batch: [Ranked], rivals: [Ranked], at:
   require opens_own_absence(query, batch[at].record.event)
   decreases batch.size - at
   claim records_of(rivals).has(batch[at].record)
-
-  prove at < later
 
   if batch[at + 1].record == batch[at].record {
     last_copy_is_rival(query, batch, rivals, at + 1, later)

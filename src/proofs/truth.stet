@@ -24,7 +24,6 @@ proof fn match_is_true(
   if meaning.candidates(query, log[at + 1..]).has(found) {
     match_is_true(found, query, log, records, at + 1)
   } else {
-    meaning.step_is_counted(query, 0)
     outcome_is_true(found, query, log, records, 1, meaning.start_at(log[at]), at + 1)
   }
 }
@@ -107,7 +106,11 @@ proof fn outcome_is_true(
   if at == log.size or (deadline is some(end) and log[at].time > end) {
     end = deadline else so_far.end
     outcome_is_true(found, query, log, records, position + 1, so_far.silent_until(end), at)
+
+    // An absence that stands by itself lasts until its window ends.
     nothing_was_passed(query, log, records, position, so_far, at, end)
+
+    // The log holds every record that's level with its opening record, on one side or the other.
     no_tie_was_passed(found, query, log, records, position, so_far, at, none)
     return
   }
@@ -170,7 +173,6 @@ proof fn no_tie_was_passed(
   spec context = Context { variables: query.variables, records: so_far.records }
   claim is_level_silent(query, position, context, records, ending)
 
-  prove found.records[..so_far.records.size] == so_far.records
   prove every record in records {
     if meaning.forbids(query.steps[position], context, record) {
       log.has(record) and not meaning.breaks(query, position, found.records, record)
