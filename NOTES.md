@@ -11,31 +11,39 @@
    never left out without my being told.
 7. I'm never given a match whose absence a level record breaks, but for the two exceptions in
    README.md's Ties.
+8. I'm never told that an event didn't come when none of my logs could hold it.
+9. A timestamp means the same instant, to the nanosecond, in whichever form it's written.
 
 ## Other rules that a user would notice
 - Matches are printed in the order of their ends, then of the queries, then of their records.
 - In `no b before c`, a level record that's put before the opening record breaks the absence if it's
   forbidden, even if it would also fit `c`.
+- For ties, a record is an exact repeat of another only if it has the same text, event and
+  timestamp. One text can be two different records in two formats.
 - Only the first mistake in a query file is reported.
 - A repeated line is two records, even if it's because one log was named twice. If a line repeats a
   member's name, the last value counts.
-- Blank lines are passed over. A line of an undeclared or unusable type is never reported as late.
+- `NAME=` with no file is refused, even with `--check`. If two formats' names fit an argument, as
+  `a` and `` `a=b` `` fit `a=b=c`, the shorter counts.
+- `--check` doesn't ask whether the logs that are given could hold the queries' events.
+- Blank lines are passed over. A line that no event picks is never reported as late.
+- In a log that can hold no event at all, no line is counted as having no usable type.
 - With several logs, the first line with no usable type is the first in their merged order.
 - The timestamp of a line that's skipped for a bad field still counts as seen.
 - The summary names each declared event that had no readable record, since a misspelled name would
-  otherwise look like an absence.
+  otherwise look like an absence. If no log has that event's format, it says so too.
 - If one log can't be read partway through, all input stops there, and open absences are undecided.
 - SIGTERM acts as Ctrl-C does. After the report, the program ends by the signal that it received.
   The report waits for a slow reader, such as `less`. A second Ctrl-C, but not a second SIGTERM,
   gives it up. SIGHUP ends the program with no report.
 - Timestamps keep nanoseconds, and are printed in UTC. Durations are rounded down to a microsecond.
-- A leap second is read as the second after it. A timestamp outside the years 0 to 9999 in UTC is
-  unreadable.
+- A leap second is read as the second after it. An RFC 3339 timestamp outside the years 0 to 9999 in
+  UTC is unreadable.
 - In a text, half of a surrogate pair such as `\ud800` is read as U+FFFD, so two texts that differ
   only there are equal.
 - A window that ends after the year 9999 is printed as "the end of the year 9999", in JSON too.
 - `as` is refused inside an absence, and for a variable that's already bound.
 - Variables are printed in one spelling for each value, so 1.50 is 1.5. A number with over 40
   digits before its point gets an exponent, but isn't rounded.
-- A number whose exponent has over 15 digits is unreadable, and a condition that's nested over 200
-  deep is refused.
+- A number whose exponent has over 15 digits is unreadable, as `text or number` and as
+  `number or text` too. A condition that's nested over 200 deep is refused.
