@@ -48,6 +48,11 @@ members, put `log { time: ts, type: meta.kind }` in the query file. Undeclared m
 So are lines of undeclared types, though their timestamps count as seen. The same goes for a line
 whose type is missing or isn't text, but the summary counts those, and says where the first is.
 
+**Times.** With `time: ts in s`, or `in ms`, `in us` or `in ns`, the time counts those units since
+1970 in UTC, as a JSON number or a text that's exactly one. Fractions and exponents are exact,
+rounded down to a nanosecond. Anything else there, even RFC 3339, makes the line unreadable. So does
+a count outside the years 1980 to 9999, so that a wrong unit is noticed.
+
 A record that's later than the lateness, or a line that can't be read, is skipped with a warning,
 since the matches may then be wrong. The summary says what lateness would have been enough.
 
@@ -56,7 +61,8 @@ since the matches may then be wrong. The summary says what lateness would have b
 file      = { event | query | log }                       # starts a comment
 event     = "event" name "{" { field ":" type [ "?" ] "," } "}"
 type      = "text" | "number" | "bool"                    ? allows it to be missing or null
-log       = "log" "{" { ( "time" | "type" ) ":" field "," } "}"
+log       = "log" "{" { setting "," } "}"
+setting   = "time" ":" field [ "in" ( "s" | "ms" | "us" | "ns" ) ] | "type" ":" field
 query     = "query" name [ window ] "{" pattern { "then" step } "}"
 step      = [ absence "before" ] [ "every" ] pattern [ window ] | absence [ window ]
 absence   = "no" pattern { "or" pattern }

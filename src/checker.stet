@@ -46,7 +46,10 @@ fn check_format(file: syntax.File) -> plan.LogFormat {
   var format = plan.LogFormat { time_path: ["time"], type_path: ["type"], events }
   for setting in file.settings {
     match setting.name.text {
-      "time" => format.time_path = setting.path.names
+      "time" => {
+        format.time_path = setting.path.names
+        format.time_unit = setting.unit
+      }
       "type" => format.type_path = setting.path.names
       else => fail Refusal { offset: setting.name.offset, message: "expected time or type" }
     }

@@ -1,4 +1,6 @@
 // Time as the logs tell it. The machine's own clock plays no part in a match.
+import decimal
+import json
 import time
 
 // Nanoseconds since 1970. A Moment would drop the digits that put two close records in order.
@@ -14,6 +16,36 @@ pub fn parse_instant(text: Str) -> Instant? {
   timestamp = time.Timestamp.parse(text) catch _ { return none }
   (seconds, nanos) = timestamp.to_parts()
   i128(seconds) * nanos_per_second + nanos
+}
+
+// What a timestamp may count. One of these is 10^places nanoseconds.
+pub table Unit | places: Size | plural: Str {
+  s            | 9            | "seconds"
+  ms           | 6            | "milliseconds"
+  us           | 3            | "microseconds"
+  ns           | 0            | "nanoseconds"
+}
+
+// These are less than a factor of 1,000 apart, so no count is readable in two units.
+const start_of_1980: Instant = 315_532_800_000_000_000
+const end_of_9999: Instant = 253_402_300_800_000_000_000
+const max_instant_digits = 21
+
+// Reads a JSON number of units since 1970, rounded down to a nanosecond. Returns none for any other
+// text, and for a count outside the years 1980 to 9999.
+pub fn parse_count(text: Str, unit: Unit) -> Instant? {
+  _ = try json.Number.of(text)
+  written = decimal.split(text) else panic("a JSON number is a decimal")
+  (digits, last_power) = written.significant()
+  whole_digits = digits.size + last_power + unit.places
+  if written.is_negative or whole_digits > max_instant_digits { return none }
+
+  var instant: Instant = 0
+  for at in 0..whole_digits {
+    instant = instant * 10 + if at < digits.size { digits[at] - '0' } else { 0 }
+  }
+
+  if start_of_1980 <= instant < end_of_9999 { instant } else { none }
 }
 
 // Writes an instant in UTC. A long window can end after the last year that RFC 3339 can write.

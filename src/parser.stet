@@ -1,5 +1,5 @@
 // Parses a query file by recursive descent. README.md has the grammar.
-import ./clock { Span }
+import ./clock { Span, Unit }
 import ./syntax { Binding, Condition, FieldPath, Name, Operand, Pattern, Step }
 import ./tokens { Lexeme, Refusal, Token }
 import ./values { Kind, Operator }
@@ -25,9 +25,7 @@ fn Parser.file(edit self) -> syntax.File {
     } else if @eat_word("log") {
       @expect_symbol("\{")
       while not @eat_symbol("}") {
-        name = @name("time or type")
-        @expect_symbol(":")
-        file.settings.push(syntax.LogSetting { name, path: @field_path() })
+        file.settings.push(@log_setting())
         @expect_comma_or("}")
       }
     } else {
@@ -36,6 +34,22 @@ fn Parser.file(edit self) -> syntax.File {
   }
 
   file
+}
+
+fn Parser.log_setting(edit self) -> syntax.LogSetting {
+  name = @name("time or type")
+  @expect_symbol(":")
+  path = @field_path()
+  unit: Unit? = if name.text == "time" and @eat_word("in") { @unit() } else { none }
+  syntax.LogSetting { name, path, unit }
+}
+
+fn Parser.unit(edit self) -> Unit {
+  for unit in Unit.all {
+    if @eat_word(unit.name) { return unit }
+  }
+
+  fail @refusal("expected a unit: s, ms, us or ns")
 }
 
 fn Parser.event(edit self) -> syntax.Event {

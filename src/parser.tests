@@ -38,6 +38,13 @@ test "declarations" {
   ) == [("user/id", :number, false), ("note", :text, true)]
 }
 
+test "only the time has a unit" {
+  expect parse(`log { time: in in us, type: in }`).settings.map(setting => setting.unit)
+    == [:us, none]
+  expect refusal(`log { time: ts in h }`) == "18: expected a unit: s, ms, us or ns"
+  expect refusal(`log { type: ts in s }`) == "15: expected a comma or }"
+}
+
 test "each form of step" {
   parsed = steps("a then every b within 1s then no c or d before e then no f(x == 1) within 2s")
   expect parsed.map(step => step.forbidden.size) == [0, 0, 2, 1]

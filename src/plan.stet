@@ -1,12 +1,17 @@
 // A query file that the checker has accepted. Each name is now a position in one of these lists.
-import ./clock { Span }
+import ./clock { Span, Unit }
 import ./syntax { Condition }
 import ./values { Kind, Value }
 
 pub data Plan { format: LogFormat, queries: List<Query> }
 
 // Where a record has its timestamp and its event's name, and what fields each event has.
-pub data LogFormat { time_path: List<Text>, type_path: List<Text>, events: List<Event> }
+pub data LogFormat {
+  time_path: List<Text>,
+  time_unit: Unit? = none,  // With none, a timestamp is in RFC 3339.
+  type_path: List<Text>,
+  events: List<Event>,
+}
 
 pub data Event { name: Text, fields: List<Field> }
 pub data Field { path: List<Text>, kind: Kind, is_optional: Bool }

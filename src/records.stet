@@ -35,7 +35,7 @@ pub fn read_entry(format: LogFormat, bytes: [u8]) -> Entry {
   }
 
   root = document.root()
-  time = read_time(root, format.time_path) catch e { return :unreadable(none, e.reason) }
+  time = read_time(root, format) catch e { return :unreadable(none, e.reason) }
   name = member(root, format.type_path).as_text() else return :untyped(time)
   event = format.events.find_where(each => each.name == name) else return :undeclared(time)
   values = read_values(root, format.events[event]) catch e { return :unreadable(time, e.reason) }
@@ -65,14 +65,23 @@ fn member(root: json.Node, path: [Text]) -> json.Node {
   node
 }
 
-fn read_time(root: json.Node, path: [Text]) -> Instant {
-  if member(root, path).as_text() is some(text) and clock.parse_instant(text) is some(time) {
-    return time
+fn read_time(root: json.Node, format: LogFormat) -> Instant {
+  node = member(root, format.time_path)
+  if format.time_unit is some(unit) {
+    if node.value() is :number(count) | :text(count)
+        and clock.parse_count(count, unit) is some(time) {
+      return time
+    }
+
+    fail bad_time(format, "a count of {unit.plural} since 1970, in the years 1980 to 9999")
   }
 
-  fail BadField {
-    reason: "{plan.path_text(path)} has to be a timestamp such as 2027-01-06T09:00:00Z",
-  }
+  if node.as_text() is some(text) and clock.parse_instant(text) is some(time) { return time }
+  fail bad_time(format, "a timestamp such as 2027-01-06T09:00:00Z")
+}
+
+fn bad_time(format: LogFormat, expected: Str) -> BadField {
+  BadField { reason: "{plan.path_text(format.time_path)} has to be {expected}" }
 }
 
 fn read_values(root: json.Node, event: Event) -> List<Value?> {

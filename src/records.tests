@@ -65,3 +65,17 @@ test "the log block says where the time and the type are" {
     and record.time == second
     and record.line == line
 }
+
+test "a time with a unit is a count, as a number or as a text" {
+  settings = `log { time: meta.ts in ms }`
+  count = each("1799226000123", `"1799226000123"`, `"1.799226000123e12"`)
+  expect entry("\{\"meta\":\{\"ts\":{count}}}", settings) == :untyped(1_799_226_000_123_000_000)
+}
+
+test "anything else in its place makes the line unreadable" {
+  time = each("1799226000", `"2027-01-06T09:00:00Z"`, `" 1799226000123"`, "null", "[1799226000123]")
+  expect entry("\{\"ts\":{time}}", `log { time: ts in ms }`) == :unreadable(
+    none,
+    "ts has to be a count of milliseconds since 1970, in the years 1980 to 9999",
+  )
+}

@@ -1,5 +1,5 @@
 // A query file as it's written. Its names aren't looked up and its types aren't checked yet.
-import ./clock { Span }
+import ./clock { Span, Unit }
 import ./values { Kind, Operator, Value }
 
 pub data File {
@@ -13,8 +13,8 @@ pub data Name { offset: Size, text: Text }
 // A member of a record, such as `user.id`, with one name for each level of nesting.
 pub data FieldPath { offset: Size, names: List<Text> }
 
-// An entry of the `log` block, such as `time: ts`.
-pub data LogSetting { name: Name, path: FieldPath }
+// An entry of the `log` block, such as `time: ts in ms`.
+pub data LogSetting { name: Name, path: FieldPath, unit: Unit? }
 
 pub data Event { name: Name, fields: List<Field> }
 pub data Field { path: FieldPath, kind: Kind, is_optional: Bool }
