@@ -53,6 +53,10 @@ whose type is missing or isn't text, but the summary counts those, and says wher
 rounded down to a nanosecond. Anything else there, even RFC 3339, makes the line unreadable. So does
 a count outside the years 1980 to 9999, so that a wrong unit is noticed.
 
+**Fields.** `text or number` is a text field that also takes a number, as the text that a variable
+would print for it. So 1001 and 1.001e3 are `"1001"`, which isn't `"01001"`. `number or text` is a
+number field that also takes a text that's exactly a JSON number, such as `"502"`.
+
 A record that's later than the lateness, or a line that can't be read, is skipped with a warning,
 since the matches may then be wrong. The summary says what lateness would have been enough.
 
@@ -61,6 +65,7 @@ since the matches may then be wrong. The summary says what lateness would have b
 file      = { event | query | log }                       # starts a comment
 event     = "event" name "{" { field ":" type [ "?" ] "," } "}"
 type      = "text" | "number" | "bool"                    ? allows it to be missing or null
+          | "text" "or" "number" | "number" "or" "text"
 log       = "log" "{" { setting "," } "}"
 setting   = "time" ":" field [ "in" ( "s" | "ms" | "us" | "ns" ) ] | "type" ":" field
 query     = "query" name [ window ] "{" pattern { "then" step } "}"

@@ -67,7 +67,12 @@ fn check_event(event: syntax.Event) -> Event {
       fail Refusal { offset: field.path.offset, message }
     }
 
-    fields.push(plan.Field { path, kind: field.kind, is_optional: field.is_optional })
+    fields.push(plan.Field {
+      path,
+      kind: field.kind,
+      converts: field.converts,
+      is_optional: field.is_optional,
+    })
   }
 
   Event { name: event.name.text, fields }

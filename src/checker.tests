@@ -31,6 +31,13 @@ test "mismatched types are refused" {
     == "mismatched types: order is a number, which contains can't compare"
 }
 
+test "a pair of types is checked as its first" {
+  pairs = `event e { id: text or number, status: number or text } query q`
+  expect file_refusal(pairs + `{ e(id contains "1", status > 1) }`) == "accepted"
+  expect file_refusal(pairs + `{ e(id == status) }`)
+    == "mismatched types: id is text, but status is a number"
+}
+
 test "a variable is bound only in the steps after its own" {
   steps = each(
     "paid(order == $id)",

@@ -56,14 +56,24 @@ fn Parser.event(edit self) -> syntax.Event {
   var event = syntax.Event { name: @name("an event's name"), fields: [] }
   @expect_symbol("\{")
   while not @eat_symbol("}") {
-    path = @field_path()
-    @expect_symbol(":")
-    kind = @kind()
-    event.fields.push(syntax.Field { path, kind, is_optional: @eat_symbol("?") })
+    event.fields.push(@field())
     @expect_comma_or("}")
   }
 
   event
+}
+
+fn Parser.field(edit self) -> syntax.Field {
+  path = @field_path()
+  @expect_symbol(":")
+  offset = @offset()
+  kind = @kind()
+  converts = @eat_word("or")
+  if converts and (kind, @kind()) is not ((:text, :number) | (:number, :text)) {
+    fail Refusal { offset, message: "the only pairs are `text or number` and `number or text`" }
+  }
+
+  syntax.Field { path, kind, converts, is_optional: @eat_symbol("?") }
 }
 
 fn Parser.kind(edit self) -> Kind {

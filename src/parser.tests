@@ -45,6 +45,18 @@ test "only the time has a unit" {
   expect refusal(`log { type: ts in s }`) == "15: expected a comma or }"
 }
 
+test "only text and number make a pair" {
+  fields = parse(`event e { a: text or number?, or: number or text, b: text }`).events[0].fields
+  expect fields.map(field => (field.kind, field.converts, field.is_optional))
+    == [(:text, true, true), (:number, true, false), (:text, false, false)]
+
+  pair = each("text or text", "number or number", "text or bool", "bool or number", "bool or bool")
+  expect refusal("event e \{ x: {pair} }")
+    == "13: the only pairs are `text or number` and `number or text`"
+  expect refusal(`event e { x: text or number or bool }`) == "28: expected a comma or }"
+  expect refusal(`event e { x: text? or number }`) == "19: expected a comma or }"
+}
+
 test "each form of step" {
   parsed = steps("a then every b within 1s then no c or d before e then no f(x == 1) within 2s")
   expect parsed.map(step => step.forbidden.size) == [0, 0, 2, 1]

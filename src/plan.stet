@@ -14,7 +14,10 @@ pub data LogFormat {
 }
 
 pub data Event { name: Text, fields: List<Field> }
-pub data Field { path: List<Text>, kind: Kind, is_optional: Bool }
+
+// A field that converts is `text or number` or `number or text`, and `kind` is the first of the
+// two.
+pub data Field { path: List<Text>, kind: Kind, converts: Bool, is_optional: Bool }
 
 pub data Query { name: Text, window: Span?, steps: List<Step>, variables: List<Variable> }
 

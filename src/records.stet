@@ -103,12 +103,17 @@ fn read_value(node: json.Node, event: Event, field: Field) -> Value? {
     :list(_) | :object(_) | :raw => fail wrong_kind(event, field)
   }
 
-  if value.kind() != field.kind { fail wrong_kind(event, field) }
-  value
+  if value.kind() == field.kind { return value }
+  if field.converts and value.converted() is some(converted) and converted.kind() == field.kind {
+    return converted
+  }
+
+  fail wrong_kind(event, field)
 }
 
 fn wrong_kind(event: Event, field: Field) -> BadField {
-  bad_field(event, field, "isn't {field.kind.noun}")
+  noun = if field.converts and field.kind is :text { "text or a number" } else { field.kind.noun }
+  bad_field(event, field, "isn't {noun}")
 }
 
 fn bad_field(event: Event, field: Field, problem: Str) -> BadField {

@@ -79,3 +79,35 @@ test "anything else in its place makes the line unreadable" {
     "ts has to be a count of milliseconds since 1970, in the years 1980 to 9999",
   )
 }
+
+// What a field of this type holds for this JSON, or why it can't be read.
+fn field_as(type_name: Str, logged: Str) -> Text {
+  compiled = checker.compile("event e \{ x: {type_name} } query q \{ e }")
+  result = read_entry(compiled.format, "\{{stamp},\"type\":\"e\",\"x\":{logged}}")
+  if result is :unreadable(_, reason) { return reason.trim_prefix("the field x of e ") }
+  values_json(result)[0]
+}
+
+test "text or number takes a number as the text that would be printed for it" {
+  expect field_as("text or number", each("1001", "1.001e3", "1001.0", `"1001"`)) == `"1001"`
+  expect field_as("text or number", `"01001"`) == `"01001"`
+  expect field_as("text or number", `"1.001e3"`) == `"1.001e3"`
+  expect field_as("text or number", "1e30") == "\"1{"0".repeat(30)}\""
+  expect field_as("text or number", "1e40") == `"1e+40"`
+  expect field_as("text or number", each("true", "[1]")) == "isn't text or a number"
+  expect field_as("text or number", "1e9999999999999999") == "has too large an exponent"
+}
+
+test "number or text takes a text that's exactly a JSON number" {
+  expect field_as("number or text", each("502", `"502"`, `"5.020e2"`)) == "502"
+  others = each(`""`, `"-"`, `"0502"`, `"+502"`, `" 502"`, `"502\n"`, `"\ufeff502"`, "true", "[1]")
+  expect field_as("number or text", others) == "isn't a number"
+}
+
+test "either pair may be optional, and a plain type converts nothing" {
+  pair = each("text or number", "number or text")
+  expect field_as("{pair}?", "null") == "none"
+  expect field_as(pair, "null") == "is missing"
+  expect field_as("number or text?", `"-"`) == "isn't a number"
+  expect field_as("text", "1") == "isn't text"
+}

@@ -17,7 +17,7 @@ pub data FieldPath { offset: Size, names: List<Text> }
 pub data LogSetting { name: Name, path: FieldPath, unit: Unit? }
 
 pub data Event { name: Name, fields: List<Field> }
-pub data Field { path: FieldPath, kind: Kind, is_optional: Bool }
+pub data Field { path: FieldPath, kind: Kind, converts: Bool, is_optional: Bool }
 
 pub data Query { name: Name, window: Span?, steps: List<Step> }
 

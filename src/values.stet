@@ -25,6 +25,16 @@ pub fn Value.json(self) -> Text {
   }
 }
 
+// A number becomes the text that a variable would print for it, and a text that's exactly a JSON
+// number becomes that number. Anything else gives none.
+pub fn Value.converted(self) -> Value? {
+  match self {
+    :number(number) => :text(number.json())
+    :text(text) => :number(try Number.parse(text))
+    :bool(_) => none
+  }
+}
+
 // An exact number of any size, so that two long ids are never rounded to the same float. Each value
 // has one spelling, which lets `==` and hashing treat 1.50 and 15e-1 as equal.
 pub type Number { spelling: Text }
