@@ -4,7 +4,7 @@ test "the indexes keep nothing of an attempt that has been withdrawn" {
   compiled = samples.plan_for(`query q { a(id as $id) then b(id == $id) within 1s }`)
   var attempts = Attempts.new(compiled.queries[0])
   for line in samples.lines_of("a1@0 a2@1 a2@2") {
-    :record(record) = records.read_entry(compiled.format, line) else panic("not a record")
+    record = samples.record_of(compiled, line)
     attempts.add(Match { records: [Frozen.of(record)], end: record.time }, 1)
   }
 

@@ -8,11 +8,11 @@ import ./typing { Scope }
 
 pub fn compile(source: Str) -> Plan fails Refusal {
   claim if succeeds {
-    every query in result.queries { query.is_sound(result.format.events) }
+    every query in result.queries { query.is_sound(result.events) }
   }
 
   claim if succeeds {
-    every query in result.queries { query.has_sound_variables(result.format.events) }
+    every query in result.queries { query.has_sound_variables(result.events) }
   }
 
   claim if succeeds {
@@ -24,12 +24,13 @@ pub fn compile(source: Str) -> Plan fails Refusal {
   refuse_repeats("the event", file.events.map(event => event.name))
   refuse_repeats("the query", file.queries.map(query => query.name))
 
-  format = check_format(file)
+  events = file.events.map(event => check_event(event))
+  formats: List<plan.LogFormat> = [check_format(file.settings)]
   if file.queries.is_empty() {
     fail Refusal { offset: 0, message: "this file has no query" }
   }
 
-  Plan { format, queries: file.queries.map(query => check_query(query, format.events)) }
+  Plan { formats, events, queries: file.queries.map(query => check_query(query, events)) }
 }
 
 fn refuse_repeats(description: Str, names: [syntax.Name]) {
@@ -41,10 +42,9 @@ fn refuse_repeats(description: Str, names: [syntax.Name]) {
   }
 }
 
-fn check_format(file: syntax.File) -> plan.LogFormat {
-  events = file.events.map(event => check_event(event))
-  var format = plan.LogFormat { time_path: ["time"], type_path: ["type"], events }
-  for setting in file.settings {
+fn check_format(settings: [syntax.LogSetting]) -> plan.LogFormat {
+  var format = plan.LogFormat { time_path: ["time"], type_path: ["type"] }
+  for setting in settings {
     match setting.name.text {
       "time" => {
         format.time_path = setting.path.names

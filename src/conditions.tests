@@ -1,4 +1,5 @@
 import ./checker
+import ./samples
 
 // Whether a record with the second members fits the conditions, after one with the first.
 fn fits(first: Str, conditions: Str, second: Str) -> Bool {
@@ -7,8 +8,8 @@ fn fits(first: Str, conditions: Str, second: Str) -> Bool {
     query q \{ e(x as $x, y as $y) then e({conditions}) }
     """)
   query = compiled.queries[0]
-  earlier = [Frozen.of(record_of(compiled.format, first))]
-  record = record_of(compiled.format, second)
+  earlier = [Frozen.of(record_of(compiled, first))]
+  record = record_of(compiled, second)
   bound = Bound { variables: query.variables, records: earlier }
   pattern = query.steps[1].wanted else panic("the step wants an event")
 
@@ -21,10 +22,9 @@ fn fits(first: Str, conditions: Str, second: Str) -> Bool {
   by_filter
 }
 
-fn record_of(format: plan.LogFormat, members: Str) -> Record {
+fn record_of(compiled: plan.Plan, members: Str) -> Record {
   line = "\{{members},\"time\":\"2027-01-06T09:00:00Z\",\"type\":\"e\"}"
-  :record(record) = records.read_entry(format, line) else panic("not a record")
-  record
+  samples.record_of(compiled, line)
 }
 
 test "a later step matches the values that an earlier one bound" {

@@ -2,13 +2,13 @@
 // is in order to within some lateness, then so is the result.
 import io
 import ./clock { Instant }
-import ./plan { LogFormat }
+import ./plan { Plan }
 import ./records { Entry }
 
 pub data Place { log: Size, line_number: Int }
 pub data Line { place: Place, entry: Entry }
 
-type Log { reader: io.Reader, lines_read: Int = 0 }
+type Log { reader: io.Reader, format: Size, lines_read: Int = 0 }
 
 pub type Logs {
   logs: List<Log> = [],
@@ -21,15 +21,15 @@ pub type Logs {
 
 pub fn Logs.new() -> Logs { Logs {} }
 
-pub fn Logs.add(edit self, take reader: io.Reader) {
+pub fn Logs.add(edit self, take reader: io.Reader, format: Size) {
   @unread.insert(0, @logs.size)
-  @logs.push(Log { reader })
+  @logs.push(Log { reader, format })
 }
 
 // Returns none when every log has ended.
-pub fn Logs.next(edit self, format: LogFormat) -> Line? {
+pub fn Logs.next(edit self, plan: Plan) -> Line? {
   while @unread.pop() is some(log) {
-    if @read_line(log, format) is some(line) { @heads.push(line, comes_first) }
+    if @read_line(log, plan) is some(line) { @heads.push(line, comes_first) }
   }
 
   line = try @heads.pop(comes_first)
@@ -47,14 +47,14 @@ pub fn Logs.describe(self, place: Place) -> Text {
   "{@logs[place.log].reader.name}:{place.line_number}"
 }
 
-fn Logs.read_line(edit self, position: Size, format: LogFormat) -> Line? {
+fn Logs.read_line(edit self, position: Size, plan: Plan) -> Line? {
   edit log = @logs[position]
   loop {
     bytes = try log.reader.read_line()
     log.lines_read += 1
     if not bytes.trim().is_empty() {
       place = Place { log: position, line_number: log.lines_read }
-      return Line { place, entry: records.read_entry(format, bytes) }
+      return Line { place, entry: records.read_entry(plan, log.format, bytes) }
     }
   }
 }

@@ -4,14 +4,14 @@ import ./samples { second }
 with Fs, Disk, FileInfo, FileControl = FakeDisk.new()
 
 fn merged(contents: [Text]) -> List<Line> {
-  format = samples.plan_for(`query q { a }`).format
+  compiled = samples.plan_for(`query q { a }`)
   var logs = Logs.new(), lines = List<Line>()
   for at, content in contents {
     io.save("./{at}.log", content)
-    logs.add(io.reader("./{at}.log"))
+    logs.add(io.reader("./{at}.log"), plan.unnamed_format)
   }
 
-  while logs.next(format) is some(line) { lines.push(line) }
+  while logs.next(compiled) is some(line) { lines.push(line) }
   lines
 }
 

@@ -51,7 +51,7 @@ fn Run.read_logs(edit self) {
   claim after Logs.next returned some(line) { Run.take_line(line: line) called }
   claim after Search.settle returned settled { print(findings: settled) called }
 
-  while @logs.next(@plan.format) is some(line) {
+  while @logs.next(@plan) is some(line) {
     @take_line(line)
     print(@search.settle(), @plan, @form, edit @tally)
   }
@@ -132,8 +132,11 @@ fn read_query(options: Options) -> Text { io.read_text(options.query.path()) }
 
 fn open_logs(names: [cli.FileOrDash]) -> Logs {
   var logs = Logs.new()
-  if names.is_empty() { logs.add(io.stdin()) }
-  for name in names { logs.add(io.reader_or_stdin(name.path())) }
+  if names.is_empty() { logs.add(io.stdin(), plan.unnamed_format) }
+  for name in names {
+    logs.add(io.reader_or_stdin(name.path()), plan.unnamed_format)
+  }
+
   logs
 }
 
@@ -171,7 +174,7 @@ fn search_logs(take plan: Plan, options: Options) -> u8 {
     )
   }
 
-  for note in run.tally.summary(run.plan.format.events, run.logs) { warn(note) }
+  for note in run.tally.summary(run.plan.events, run.logs) { warn(note) }
   if has_failed { exit_refused } else if run.tally.has_skipped() { exit_skipped_lines } else { 0 }
 }
 

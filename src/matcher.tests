@@ -5,7 +5,7 @@ import ./tracker { Tracker }
 fn matches(query: Str, script: Str) -> List<Text> {
   compiled = samples.plan_for("query q {query}")
   log = samples.lines_of(script).map(line => {
-    :record(record) = records.read_entry(compiled.format, line) else panic("not a record")
+    record = samples.record_of(compiled, line)
     Frozen.of(record)
   })
 
@@ -48,7 +48,7 @@ test "nothing is kept of an attempt that has ended" {
   compiled = samples.plan_for(`query q { a(id as $id) then b(id == $id) within 1s }`)
   var matcher = Matcher.new(compiled.queries[0])
   for line in samples.lines_of("a1@0 a2@1 b2@2") {
-    :record(record) = records.read_entry(compiled.format, line) else panic("not a record")
+    record = samples.record_of(compiled, line)
     matcher.accept(Frozen.of(record))
   }
 

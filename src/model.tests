@@ -2,7 +2,6 @@
 // holds the whole log, and shares no code with the search.
 import random
 import ./checker
-import ./records
 import ./samples { second }
 import ./search { Search }
 
@@ -239,7 +238,7 @@ fn actual(patterns: [Pattern], arrivals: [Event], lateness: Int) -> List<Text> {
   var running = Search.new(compiled.queries, i128(lateness) * second)
   var findings = List<search.Finding>()
   for event in arrivals {
-    :record(record) = records.read_entry(compiled.format, event.line()) else panic("not a record")
+    record = samples.record_of(compiled, event.line())
     _ = running.add(record)
     findings.append(running.settle())
   }

@@ -3,14 +3,16 @@ import ./clock { Span, Unit }
 import ./syntax { Condition }
 import ./values { Kind, Value }
 
-pub data Plan { format: LogFormat, queries: List<Query> }
+pub data Plan { formats: List<LogFormat>, events: List<Event>, queries: List<Query> }
 
-// Where a record has its timestamp and its event's name, and what fields each event has.
+// The position of the format that the `log` block with no name describes. Every plan has it.
+pub const unnamed_format = 0
+
+// Where a record has its timestamp and its event's name.
 pub data LogFormat {
   time_path: List<Text>,
   time_unit: Unit? = none,  // With none, a timestamp is in RFC 3339.
   type_path: List<Text>,
-  events: List<Event>,
 }
 
 pub data Event { name: Text, fields: List<Field> }

@@ -1,7 +1,7 @@
 // Reads one line of a log, which is a JSON object.
 import json
 import ./clock { Instant }
-import ./plan { Event, Field, LogFormat }
+import ./plan { Event, Field, LogFormat, Plan }
 import ./values { Number, Value }
 
 // `values` has an item for each of the event's fields, which is none if an optional one is missing.
@@ -27,7 +27,7 @@ type BadField { reason: Text }
 // Some loggers repeat a name, which is no reason to lose the record. The last value counts.
 const json_options = json.Options { allow_duplicates: true, keep_deeper_raw: true }
 
-pub fn read_entry(format: LogFormat, bytes: [u8]) -> Entry {
+pub fn read_entry(plan: Plan, format: Size, bytes: [u8]) -> Entry {
   text = bytes.utf8() else return :unreadable(none, "the line isn't UTF-8")
   line = without_padding(text)
   document = json.parse_with(line, json_options) catch _ {
@@ -35,10 +35,10 @@ pub fn read_entry(format: LogFormat, bytes: [u8]) -> Entry {
   }
 
   root = document.root()
-  time = read_time(root, format) catch e { return :unreadable(none, e.reason) }
-  name = member(root, format.type_path).as_text() else return :untyped(time)
-  event = format.events.find_where(each => each.name == name) else return :undeclared(time)
-  values = read_values(root, format.events[event]) catch e { return :unreadable(time, e.reason) }
+  time = read_time(root, plan.formats[format]) catch e { return :unreadable(none, e.reason) }
+  name = member(root, plan.formats[format].type_path).as_text() else return :untyped(time)
+  event = plan.events.find_where(each => each.name == name) else return :undeclared(time)
+  values = read_values(root, plan.events[event]) catch e { return :unreadable(time, e.reason) }
   :record(Record { time, event, values, line })
 }
 
@@ -51,9 +51,9 @@ fn without_padding(text: Str) -> Str {
 }
 
 // So two records that tie on their text are interchangeable.
-pub proof fn line_decides_record(format: LogFormat, left: [u8], right: [u8]) {
-  claim if read_entry(format, left) is :record(a)
-      and read_entry(format, right) is :record(b)
+pub proof fn line_decides_record(plan: Plan, format: Size, left: [u8], right: [u8]) {
+  claim if read_entry(plan, format, left) is :record(a)
+      and read_entry(plan, format, right) is :record(b)
       and a.line == b.line {
     a == b
   }

@@ -7,7 +7,7 @@ const stamp = `"time":"1970-01-01T00:00:01Z"`
 const second: Instant = 1_000_000_000
 
 fn entry(line: Str, settings: Str = "") -> Entry {
-  read_entry(checker.compile("{settings} {declarations}").format, line)
+  read_entry(checker.compile("{settings} {declarations}"), plan.unnamed_format, line)
 }
 
 fn paid(members: Str) -> Entry { entry("\{{stamp},\"type\":\"paid\",{members}}") }
@@ -53,7 +53,7 @@ test "a line of another type, or of none, only has a time" {
 
 test "a line without a time" {
   expect entry("\{{stamp}") == :unreadable(none, "the line isn't JSON")
-  expect read_entry(checker.compile(declarations).format, [0xff])
+  expect read_entry(checker.compile(declarations), plan.unnamed_format, [0xff])
     == :unreadable(none, "the line isn't UTF-8")
   expect entry(each("[]", "\{}", `{"time":1}`, `{"time":"today"}`))
     == :unreadable(none, "time has to be a timestamp such as 2027-01-06T09:00:00Z")
@@ -83,7 +83,7 @@ test "anything else in its place makes the line unreadable" {
 // What a field of this type holds for this JSON, or why it can't be read.
 fn field_as(type_name: Str, logged: Str) -> Text {
   compiled = checker.compile("event e \{ x: {type_name} } query q \{ e }")
-  result = read_entry(compiled.format, "\{{stamp},\"type\":\"e\",\"x\":{logged}}")
+  result = read_entry(compiled, plan.unnamed_format, "\{{stamp},\"type\":\"e\",\"x\":{logged}}")
   if result is :unreadable(_, reason) { return reason.trim_prefix("the field x of e ") }
   values_json(result)[0]
 }

@@ -6,7 +6,7 @@ const line = `{"type":"a", "id":1.50,"time":"1970-01-01T00:00:00Z"}`
 
 fn written(verdict: search.Verdict, line_text: Str, write: fn(Finding, Query) -> Text) -> Text {
   compiled = samples.plan_for(`query lone { a(id as $id, size as $size) then no b within 9s }`)
-  :record(record) = records.read_entry(compiled.format, line_text) else panic("not a record")
+  record = samples.record_of(compiled, line_text)
   found = Match { records: [Frozen.of(record)], end: 9 * second }
   write(Finding { query: 0, found, verdict }, compiled.queries[0])
 }
@@ -47,13 +47,13 @@ test "a byte-order mark after a space, or after another, isn't part of the recor
 const strays: [Str] = ["", " ", "\t", "\r", "\u{feff}", "\u{c}", "\u{a0}", "\u{0}", "/**/", ","]
 
 test "any line that's read as a record can be written as JSON" {
-  format = samples.plan_for(`query q { a }`).format
+  compiled = samples.plan_for(`query q { a }`)
   at = each(0, 1, line.size - 1, line.size)
   first = each(strays)
   for middle in strays {
     for last in strays {
       odd = "{line[..at]}{first}{middle}{last}{line[at..]}"
-      if records.read_entry(format, odd) is :record(_) {
+      if records.read_entry(compiled, plan.unnamed_format, odd) is :record(_) {
         expect json.RawJson.read_json(written(:confirmed, odd, as_json)) is not none
       }
     }

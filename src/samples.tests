@@ -15,6 +15,12 @@ pub fn file_for(queries: Str) -> Text {
 
 pub fn plan_for(queries: Str) -> Plan { checker.compile(file_for(queries)) }
 
+pub fn record_of(compiled: Plan, line: Str) -> Record {
+  :record(record) =
+    records.read_entry(compiled, plan.unnamed_format, line) else panic("not a record")
+  record
+}
+
 pub fn line_of(event: Str, id: Int, size: Int?, seconds: Int) -> Text {
   time = clock.instant_text(i128(seconds) * second)
   size_text = if size is some(number) { "{number}" } else { "null" }

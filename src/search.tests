@@ -5,7 +5,7 @@ fn findings(queries: Str, lateness: Size, script: Str) -> List<Text> {
   compiled = samples.plan_for(queries)
   var search = Search.new(compiled.queries, i128(lateness) * second), said = List<Text>()
   for at, line in samples.lines_of(script) {
-    :record(record) = records.read_entry(compiled.format, line) else panic("not a record")
+    record = samples.record_of(compiled, line)
     if not search.add(record) { said.push("{at + 1}: late") }
     for finding in search.settle() { said.push("{at + 1}: {summary(finding)}") }
   }
