@@ -48,6 +48,11 @@ members, put `log { time: ts, type: meta.kind }` in the query file. Undeclared m
 So are lines of undeclared types, though their timestamps count as seen. The same goes for a line
 whose type is missing or isn't text, but the summary counts those, and says where the first is.
 
+**Formats.** A `log` block with a name, such as `log pay { type: msg }`, declares a format. Its
+defaults are `time` and `type`, whatever the unnamed block says. The argument `pay=FILE` reads a
+file in that format, and `pay=-` reads standard input. Several logs may share a format. Any other
+argument, even one with `=`, is a file for the unnamed block.
+
 **Times.** With `time: ts in s`, or `in ms`, `in us` or `in ns`, the time counts those units since
 1970 in UTC, as a JSON number or a text that's exactly one. Fractions and exponents are exact,
 rounded down to a nanosecond. Anything else there, even RFC 3339, makes the line unreadable. So does
@@ -66,7 +71,7 @@ file      = { event | query | log }                       # starts a comment
 event     = "event" name "{" { field ":" type [ "?" ] "," } "}"
 type      = "text" | "number" | "bool"                    ? allows it to be missing or null
           | "text" "or" "number" | "number" "or" "text"
-log       = "log" "{" { setting "," } "}"
+log       = "log" [ name ] "{" { setting "," } "}"
 setting   = "time" ":" field [ "in" ( "s" | "ms" | "us" | "ns" ) ] | "type" ":" field
 query     = "query" name [ window ] "{" pattern { "then" step } "}"
 step      = [ absence "before" ] [ "every" ] pattern [ window ] | absence [ window ]

@@ -20,12 +20,13 @@ pub fn compile(source: Str) -> Plan fails Refusal {
   }
 
   file = parser.parse(source)
-  refuse_repeats("the setting", file.settings.map(setting => setting.name))
+  refuse_repeats("the format", file.formats.map(format => format.name))
   refuse_repeats("the event", file.events.map(event => event.name))
   refuse_repeats("the query", file.queries.map(query => query.name))
 
+  formats = [check_format(none, file.settings)]
+    + file.formats.map(format => check_format(format.name.text, format.settings))
   events = file.events.map(event => check_event(event))
-  formats: List<plan.LogFormat> = [check_format(file.settings)]
   if file.queries.is_empty() {
     fail Refusal { offset: 0, message: "this file has no query" }
   }
@@ -42,8 +43,10 @@ fn refuse_repeats(description: Str, names: [syntax.Name]) {
   }
 }
 
-fn check_format(settings: [syntax.LogSetting]) -> plan.LogFormat {
-  var format = plan.LogFormat { time_path: ["time"], type_path: ["type"] }
+fn check_format(name: Text?, settings: [syntax.LogSetting]) -> plan.LogFormat {
+  refuse_repeats("the setting", settings.map(setting => setting.name))
+
+  var format = plan.LogFormat { name, time_path: ["time"], type_path: ["type"] }
   for setting in settings {
     match setting.name.text {
       "time" => {

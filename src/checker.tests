@@ -70,6 +70,22 @@ test "names have to be declared, once" {
   expect file_refusal(events) == "this file has no query"
 }
 
+test "a named format has its own defaults, whatever the unnamed blocks say" {
+  source = `log { time: at in s } log pay { type: msg } log { type: kind } log web {}`
+  expect compile("{source} {events} query q \{ paid }").formats == [
+    plan.LogFormat { name: none, time_path: ["at"], time_unit: :s, type_path: ["kind"] },
+    plan.LogFormat { name: "pay", time_path: ["time"], type_path: ["msg"] },
+    plan.LogFormat { name: "web", time_path: ["time"], type_path: ["type"] },
+  ]
+}
+
+test "a format is declared once, and so is each of its settings" {
+  expect file_refusal("log pay \{} log `pay` \{}") == "the format pay is declared twice"
+  expect file_refusal(each(`log pay { time: a, time: b }`, `log { time: a } log { time: b }`))
+    == "the setting time is declared twice"
+  expect file_refusal(`log pay { date: a }`) == "expected time or type"
+}
+
 test "an absence needs a start and an end" {
   expect refusal(each("no paid within 1h", "no paid before shipped"))
     .starts_with("a query has to start")

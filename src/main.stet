@@ -1,11 +1,13 @@
-// evq QUERY [LOG...]
+// evq QUERY [[FORMAT=]LOG...]
 import cli
 import io
 import printf
+import settings
 import sockets
 import tasks
 import ./checker
 import ./clock { Instant, Span }
+import ./inputs { Argument, Input }
 import ./logs { Line, Logs, Place }
 import ./meaning
 import ./plan { Plan }
@@ -18,11 +20,11 @@ type Lateness = Duration where it >= 0s, "can't be negative"
 // Finds ordered sequences of events in JSON logs, including those where an event never came.
 data Options {
   query: cli.File,             // a file that declares events and has queries
-  logs: List<cli.FileOrDash>,  // logs to merge by time, or standard input if there are none
+  logs: List<cli.FileOrDash>,  // logs to merge, each FILE or FORMAT=FILE, or else standard input
   lateness: Lateness = 0s,     // how far a record may be behind the newest before it, such as 5m
   json: Bool,                  // print each match as one line of JSON
   check: Bool,                 // only check the query file
-} where logs.count(log => log.file() is none) <= 1, "standard input can only be read once"
+}
 
 Options is cli.Cli { query as "QUERY", logs as "LOG", lateness as "-l --lateness" }
 
@@ -130,24 +132,24 @@ fn warn(message: Str) {
 
 fn read_query(options: Options) -> Text { io.read_text(options.query.path()) }
 
-fn open_logs(names: [cli.FileOrDash]) -> Logs {
-  var logs = Logs.new()
-  if names.is_empty() { logs.add(io.stdin(), plan.unnamed_format) }
-  for name in names {
-    logs.add(io.reader_or_stdin(name.path()), plan.unnamed_format)
-  }
+fn log_arguments() -> List<Argument> {
+  settings.load(() => cli.given<Options>().logs.map(log => Argument.new(log)))
+}
 
+fn open_logs(given: [Input]) -> Logs {
+  var logs = Logs.new()
+  for input in given { logs.add(io.reader_or_stdin(input.path), input.format) }
   logs
 }
 
-fn search_logs(take plan: Plan, options: Options) -> u8 {
+fn search_logs(take plan: Plan, given: [Input], options: Options) -> u8 {
   proved require every query in plan.queries { meaning.can_start(query) }
 
   // However the input stops, what's still open is printed.
   claim after open_logs returned _ { Search.finish called }
   claim after Search.finish returned remaining { print(findings: remaining) called }
 
-  logs = open_logs(options.logs) catch e { return io.report(exit_refused, "evq: {e}") }
+  logs = open_logs(given) catch e { return io.report(exit_refused, "evq: {e}") }
   lateness = clock.span_of(options.lateness) else panic("a Lateness isn't negative")
   search = Search.new(plan.queries, lateness)
   form: Form = if options.json { :json } else { :text }
@@ -183,7 +185,7 @@ claim before Console.print(_) inside sockets.until_signal { true }
 
 fn main() -> u8 {
   // No log is opened or read until the query file has been accepted.
-  claim before search_logs(_, _) { checker.compile returned _ }
+  claim before search_logs(_, _, _) { checker.compile returned _ }
   claim never uses Stdin except [search_logs]
   claim never uses files except [read_query, search_logs]
   claim read_query.calls.size <= 1
@@ -195,11 +197,12 @@ fn main() -> u8 {
     return exit_refused
   }
 
+  given = inputs.resolve(log_arguments(), plan.formats) catch e { return cli.report(e) }
   if options.check { return 0 }
 
   // Ctrl-C only stops the input, so that the end of `tail -f` still lists what's undecided.
   (exit_code, signal) =
-    sockets.until_signal([:int, :term], signal_grace, () => search_logs(plan, options))
+    sockets.until_signal([:int, :term], signal_grace, () => search_logs(plan, given, options))
   if signal is some(kind) { Signals.exit_with_signal(kind) }
   exit_code
 }

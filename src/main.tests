@@ -339,6 +339,75 @@ test "a tied record that fits an earlier pattern is still before the absence" wi
   )
 }
 
+fn write_lines(name: Str, lines: [Str]) { write_file(name, lines.join("\n")) }
+
+test "a timestamp is the same instant in each log's unit" with scenarios {
+  paid = `{"t":1799226000123,"type":"paid","order":2}`
+  with_tool(() => {
+    write_lines("q", [
+      `log a { time: t in ms } log b { time: t in s } log c { time: t in ns } log { time: t in us }`,
+      `event paid { order: number } event shipped { order: number }`,
+      `query unshipped { paid(order as $o) then no shipped(order == $o) within 1h }`,
+    ])
+    write_lines("a.log", [
+      `{"t":1799226000123,"type":"paid","order":1}`,
+      paid,
+      `{"t":1.799226000123e12,"type":"paid","order":3}`,
+      `{"t":"1799226000123","type":"paid","order":4}`,
+    ])
+    write_lines("b.log", [
+      `{"t":1799229600.1230000009,"type":"shipped","order":1}`,
+      `{"t":1799229600.123000001,"type":"shipped","order":2}`,
+    ])
+    write_file("u.log", `{"t":1799229600123000,"type":"shipped","order":4}`)
+    input = `{"t":"1799229600123000000","type":"shipped","order":3}`
+    expect run_command("q a=a.log b=b.log c=- u.log", input: input) == CommandResult {
+      stdout: "match unshipped at 2027-01-06T10:00:00.123Z: $o=2\n  {paid}\n",
+      stderr: "evq: 1 match and 0 undecided in 8 lines\n",
+    }
+  })
+}
+
+// Both of its formats count seconds, so a warning shows which format a log was read in.
+const two_formats =
+  "log pay \{ time: t in s } log `a=b` \{ time: u in s } event e \{} query q \{ e }"
+
+test "only a declared format's name is taken off an argument" with scenarios {
+  (argument, file, expected) = each(
+    ("pay=x", "x", "t has to be a count"),
+    ("pay=x=y", "x=y", "t has to be a count"),
+    ("pay=pay=x", "pay=x", "t has to be a count"),
+    ("pay=-", "standard input", "t has to be a count"),
+    ("a=b=x", "x", "u has to be a count"),
+    ("day=x", "day=x", "time has to be a timestamp"),
+    ("day=-", "day=-", "time has to be a timestamp"),
+    ("=x", "=x", "time has to be a timestamp"),
+    ("pay", "pay", "time has to be a timestamp"),
+    ("./pay=x", "./pay=x", "time has to be a timestamp"),
+  )
+  with_tool(() => {
+    write_file("q", two_formats)
+    write_file(file.trim_prefix("./"), "\{}")
+    result = run_command("q {argument}", input: "\{}")
+    expect result.exit_code == 1
+    expect result.stderr.starts_with("evq: {file}:1: skipped: {expected}")
+  })
+}
+
+test "bad arguments with a format" with scenarios {
+  with_tool(() => {
+    write_file("q", two_formats)
+    expect run_command("q pay=missing")
+      == CommandResult { exit_code: 2, stderr: "evq: \"missing\": no such file or folder\n" }
+
+    twice = run_command(each("q - -", "q - pay=-", "q pay=- pay=-", "q pay=- a=b=- --check"))
+    expect twice.exit_code == 2 and twice.stderr.contains("standard input can only be read once")
+
+    empty = run_command("q pay=")
+    expect empty.exit_code == 2 and empty.stderr.contains("needs a file")
+  })
+}
+
 fn text_of(lines: [transcript.Line]) -> Text { lines.map(each => each.text()).join("") }
 
 test "the command agrees with the model on several logs with bad lines" (seed: u32) with scenarios {

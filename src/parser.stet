@@ -23,10 +23,11 @@ fn Parser.file(edit self) -> syntax.File {
     } else if @eat_word("query") {
       file.queries.push(@query())
     } else if @eat_word("log") {
-      @expect_symbol("\{")
-      while not @eat_symbol("}") {
-        file.settings.push(@log_setting())
-        @expect_comma_or("}")
+      if @is_at_name() {
+        name = @name("a format's name")
+        file.formats.push(syntax.Format { name, settings: @log_settings() })
+      } else {
+        file.settings.append(@log_settings())
       }
     } else {
       fail @refusal("expected event, query or log")
@@ -34,6 +35,17 @@ fn Parser.file(edit self) -> syntax.File {
   }
 
   file
+}
+
+fn Parser.log_settings(edit self) -> List<syntax.LogSetting> {
+  var settings = List<syntax.LogSetting>()
+  @expect_symbol("\{")
+  while not @eat_symbol("}") {
+    settings.push(@log_setting())
+    @expect_comma_or("}")
+  }
+
+  settings
 }
 
 fn Parser.log_setting(edit self) -> syntax.LogSetting {
@@ -138,7 +150,7 @@ fn Parser.pattern(edit self) -> Pattern {
 
 // Returns none, and consumes nothing, unless a field and `as` come next.
 fn Parser.binding(edit self) -> Binding? {
-  if @next() is not (:word(_) | :quoted_name(_)) { return none }
+  if not @is_at_name() { return none }
   start = @at
   path = @field_path()
   if not @eat_word("as") {
@@ -231,6 +243,8 @@ fn Parser.eat_word(edit self, word: Str) -> Bool {
   if is_next { @at += 1 }
   is_next
 }
+
+fn Parser.is_at_name(self) -> Bool { @next() is :word(_) | :quoted_name(_) }
 
 fn Parser.is_at_symbol(self, symbol: Str) -> Bool { @next() is :symbol(text) and text == symbol }
 

@@ -10,6 +10,7 @@ pub const unnamed_format = 0
 
 // Where a record has its timestamp and its event's name.
 pub data LogFormat {
+  name: Text?,
   time_path: List<Text>,
   time_unit: Unit? = none,  // With none, a timestamp is in RFC 3339.
   type_path: List<Text>,

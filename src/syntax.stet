@@ -3,7 +3,8 @@ import ./clock { Span, Unit }
 import ./values { Kind, Operator, Value }
 
 pub data File {
-  settings: List<LogSetting> = [],
+  settings: List<LogSetting> = [],  // Those of the `log` blocks that have no name.
+  formats: List<Format> = [],
   events: List<Event> = [],
   queries: List<Query> = [],
 }
@@ -13,7 +14,10 @@ pub data Name { offset: Size, text: Text }
 // A member of a record, such as `user.id`, with one name for each level of nesting.
 pub data FieldPath { offset: Size, names: List<Text> }
 
-// An entry of the `log` block, such as `time: ts in ms`.
+// A `log` block with a name.
+pub data Format { name: Name, settings: List<LogSetting> }
+
+// An entry of a `log` block, such as `time: ts in ms`.
 pub data LogSetting { name: Name, path: FieldPath, unit: Unit? }
 
 pub data Event { name: Name, fields: List<Field> }

@@ -51,3 +51,11 @@ for extra in '' 'not JSON'; do
   test "$code" = 101 || { echo "exited with $code after '$extra'"; exit 1; }
   grep -q "couldn't write" err
 done
+
+# The limits let it read the FILE of NAME=FILE, wherever that is.
+{ echo 'log shop {}'; cat q; } > named
+mkdir folder
+record 09:00 paid 1 > folder/day=6
+ln -s folder/day=6 link
+record 09:00 paid 1 | "$PROGRAM" named shop=folder/day=6 "shop=$PWD/link" shop=/dev/stdin > out 2> err
+grep -q '0 matches and 3 undecided in 3 lines' err

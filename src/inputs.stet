@@ -1,0 +1,49 @@
+// Works out from the command line which logs to read, and in what formats.
+import cli
+import ./plan { LogFormat, unnamed_format }
+
+// With no path, it's standard input.
+pub data Input { format: Size, path: Path? }
+
+// A LOG argument, and each way to read it as NAME=FILE, with the shortest name first. Only the
+// query file can say which is meant.
+pub type Argument { whole: Path?, splits: List<Split> }
+
+// `path` is none if there's no file after the name.
+data Split { name: Text, is_dash: Bool, path: Path? }
+
+// This has to be called inside `settings.load`, which lets the program read each FILE. The limits'
+// `args` covers only whole arguments.
+pub fn Argument.new(log: cli.FileOrDash) -> Argument {
+  text = log.text()
+  var splits = List<Split>()
+  for at, byte in text.bytes {
+    if byte != '=' { continue }
+    file = text[at + 1..]
+    splits.push(Split { name: text[..at], is_dash: file == "-", path: Path.read(file) })
+  }
+
+  Argument { whole: log.path(), splits }
+}
+
+fn Argument.input(self, formats: [LogFormat]) -> Input {
+  for split in @splits {
+    format = formats.find_where(each => each.name == split.name) else continue
+    if split.is_dash { return Input { format, path: none } }
+    path = split.path else fail cli.invalid("evq", "a format's name needs a file after its =")
+    return Input { format, path }
+  }
+
+  Input { format: unnamed_format, path: @whole }
+}
+
+pub fn resolve(arguments: [Argument], formats: [LogFormat]) -> List<Input> {
+  if arguments.is_empty() { return [Input { format: unnamed_format, path: none }] }
+
+  inputs = arguments.map(argument => argument.input(formats))
+  if inputs.count(input => input.path is none) > 1 {
+    fail cli.invalid("evq", "standard input can only be read once")
+  }
+
+  inputs
+}
