@@ -408,6 +408,29 @@ test "bad arguments with a format" with scenarios {
   })
 }
 
+test "a record that only shares its text with a match's own still breaks its absence"
+    with scenarios {
+  higher = logged("09:00:00", "bid", `"amount":100,"kind":"opened","placed":"2027-01-06T08:59:00Z"`)
+  lower = logged("09:00:00", "bid", `"amount":95`)
+  won = shown("match q at 2027-01-06T09:05:00Z: $a=100", [higher, higher])
+
+  // In the format `early`, the higher bid's line is another event, or a bid at another time. Only
+  // an attempt that begins with the tied bid itself is spared by it.
+  (settings, first, expected) = each(
+    ("type: kind", "opened", won),
+    ("time: placed", "bid", won + shown("match q at 2027-01-06T09:05:00Z: $a=95", [higher, lower])),
+  )
+  with_tool(() => {
+    write_lines("q", [
+      "log early \{ {settings} } event opened \{} event bid \{ amount: number }",
+      "query q \{ {first} then every bid(amount as $a) then no bid(amount > $a) within 5m }",
+    ])
+    write_file("first", higher)
+    write_file("bids", lower + higher + tick)
+    expect run_command(each("q early=first bids", "q bids early=first")).stdout == expected
+  })
+}
+
 fn text_of(lines: [transcript.Line]) -> Text { lines.map(each => each.text()).join("") }
 
 test "the command agrees with the model on several logs with bad lines" (seed: u32) with scenarios {

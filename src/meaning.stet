@@ -228,7 +228,7 @@ pub spec fn breaks(query: Query, position: Int, taken: [Frozen<Record>], record:
     and record.line < opening.line
     and forbids(step, context, record)
     and not forbids(step, context, opening)
-    and taken[..used].all(own => own.line != record.line)
+    and taken[..used].all(own => own != record)
 }
 
 // How many records the steps before this one take.
@@ -272,12 +272,12 @@ pub spec fn are_the_matches(found: [Outline], query: Query, records: [Frozen<Rec
   }
 }
 
-// Two records that were read from the same text are the same, as `records.line_decides_record`
-// shows.
+// Two records of one event and time that were read from the same text are the same, whatever their
+// formats, as `records.line_decides_record` shows.
 pub spec fn are_told_by_lines(records: [Frozen<Record>]) -> Bool {
   every a in records {
     every b in records {
-      if a.line == b.line { a == b }
+      if a.line == b.line and a.event == b.event and a.time == b.time { a == b }
     }
   }
 }

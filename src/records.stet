@@ -50,12 +50,19 @@ fn without_padding(text: Str) -> Str {
   rest
 }
 
-// So two records that tie on their text are interchangeable.
-pub proof fn line_decides_record(plan: Plan, format: Size, left: [u8], right: [u8]) {
-  claim if read_entry(plan, format, left) is :record(a)
-      and read_entry(plan, format, right) is :record(b)
+// So two records that tie on their time, their rank and their text are interchangeable. The text
+// alone isn't enough, since two formats can find different events or times in it.
+pub proof fn line_decides_record(
+  plan: Plan,
+  left_format: Size,
+  left: [u8],
+  right_format: Size,
+  right: [u8],
+) {
+  claim if read_entry(plan, left_format, left) is :record(a)
+      and read_entry(plan, right_format, right) is :record(b)
       and a.line == b.line {
-    a == b
+    if left_format == right_format or (a.event == b.event and a.time == b.time) { a == b }
   }
 }
 
