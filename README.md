@@ -53,6 +53,10 @@ defaults are `time` and `type`, whatever the unnamed block says. The argument `p
 file in that format, and `pay=-` reads standard input. Several logs may share a format. Any other
 argument, even one with `=`, is a file for the unnamed block.
 
+Only logs of that format can hold an `event paid from pay`, and any log can hold an event with no
+`from`. If a query mentions an event that none of your logs could hold, the run is refused.
+`--check` needs no logs.
+
 **Times.** With `time: ts in s`, or `in ms`, `in us` or `in ns`, the time counts those units since
 1970 in UTC, as a JSON number or a text that's exactly one. Fractions and exponents are exact,
 rounded down to a nanosecond. Anything else there, even RFC 3339, makes the line unreadable. So does
@@ -68,7 +72,7 @@ since the matches may then be wrong. The summary says what lateness would have b
 ## The language
 ```
 file      = { event | query | log }                       # starts a comment
-event     = "event" name "{" { field ":" type [ "?" ] "," } "}"
+event     = "event" name [ "from" name ] "{" { field ":" type [ "?" ] "," } "}"
 type      = "text" | "number" | "bool"                    ? allows it to be missing or null
           | "text" "or" "number" | "number" "or" "text"
 log       = "log" [ name ] "{" { setting "," } "}"

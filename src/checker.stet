@@ -26,7 +26,7 @@ pub fn compile(source: Str) -> Plan fails Refusal {
 
   formats = [check_format(none, file.settings)]
     + file.formats.map(format => check_format(format.name.text, format.settings))
-  events = file.events.map(event => check_event(event))
+  events = file.events.map(event => check_event(event, formats))
   if file.queries.is_empty() {
     fail Refusal { offset: 0, message: "this file has no query" }
   }
@@ -61,7 +61,8 @@ fn check_format(name: Text?, settings: [syntax.LogSetting]) -> plan.LogFormat {
   format
 }
 
-fn check_event(event: syntax.Event) -> Event {
+fn check_event(event: syntax.Event, formats: [plan.LogFormat]) -> Event {
+  format = event.format.map(name => find_format(formats, name))
   var fields = List<plan.Field>()
   for field in event.fields {
     path = field.path.names
@@ -78,7 +79,12 @@ fn check_event(event: syntax.Event) -> Event {
     })
   }
 
-  Event { name: event.name.text, fields }
+  Event { name: event.name.text, format, fields }
+}
+
+fn find_format(formats: [plan.LogFormat], name: syntax.Name) -> Size {
+  formats.find_where(format => format.name == name.text)
+    else fail Refusal { offset: name.offset, message: "the format {name.text} isn't declared" }
 }
 
 fn check_query(query: syntax.Query, events: [Event]) -> plan.Query {

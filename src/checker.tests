@@ -86,6 +86,12 @@ test "a format is declared once, and so is each of its settings" {
   expect file_refusal(`log pay { date: a }`) == "expected time or type"
 }
 
+test "an event's format has to be declared, before or after it" {
+  source = `log pay {} event from from from {} event b {} log from {} query q { from }`
+  expect compile(source).events.map(event => event.format) == [2, none]
+  expect file_refusal(`log pay {} event a from depot {}`) == "the format depot isn't declared"
+}
+
 test "an absence needs a start and an end" {
   expect refusal(each("no paid within 1h", "no paid before shipped"))
     .starts_with("a query has to start")

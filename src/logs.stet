@@ -43,6 +43,8 @@ pub fn Logs.held_back(self) -> List<Place> {
   (@heads.unordered().map(line => line.place) + unread).sorted_by(place => place.log)
 }
 
+pub fn Logs.formats(self) -> List<Size> { @logs.map(log => log.format) }
+
 pub fn Logs.describe(self, place: Place) -> Text {
   "{@logs[place.log].reader.name}:{place.line_number}"
 }

@@ -176,7 +176,7 @@ fn search_logs(take plan: Plan, given: [Input], options: Options) -> u8 {
     )
   }
 
-  for note in run.tally.summary(run.plan.events, run.logs) { warn(note) }
+  for note in run.tally.summary(run.plan, run.logs) { warn(note) }
   if has_failed { exit_refused } else if run.tally.has_skipped() { exit_skipped_lines } else { 0 }
 }
 
@@ -199,6 +199,13 @@ fn main() -> u8 {
 
   given = inputs.resolve(log_arguments(), plan.formats) catch e { return cli.report(e) }
   if options.check { return 0 }
+
+  if plan.unheld_event(given.map(input => input.format)) is some(unheld) {
+    event = plan.events[unheld]
+    format = plan.format_name(event)
+    warn("the event {event.name} is from the format {format}, but no log is given as {format}=FILE")
+    return exit_refused
+  }
 
   // Ctrl-C only stops the input, so that the end of `tail -f` still lists what's undecided.
   (exit_code, signal) =

@@ -431,6 +431,76 @@ test "a record that only shares its text with a match's own still breaks its abs
   })
 }
 
+test "logs may share a format, and only they hold its events" with scenarios {
+  deploy = `{"at":"2027-01-06T09:00:00Z","kind":"deploy","app":"shop"}`
+  error = `{"time":1799226060,"type":"error","app":"shop"}`
+  mail_deploy = `{"time":1799226040,"type":"deploy","app":"mail"}`
+  mail_error = `{"time":1799226050,"type":"error","app":"mail"}`
+  with_tool(() => {
+    write_lines("q", [
+      `log { time: at, type: kind } log api { time: time in s }`,
+      `event deploy { app: text } event error from api { app: text }`,
+      `query broke { deploy(app as $app) then error(app == $app) within 5m }`,
+    ])
+    write_lines("day=6.log", [deploy, `{"at":"2027-01-06T09:00:10Z","kind":"error","app":"shop"}`])
+    write_lines("one.log", [error, mail_deploy])
+    write_lines("two.log", [mail_error])
+    expect run_command("q day=6.log api=one.log api=two.log -l 20s") == CommandResult {
+      stdout: """
+        match broke at 2027-01-06T09:00:50Z: $app="mail"
+          {mail_deploy}
+          {mail_error}
+        match broke at 2027-01-06T09:01:00Z: $app="shop"
+          {deploy}
+          {error}
+
+        """,
+      stderr: "evq: 2 matches and 0 undecided in 5 lines\n",
+    }
+  })
+}
+
+const depot_events = `log pay {} log depot {} event paid {} event shipped from depot {}`
+
+test "a query can't mention an event that none of the logs could hold" with scenarios {
+  steps = each(
+    "shipped",
+    "paid then shipped",
+    "paid then no shipped within 1h",
+    "paid then no paid or shipped before paid",
+    "paid } query second \{ paid then no shipped within 1h",
+  )
+  refused = CommandResult {
+    exit_code: 2,
+    stderr: "evq: the event shipped is from the format depot, but no log is given as depot=FILE\n",
+  }
+
+  with_tool(() => {
+    write_file("q", "{depot_events} query q \{ {steps} }")
+    for command in ["q", "q log", "q pay=log missing", "q depot"] {
+      expect run_command(command, input: log) == refused
+    }
+
+    expect run_command("q --check") == CommandResult {}
+    expect run_command("q pay=log --check") == CommandResult {}
+    expect run_command("q log depot=- -l 5m", input: "").exit_code == 0
+  })
+}
+
+test "an event that no query mentions needs no log, and the summary says why it has no record"
+    with scenarios {
+  with_tool(() => {
+    write_file("q", "{depot_events} query q \{ paid }")
+    result = run_command("q", input: line("09:00", "paid", 1) + line("09:01", "shipped", 1))
+    expect result.exit_code == 0
+    expect result.stderr == """
+      evq: 1 match and 0 undecided in 2 lines
+      evq: found no readable record of the event shipped, since no log has the format depot
+
+      """
+  })
+}
+
 fn text_of(lines: [transcript.Line]) -> Text { lines.map(each => each.text()).join("") }
 
 test "the command agrees with the model on several logs with bad lines" (seed: u32) with scenarios {

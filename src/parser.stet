@@ -65,7 +65,8 @@ fn Parser.unit(edit self) -> Unit {
 }
 
 fn Parser.event(edit self) -> syntax.Event {
-  var event = syntax.Event { name: @name("an event's name"), fields: [] }
+  var event = syntax.Event { name: @name("an event's name"), format: none, fields: [] }
+  if @eat_word("from") { event.format = @name("a format's name") }
   @expect_symbol("\{")
   while not @eat_symbol("}") {
     event.fields.push(@field())

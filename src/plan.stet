@@ -16,7 +16,12 @@ pub data LogFormat {
   type_path: List<Text>,
 }
 
-pub data Event { name: Text, fields: List<Field> }
+// An event with no format can be in any log.
+pub data Event { name: Text, format: Size?, fields: List<Field> }
+
+pub fn Event.can_be_in(self, format: Size) -> Bool { @format is none or @format == format }
+
+pub fn Event.is_held_by(self, formats: [Size]) -> Bool { formats.any(format => @can_be_in(format)) }
 
 // A field that converts is `text or number` or `number or text`, and `kind` is the first of the
 // two.
@@ -33,6 +38,29 @@ pub data Step { forbidden: List<Pattern>, wanted: Pattern?, takes_every: Bool, w
 pub data Pattern { event: Size, conditions: List<Condition<Operand>> }
 
 pub type Operand = field(Size) | variable(Size) | literal(Value)
+
+// Returns an event that a query mentions, and that no log of these formats can hold.
+pub fn Plan.unheld_event(self, formats: [Size]) -> Size? {
+  for query in @queries {
+    for step in query.steps {
+      for pattern in step.forbidden {
+        if not @events[pattern.event].is_held_by(formats) { return pattern.event }
+      }
+
+      if step.wanted is some(pattern) and not @events[pattern.event].is_held_by(formats) {
+        return pattern.event
+      }
+    }
+  }
+
+  none
+}
+
+// The name of the format that an event is from.
+pub fn Plan.format_name(self, event: Event) -> Text {
+  format = event.format else panic("the event has a format")
+  @formats[format].name else panic("an event's format has a name")
+}
 
 pub fn path_text(path: [Text]) -> Text { path.join(".") }
 

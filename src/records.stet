@@ -37,7 +37,8 @@ pub fn read_entry(plan: Plan, format: Size, bytes: [u8]) -> Entry {
   root = document.root()
   time = read_time(root, plan.formats[format]) catch e { return :unreadable(none, e.reason) }
   name = member(root, plan.formats[format].type_path).as_text() else return :untyped(time)
-  event = plan.events.find_where(each => each.name == name) else return :undeclared(time)
+  event = plan.events.find_where(each => each.name == name and each.can_be_in(format))
+    else return :undeclared(time)
   values = read_values(root, plan.events[event]) catch e { return :unreadable(time, e.reason) }
   :record(Record { time, event, values, line })
 }

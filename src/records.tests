@@ -111,3 +111,12 @@ test "either pair may be optional, and a plain type converts nothing" {
   expect field_as("number or text?", `"-"`) == "isn't a number"
   expect field_as("text", "1") == "isn't text"
 }
+
+test "only a log of an event's format can hold it" {
+  compiled = checker.compile(`log x {} log y {} event a from x {} event b {} query q { a }`)
+  for format in 0..3 {
+    own = read_entry(compiled, format, "\{{stamp},\"type\":\"a\"}")
+    expect if format == 1 { own is :record(_) } else { own == :undeclared(second) }
+    expect read_entry(compiled, format, "\{{stamp},\"type\":\"b\"}") is :record(_)
+  }
+}

@@ -1,7 +1,7 @@
 // Counts what a run found and what it left out, for the summary at its end.
 import ./clock { Span }
 import ./logs { Logs, Place }
-import ./plan { Event }
+import ./plan { Plan }
 import ./search { Verdict }
 
 pub type Tally {
@@ -41,7 +41,7 @@ pub fn Tally.count_finding(edit self, verdict: Verdict) {
 
 pub fn Tally.has_skipped(self) -> Bool { @late > 0 or @unreadable > 0 }
 
-pub fn Tally.summary(self, events: [Event], logs: Logs) -> List<Text> {
+pub fn Tally.summary(self, plan: Plan, logs: Logs) -> List<Text> {
   matches = @confirmed.with_noun("match", "matches")
   var notes: List<Text> = [
     "{matches} and {@undecided.with_commas()} undecided in {@lines.with_noun("line", "lines")}",
@@ -66,10 +66,15 @@ pub fn Tally.summary(self, events: [Event], logs: Logs) -> List<Text> {
   }
 
   // A misspelled declaration would otherwise look like an event that never came.
-  for position, event in events {
-    if not @events_seen.has(position) {
-      notes.push("found no readable record of the event {event.name}")
+  formats = logs.formats()
+  for position, event in plan.events {
+    if @events_seen.has(position) { continue }
+    var note = "found no readable record of the event {event.name}"
+    if not event.is_held_by(formats) {
+      note.add(", since no log has the format {plan.format_name(event)}")
     }
+
+    notes.push(note)
   }
 
   notes
