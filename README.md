@@ -46,7 +46,7 @@ query, a bad option or a log that can't be read, and with 101 if its output can'
 Each line is a JSON object with an RFC 3339 `time`, and its event's name in `type`. To use other
 members, put `log { time: ts, type: meta.kind }` in the query file. Undeclared members are ignored.
 So are lines of undeclared types, though their timestamps count as seen. The same goes for a line
-whose type is missing or isn't text, but the summary counts those, and says where the first is.
+with no usable type, but the summary counts those, and says where the first is.
 
 **Formats.** A `log` block with a name, such as `log pay { type: msg }`, declares a format. Its
 defaults are `time` and `type`, whatever the unnamed block says. The argument `pay=FILE` reads a
@@ -56,6 +56,15 @@ argument, even one with `=`, is a file for the unnamed block.
 Only logs of that format can hold an `event paid from pay`, and any log can hold an event with no
 `from`. If a query mentions an event that none of your logs could hold, the run is refused.
 `--check` needs no logs.
+
+**Picking by `when`.** In `event failed when status >= 500 { status: number }`, the condition picks
+the event's lines, and the type plays no part. It may use the event's fields, but no variables, and
+a field that's unreadable counts as missing. A line is the first event, in the order declared, that
+its log can hold and that picks it, by `when` or by type. A bad field then skips the line.
+
+A line that no event picks is ignored. The summary counts it under "no usable type" if its type is
+missing or isn't text, unless its log can only hold events with `when`. It also does if a `when` for
+its log mentions a field that's present, not null, and unreadable.
 
 **Times.** With `time: ts in s`, or `in ms`, `in us` or `in ns`, the time counts those units since
 1970 in UTC, as a JSON number or a text that's exactly one. Fractions and exponents are exact,
@@ -72,7 +81,7 @@ since the matches may then be wrong. The summary says what lateness would have b
 ## The language
 ```
 file      = { event | query | log }                       # starts a comment
-event     = "event" name [ "from" name ] "{" { field ":" type [ "?" ] "," } "}"
+event     = "event" name [ "from" name ] [ "when" condition ] "{" { field ":" type [ "?" ] "," } "}"
 type      = "text" | "number" | "bool"                    ? allows it to be missing or null
           | "text" "or" "number" | "number" "or" "text"
 log       = "log" [ name ] "{" { setting "," } "}"

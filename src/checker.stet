@@ -2,7 +2,7 @@
 import ./meaning
 import ./parser
 import ./plan { Event, Plan, Variable }
-import ./syntax
+import ./syntax { Condition }
 import ./tokens { Refusal }
 import ./typing { Scope }
 
@@ -79,7 +79,32 @@ fn check_event(event: syntax.Event, formats: [plan.LogFormat]) -> Event {
     })
   }
 
-  Event { name: event.name.text, format, fields }
+  when = event.when.map(condition => check_when(condition, event.name.text, fields))
+  Event { name: event.name.text, format, when, fields }
+}
+
+fn check_when(
+  written: Condition<syntax.Operand>,
+  event_name: Str,
+  fields: [plan.Field],
+) -> plan.When {
+  scope = Scope { fields, event_name, variables: [], records_before: 0, is_when: true }
+  condition = scope.check(written)
+  var mentioned = Set<Size>()
+  add_fields(edit mentioned, condition)
+  plan.When { condition, mentioned }
+}
+
+fn add_fields(edit fields: Set<Size>, condition: Condition<plan.Operand>) {
+  match condition {
+    :comparison(left, _, right) => {
+      if left is :field(field) { fields.add(field) }
+      if right is :field(field) { fields.add(field) }
+    }
+    :has(operand) => if operand is :field(field) { fields.add(field) }
+    :negation(inner) => add_fields(edit fields, inner)
+    :all_of(parts) | :any_of(parts) => for part in parts { add_fields(edit fields, part) }
+  }
 }
 
 fn find_format(formats: [plan.LogFormat], name: syntax.Name) -> Size {

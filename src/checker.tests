@@ -92,6 +92,16 @@ test "an event's format has to be declared, before or after it" {
   expect file_refusal(`log pay {} event a from depot {}`) == "the format depot isn't declared"
 }
 
+test "a when is checked like any condition, and has no variables" {
+  fields = `{ status: number or text, path: text } query q { e(status as $s) }`
+  expect file_refusal(`event e when status > 1 and not has path ` + fields) == "accepted"
+  expect file_refusal(`event e when status == "500" ` + fields)
+    == `mismatched types: status is a number, but "500" is text`
+  expect file_refusal(`event e when has type ` + fields) == "the event e declares no field type"
+  expect file_refusal(`event e when ` + each("status == $s", "not has $s") + fields)
+    == "unbound variable: `when` can't use $s"
+}
+
 test "an absence needs a start and an end" {
   expect refusal(each("no paid within 1h", "no paid before shipped"))
     .starts_with("a query has to start")

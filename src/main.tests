@@ -501,6 +501,76 @@ test "an event that no query mentions needs no log, and the summary says why it 
   })
 }
 
+test "a log with no types has its events picked by when" with scenarios {
+  failed = `{"time":"2027-01-06T09:00:00Z","status":"502","path":"/pay","took":"0.250"}`
+  with_tool(() => {
+    write_lines("q", [
+      `log web {}`,
+      `event throttled from web when status == 503 { status: number or text, path: text }`,
+      `event failed from web when status >= 500 {`,
+      `  status: number or text, path: text, took: number or text? }`,
+      `event served from web when status < 400 { status: number or text, path: text }`,
+      `query down { failed(path as $path, status as $status, took as $took)`,
+      `  then no served(path == $path) within 1m }`,
+    ])
+    write_lines("web.log", [
+      failed,
+      `{"time":"2027-01-06T09:00:05Z","status":"503","path":"/cart"}`,
+      `{"time":"2027-01-06T09:00:10Z","status":500,"path":"/home"}`,
+      `{"time":"2027-01-06T09:00:20Z","status":"200","path":"/home"}`,
+      `{"time":"2027-01-06T09:00:30Z","status":"404","path":"/pay","type":"served"}`,
+      `{"time":"2027-01-06T09:02:00Z","note":"reload"}`,
+    ])
+    expect run_command("q web=web.log --json") == CommandResult {
+      stdout: `{"query":"down","status":"match","end":"2027-01-06T09:01:00Z",`
+        + `"variables":{"path":"/pay","status":502,"took":0.25},`
+        + "\"records\":[{failed}]}\n",
+      stderr: "evq: 1 match and 0 undecided in 6 lines\n",
+    }
+  })
+}
+
+test "the summary counts a line whose field a when couldn't read" with scenarios {
+  failed = `{"time":"2027-01-06T09:00:04Z","status":"5e2","path":"/c"}`
+  with_tool(() => {
+    write_lines("q", [
+      `event failed when status >= 500 { status: number or text, path: text }`,
+      `query errors { failed(path as $path) }`,
+    ])
+    write_lines("web.log", [
+      `{"time":"2027-01-06T09:00:00Z","status":200,"path":"/a"}`,
+      `{"time":"2027-01-06T09:00:01Z","status":null}`,
+      `{"time":"2027-01-06T09:00:02Z","status":"-","path":"/b"}`,
+      `{"time":"2027-01-06T09:00:03Z","status":500}`,
+      failed,
+      `{"time":"2027-01-06T09:00:05Z","status":200,"path":7}`,
+    ])
+    expect run_command("q web.log") == CommandResult {
+      exit_code: 1,
+      stdout: "match errors at 2027-01-06T09:00:04Z: $path=\"/c\"\n  {failed}\n",
+      stderr: """
+        evq: web.log:4: skipped: the field path of failed is missing
+        evq: 1 match and 0 undecided in 6 lines
+        evq: skipped 1 unreadable line, so the matches may be wrong
+        evq: ignored 1 line with no usable type, the first at web.log:3
+
+        """,
+    }
+  })
+}
+
+test "--check refuses a when with mismatched types" with scenarios {
+  with_tool(() => {
+    write_lines("q", [
+      `log web {}`,
+      `event failed from web when status == "500" { status: number or text }`,
+      `query errors { failed }`,
+    ])
+    result = run_command("q --check")
+    expect result.exit_code == 2 and result.stderr.starts_with("q:2:38: mismatched types")
+  })
+}
+
 fn text_of(lines: [transcript.Line]) -> Text { lines.map(each => each.text()).join("") }
 
 test "the command agrees with the model on several logs with bad lines" (seed: u32) with scenarios {

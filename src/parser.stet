@@ -65,8 +65,9 @@ fn Parser.unit(edit self) -> Unit {
 }
 
 fn Parser.event(edit self) -> syntax.Event {
-  var event = syntax.Event { name: @name("an event's name"), format: none, fields: [] }
+  var event = syntax.Event { name: @name("an event's name") }
   if @eat_word("from") { event.format = @name("a format's name") }
+  if @eat_word("when") { event.when = @condition() }
   @expect_symbol("\{")
   while not @eat_symbol("}") {
     event.fields.push(@field())

@@ -57,6 +57,15 @@ test "only text and number make a pair" {
   expect refusal(`event e { x: text? or number }`) == "19: expected a comma or }"
 }
 
+test "an event's format comes before its condition" {
+  event = parse(`event when from when when when == 1 or has from { when: number }`).events[0]
+  expect event.name.text == "when" and event.format?.text == "when"
+  expect event.when.map(condition => bracketed(condition)) == "any[when == 1, has from]"
+  expect refusal(`event e when has x from pay {}`) == "19: expected \{"
+  expect refusal(`event e when {}`) == "13: expected a field, a variable or a value"
+  expect refusal("event e when {"not ".repeat(100_000)}").ends_with("is nested too deeply")
+}
+
 test "each form of step" {
   parsed = steps("a then every b within 1s then no c or d before e then no f(x == 1) within 2s")
   expect parsed.map(step => step.forbidden.size) == [0, 0, 2, 1]

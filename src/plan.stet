@@ -16,8 +16,11 @@ pub data LogFormat {
   type_path: List<Text>,
 }
 
-// An event with no format can be in any log.
-pub data Event { name: Text, format: Size?, fields: List<Field> }
+// An event with no format can be in any log, and one with no `when` picks its lines by their type.
+pub data Event { name: Text, format: Size?, when: When?, fields: List<Field> }
+
+// `mentioned` has the positions of the fields that are in the condition.
+pub data When { condition: Condition<Operand>, mentioned: Set<Size> }
 
 pub fn Event.can_be_in(self, format: Size) -> Bool { @format is none or @format == format }
 

@@ -1,7 +1,8 @@
 // Reads one line of a log, which is a JSON object.
 import json
 import ./clock { Instant }
-import ./plan { Event, Field, LogFormat, Plan }
+import ./conditions { Bound }
+import ./plan { Event, Field, LogFormat, Plan, When }
 import ./values { Number, Value }
 
 // `values` has an item for each of the event's fields, which is none if an optional one is missing.
@@ -10,8 +11,8 @@ pub data Record { time: Instant, event: Size, values: List<Value?>, line: Text }
 // Any line that has a timestamp shows how far the log has got, even if it's of no other use.
 pub type Entry =
   | record(Record)
-  | undeclared(Instant)
-  | untyped(Instant)  // Its type is missing, or isn't text.
+  | undeclared(Instant)  // No event picks it.
+  | untyped(Instant)     // The same, but one couldn't read its type, or a field for a `when`.
   | unreadable(Instant?, reason: Text)
 
 pub fn Entry.time(self) -> Instant? {
@@ -36,11 +37,48 @@ pub fn read_entry(plan: Plan, format: Size, bytes: [u8]) -> Entry {
 
   root = document.root()
   time = read_time(root, plan.formats[format]) catch e { return :unreadable(none, e.reason) }
-  name = member(root, plan.formats[format].type_path).as_text() else return :untyped(time)
-  event = plan.events.find_where(each => each.name == name and each.can_be_in(format))
-    else return :undeclared(time)
-  values = read_values(root, plan.events[event]) catch e { return :unreadable(time, e.reason) }
-  :record(Record { time, event, values, line })
+  type_name = member(root, plan.formats[format].type_path).as_text()
+  var is_untyped = false
+  for position, event in plan.events {
+    if not event.can_be_in(format) { continue }
+    match choice_of(event, root, type_name) {
+      :picked => {
+        values = read_fields(root, event) catch e { return :unreadable(time, e.reason) }
+        return :record(Record { time, event: position, values, line })
+      }
+      :passed => {}
+      :passed_unread => is_untyped = true
+    }
+  }
+
+  if is_untyped { :untyped(time) } else { :undeclared(time) }
+}
+
+// What an event makes of a line. It's `passed_unread` if it doesn't pick the line, and couldn't
+// read all that it goes by.
+type Choice = picked | passed | passed_unread
+
+fn choice_of(event: Event, root: json.Node, type_name: Str?) -> Choice {
+  if event.when is some(when) { return choice_by_condition(when, event.fields, root) }
+  name = type_name else return :passed_unread
+  if name == event.name { :picked } else { :passed }
+}
+
+fn choice_by_condition(when: When, fields: [Field], root: json.Node) -> Choice {
+  var values = List<Value?>.filled(fields.size, none), has_unreadable = false
+  for at in when.mentioned {
+    values[at] = read_value(member(root, fields[at].path), fields[at]) catch _ {
+      has_unreadable = true
+      none
+    }
+  }
+
+  // A condition looks at nothing but a record's values.
+  if Bound {}.holds(when.condition, Record { time: 0, event: 0, values, line: "" }) {
+    return :picked
+  }
+
+  if has_unreadable { :passed_unread } else { :passed }
 }
 
 // The parser would pass over a byte-order mark, but a record's line has to be plain JSON, since
@@ -92,23 +130,36 @@ fn bad_time(format: LogFormat, expected: Str) -> BadField {
   BadField { reason: "{plan.path_text(format.time_path)} has to be {expected}" }
 }
 
-fn read_values(root: json.Node, event: Event) -> List<Value?> {
-  event.fields.map(field => read_value(member(root, field.path), event, field))
+fn read_fields(root: json.Node, event: Event) -> List<Value?> {
+  event.fields.map(field => read_field(member(root, field.path), event, field))
 }
 
-fn read_value(node: json.Node, event: Event, field: Field) -> Value? {
+fn read_field(node: json.Node, event: Event, field: Field) -> Value? {
   claim if succeeds {
     if result is some(value) { value.kind() == field.kind } else { field.is_optional }
   }
 
+  value = read_value(node, field) catch e {
+    fail match e {
+      :wrong_kind => wrong_kind(event, field)
+      :large_exponent => bad_field(event, field, "has too large an exponent")
+    }
+  }
+
+  if value is none and not field.is_optional { fail bad_field(event, field, "is missing") }
+  value
+}
+
+type BadValue = wrong_kind | large_exponent
+
+// Returns none if it's missing or null.
+fn read_value(node: json.Node, field: Field) -> Value? {
   value: Value = match node.value() {
-    :missing | :null if field.is_optional => return none
-    :missing | :null => fail bad_field(event, field, "is missing")
+    :missing | :null => return none
     :text(text) => :text(text)
     :bool(truth) => :bool(truth)
-    :number(digits) =>
-      :number(Number.parse(digits) else fail bad_field(event, field, "has too large an exponent"))
-    :list(_) | :object(_) | :raw => fail wrong_kind(event, field)
+    :number(digits) => :number(Number.parse(digits) else fail BadValue.large_exponent)
+    :list(_) | :object(_) | :raw => fail BadValue.wrong_kind
   }
 
   if value.kind() == field.kind { return value }
@@ -116,7 +167,7 @@ fn read_value(node: json.Node, event: Event, field: Field) -> Value? {
     return converted
   }
 
-  fail wrong_kind(event, field)
+  fail BadValue.wrong_kind
 }
 
 fn wrong_kind(event: Event, field: Field) -> BadField {

@@ -120,3 +120,55 @@ test "only a log of an event's format can hold it" {
     expect read_entry(compiled, format, "\{{stamp},\"type\":\"b\"}") is :record(_)
   }
 }
+
+// What becomes of a line with these members, in the unnamed format. The format x is declared too.
+fn fate(events: Str, members: Str) -> Text {
+  compiled = checker.compile("log x \{} {events} query q \{ a }")
+  match read_entry(compiled, plan.unnamed_format, "\{{stamp},{members}}") {
+    :record(record) => compiled.events[record.event].name
+    :undeclared(_) => "ignored"
+    :untyped(_) => "untyped"
+    :unreadable(_, reason) => reason
+  }
+}
+
+test "a line is the first event that picks it, by when or by type" {
+  events = `event a when n > 5 { n: number } event b {} event c when n > 0 { n: number }`
+  expect fate(events, `"n":9` + each("", `,"type":"b"`, `,"type":7`)) == "a"
+  expect fate(events, `"n":1,"type":"b"`) == "b"
+  expect fate(events, `"n":1` + each("", `,"type":"a"`)) == "c"
+  expect fate(events, `"n":0,"type":"a"`) == "ignored"
+  expect fate(`event a from x when n > 0 { n: number } event b {}`, `"n":1,"type":"b"`) == "b"
+}
+
+test "a bad field skips a line that's been picked, and no later event gets it" {
+  events = `event a when n > 5 { n: number, s: text } event b when n > 0 { n: number }`
+  expect fate(events, `"n":9`) == "the field s of a is missing"
+  expect fate(events, `"n":1,"s":7`) == "b"
+}
+
+test "in a when, a field that's unreadable counts as missing" {
+  events = `event a when not has n { n: number? }`
+  expect fate(events, each(`"m":1`, `"n":null`)) == "a"
+  expect fate(events, `"n":"1"`) == "the field n of a isn't a number"
+  expect fate(`event a when n != 1 { n: number } event b {}`, `"n":"2","type":"b"`) == "b"
+}
+
+test "a missing type only counts where an event goes by type" {
+  by_when = `event a when n > 5 { n: number }`
+  members = `"n":1` + each("", `,"type":7`)
+  expect fate(by_when + `event b {}`, members) == "untyped"
+  expect fate(by_when + each("", `event b from x {}`), members) == "ignored"
+  expect fate(`event a from x {}`, members) == "ignored"
+}
+
+test "a line that isn't picked has no usable type if a when mentions an unreadable field" {
+  condition = each("n > 5", "5 < n", "has n", "has ok and not (n < 1 or 1 == 1)")
+  events = "event a when {condition} \{ ok: bool?, n: number, s: text }"
+  for unreadable in [`"1"`, "[]", "true", "1e9999999999999999"] {
+    expect fate(events, "\"type\":\"b\",\"n\":{unreadable}") == "untyped"
+  }
+
+  expect fate(events, `"n":null,"s":7`) == "ignored"
+  expect fate(events.replace("a when", "a from x when"), `"n":"1"`) == "ignored"
+}

@@ -20,7 +20,13 @@ pub data Format { name: Name, settings: List<LogSetting> }
 // An entry of a `log` block, such as `time: ts in ms`.
 pub data LogSetting { name: Name, path: FieldPath, unit: Unit? }
 
-pub data Event { name: Name, format: Name?, fields: List<Field> }
+pub data Event {
+  name: Name,
+  format: Name? = none,
+  when: Condition<Operand>? = none,
+  fields: List<Field> = [],
+}
+
 pub data Field { path: FieldPath, kind: Kind, converts: Bool, is_optional: Bool }
 
 pub data Query { name: Name, window: Span?, steps: List<Step> }

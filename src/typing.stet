@@ -5,8 +5,14 @@ import ./tokens { Refusal }
 import ./values { Kind }
 
 // What a condition may mention: its own event's fields, and those of the query's variables that
-// come from the records before it.
-pub data Scope { fields: [plan.Field], event_name: Str, variables: [Variable], records_before: Int }
+// come from the records before it. An event's `when` has none before it.
+pub data Scope {
+  fields: [plan.Field],
+  event_name: Str,
+  variables: [Variable],
+  records_before: Int,
+  is_when: Bool = false,
+}
 
 pub fn Scope.check(self, condition: Condition<syntax.Operand>) -> Condition<Operand> fails Refusal {
   claim if succeeds { plan.is_sound(result, @fields, @variables, @records_before) }
@@ -50,6 +56,10 @@ fn Scope.resolve(self, operand: syntax.Operand) -> (Operand, Kind) {
     :field(path) => {
       field = find_field(@event_name, @fields, path)
       (:field(field), @fields[field].kind)
+    }
+    :variable(name) if @is_when => fail Refusal {
+      offset: name.offset,
+      message: "unbound variable: `when` can't use ${name.text}",
     }
     :variable(name) => {
       variable = @variables.find_where(
