@@ -26,6 +26,31 @@ evq: 1 match and 1 undecided in 7 lines
 [examples/logins.evq](examples/logins.evq) shows more of the language:
 `./evq examples/logins.evq examples/logins.log --json`.
 
+[examples/services.evq](examples/services.evq) reads two services' logs as they're written. Payments
+logs `"time":1799226000123` and `"orderId":1001`, and the depot logs `"ts":1799227800.5`,
+`"msg":"order 1001 shipped"` and `"order_id":"1001"`:
+
+```
+log pay { time: time in ms, type: msg }
+log depot { time: ts in s }
+
+event `payment captured` from pay { orderId: text or number }
+event shipped from depot when msg contains "shipped" { msg: text, order_id: text }
+
+query unshipped {
+  `payment captured`(orderId as $order)
+  then no shipped(order_id == $order) within 1h
+}
+```
+```
+$ ./evq examples/services.evq pay=examples/pay.log depot=examples/depot.log
+match unshipped at 2027-01-06T10:05:00Z: $order="1003"
+  {"time":1799226300000,"msg":"payment captured","orderId":1003}
+undecided unshipped until the logs pass 2027-01-06T11:02:00Z: $order="A-7"
+  {"time":1799229720000,"msg":"payment captured","orderId":"A-7"}
+evq: 1 match and 1 undecided in 10 lines
+```
+
 ## The command
 `evq QUERY [LOG...]` merges its logs by time, or reads standard input if there are none (or for
 `-`). It prints each match once nothing can change it, so it can follow `tail -f`. Ctrl-C stops the

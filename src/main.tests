@@ -8,6 +8,9 @@ const query: [u8] = embed "../examples/orders.evq"
 const log: [u8] = embed "../examples/orders.log"
 const logins_query: [u8] = embed "../examples/logins.evq"
 const logins_log: [u8] = embed "../examples/logins.log"
+const services_query: [u8] = embed "../examples/services.evq"
+const pay_log: [u8] = embed "../examples/pay.log"
+const depot_log: [u8] = embed "../examples/depot.log"
 
 fn with_tool(scene: fn()) {
   scenarios.run(main, autostart: false, () => {
@@ -47,6 +50,60 @@ test "the example of logins" with scenarios {
       `match guessed at 2027-01-06T09:03:00Z: $user="ann" $from="NO"`
     )
     expect result.stderr == "evq: 1 match and 0 undecided in 7 lines\n"
+  })
+}
+
+fn with_services(scene: fn()) {
+  with_tool(() => {
+    write_file("q", services_query)
+    write_file("pay.log", pay_log)
+    write_file("depot.log", depot_log)
+    scene()
+  })
+}
+
+test "the example of each service's own log" with scenarios {
+  stdout = [
+    `match unshipped at 2027-01-06T10:05:00Z: $order="1003"`,
+    `  {"time":1799226300000,"msg":"payment captured","orderId":1003}`,
+    `undecided unshipped until the logs pass 2027-01-06T11:02:00Z: $order="A-7"`,
+    `  {"time":1799229720000,"msg":"payment captured","orderId":"A-7"}`,
+  ].join("\n") + "\n"
+  with_services(() => {
+    expect run_command("q pay=pay.log depot=depot.log")
+      == CommandResult { stdout, stderr: "evq: 1 match and 1 undecided in 10 lines\n" }
+
+    write_file("other.log", `{"time":"2027-01-06T12:00:00Z","type":"tick"}`)
+    expect run_command("q pay=pay.log other.log") == CommandResult {
+      exit_code: 2,
+      stderr: "evq: the event shipped is from the format depot, but no log is given as depot=FILE\n",
+    }
+  })
+}
+
+test "a time in the wrong unit is noticed, and confirms nothing" with scenarios {
+  paid = `{"time":1799226000000,"msg":"payment captured","orderId":3}`
+  with_services(() => {
+    write_lines("pay.log", [
+      `{"time":1799226000,"msg":"payment captured","orderId":1}`,
+      `{"time":"2027-01-06T09:00:00Z","msg":"payment captured","orderId":2}`,
+      paid,
+    ])
+    write_file("depot.log", `{"ts":1799226060000,"msg":"idle"}`)
+    years = "since 1970, in the years 1980 to 9999"
+    expect run_command("q pay=pay.log depot=depot.log") == CommandResult {
+      exit_code: 1,
+      stdout: "undecided unshipped until the logs pass 2027-01-06T10:00:00Z: $order=\"3\"\n  {paid}\n",
+      stderr: """
+        evq: pay.log:1: skipped: time has to be a count of milliseconds {years}
+        evq: pay.log:2: skipped: time has to be a count of milliseconds {years}
+        evq: depot.log:1: skipped: ts has to be a count of seconds {years}
+        evq: 0 matches and 1 undecided in 4 lines
+        evq: skipped 3 unreadable lines, so the matches may be wrong
+        evq: found no readable record of the event shipped
+
+        """,
+    }
   })
 }
 
