@@ -1,7 +1,7 @@
 // These tests run the real main on a simulated machine.
 import random
 import server/scenarios { CommandResult, becomes_true, run_command, start_command, write_file }
-import ./model
+import ./model { Format }
 import ./transcript
 
 const query: [u8] = embed "../examples/orders.evq"
@@ -628,7 +628,17 @@ test "--check refuses a when with mismatched types" with scenarios {
   })
 }
 
-fn text_of(lines: [transcript.Line]) -> Text { lines.map(each => each.text()).join("") }
+fn text_of(lines: [transcript.Line], format: Format) -> Text {
+  lines.map(each => each.text(format)).join("")
+}
+
+fn random_formats(edit rng: random.Rng, count: Size) -> List<Format> {
+  List.filled_by(count, _ => Format.all[rng.below(Format.all.size)])
+}
+
+fn arguments_for(files: [Text], formats: [Format]) -> Text {
+  List.filled_by(files.size, at => formats[at].prefix + files[at]).join(" ")
+}
 
 test "the command agrees with the model on several logs with bad lines" (seed: u32) with scenarios {
   var rng = random.new(seed)
@@ -636,13 +646,14 @@ test "the command agrees with the model on several logs with bad lines" (seed: u
     () => for _ in 0..5 {
       patterns = List.filled_by(3, _ => model.random_pattern(edit rng))
       lateness = rng.below(5)
-      logs = transcript.random_logs(edit rng, 1 + rng.below(3))
+      formats = random_formats(edit rng, 1 + rng.below(3))
+      logs = transcript.random_logs(edit rng, formats)
       names = List.filled_by(logs.size, at => "log{at}")
       write_file("q", model.query_file(patterns))
-      for at, name in names { write_file(name, text_of(logs[at])) }
+      for at, name in names { write_file(name, text_of(logs[at], formats[at])) }
 
       expected = transcript.of(patterns, names, logs, lateness)
-      expect run_command("q {names.join(" ")} -l {lateness}s") == CommandResult {
+      expect run_command("q {arguments_for(names, formats)} -l {lateness}s") == CommandResult {
         exit_code: expected.exit_code,
         stdout: expected.stdout,
         stderr: expected.stderr,
@@ -655,13 +666,13 @@ test "each match is printed at the line that settles it, and no sooner" (seed: u
   var rng = random.new(seed)
   patterns = List.filled_by(6, _ => model.random_pattern(edit rng))
   lateness = rng.below(5)
-  lines = transcript.random_logs(edit rng, 1)[0]
+  lines = transcript.random_logs(edit rng, [:unnamed])[0]
   expected = transcript.of(patterns, ["standard input"], [lines], lateness)
   with_tool(() => {
     write_file("q", model.query_file(patterns))
     process = start_command("q -l {lateness}s")
     for at, typed in lines {
-      process.type_text(typed.text())
+      process.type_text(typed.text(:unnamed))
       scenarios.wait(1s)
       expect process.stdout() == expected.stdout_after[at]
     }
@@ -684,15 +695,16 @@ test "after Ctrl-C, each line has been searched, or is said not to be" (seed: u3
   var rng = random.new(seed)
   patterns = List.filled_by(3, _ => model.random_pattern(edit rng))
   lateness = rng.below(5)
-  logs = transcript.random_logs(edit rng, 2 + rng.below(2))
+  formats = random_formats(edit rng, 2 + rng.below(2))
+  logs = transcript.random_logs(edit rng, formats)
   piped = rng.below(logs.size)
   operands: List<Text> = List.filled_by(logs.size, at => if at == piped { "-" } else { "log{at}" })
   names = operands.map(operand => operand.replace("-", "standard input"))
   with_tool(() => {
     write_file("q", model.query_file(patterns))
-    for at, log_lines in logs { write_file("log{at}", text_of(log_lines)) }
-    process = start_command("q {operands.join(" ")} -l {lateness}s")
-    process.type_text(text_of(logs[piped]))
+    for at, log_lines in logs { write_file("log{at}", text_of(log_lines, formats[at])) }
+    process = start_command("q {arguments_for(operands, formats)} -l {lateness}s")
+    process.type_text(text_of(logs[piped], formats[piped]))
     scenarios.wait(1s)
     process.signal(:int)
     expect process.wait_for_exit(1s) == 130

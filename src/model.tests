@@ -17,8 +17,29 @@ const operators: [Str] = ["==", "!=", "<", "<=", ">", ">=", "contains"]
 
 pub type Datum = number(Int) | text(Text) | truth(Bool)
 
+// The formats that a log may be in. `prefix` goes before its name on the command line.
+pub table Format | prefix: Str | time_rule: Str {
+  unnamed        | ""          | "time has to be a timestamp such as 2027-01-06T09:00:00Z"
+  pay            | "pay="      | "time has to be a count of milliseconds since 1970, in the years 1980 to 9999"
+  depot          | "depot="    | "at.ts has to be a count of seconds since 1970, in the years 1980 to 9999"
+}
+
+const format_blocks = `log pay { time: time in ms } log depot { time: at.ts in s }`
+
+// The model's times are in seconds since the start of 1980, which is the first that a count can be.
+const first_second = 315_532_800
+
+// A line with these members and this time.
+pub fn Format.line(self, members: Str, time: Int) -> Text {
+  match self {
+    :unnamed => "\{{members},\"time\":\"{stamp(time)}\"}"
+    :pay => "\{{members},\"time\":{first_second + time}000}"
+    :depot => "\{\"at\":\{\"ts\":\"{first_second + time}0e-1\"},{members}}"
+  }
+}
+
 // `fields` has an item for each Field.
-pub data Event { name: Text, fields: List<Datum?>, time: Int }
+pub data Event { name: Text, fields: List<Datum?>, time: Int, format: Format = :unnamed }
 
 // Each step binds all the fields of its record, so a variable is a field of an earlier record.
 pub type Term = own(Field) | earlier(record: Int, Field) | constant(Datum)
@@ -88,7 +109,7 @@ fn Datum.json(self) -> Text {
 }
 
 pub fn stamp(seconds: Int) -> Text {
-  "1970-01-01T00:{(seconds / 60).zero_pad(2)}:{(seconds % 60).zero_pad(2)}Z"
+  "1980-01-01T00:{(seconds / 60).zero_pad(2)}:{(seconds % 60).zero_pad(2)}Z"
 }
 
 // The variables that a step binds to this event's fields, if it's at that position in a match.
@@ -102,7 +123,7 @@ pub fn Event.line(self) -> Text {
   [id, size, user, is_new] =
     @fields.map(datum => datum?.json() else "null") else panic("four fields")
   members = "\"id\":{id},\"size\":{size},\"user\":\{\"name\":{user}},\"is_new\":{is_new}"
-  "\{\"type\":\"{@name}\",{members},\"time\":\"{stamp(@time)}\"}"
+  @format.line("\"type\":\"{@name}\",{members}", @time)
 }
 
 // How far a match has got. `next` is the position of the first record that it hasn't looked at.
@@ -246,12 +267,17 @@ fn actual(patterns: [Pattern], arrivals: [Event], lateness: Int) -> List<Text> {
   findings.append(running.finish())
   findings.map(finding => {
     lines = finding.found.records.map(record => record.line)
-    row(Int(finding.found.end / second), finding.query, lines, finding.verdict is :undecided(_))
+    row(
+      Int(finding.found.end / second) - first_second,
+      finding.query,
+      lines,
+      finding.verdict is :undecided(_),
+    )
   })
 }
 
 pub fn query_file(patterns: [Pattern]) -> Text {
-  var queries = ""
+  var queries = "{format_blocks}\n"
   for query, pattern in patterns { queries.add("query q{query} {pattern.source()}\n") }
   samples.file_for(queries)
 }

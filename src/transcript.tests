@@ -1,14 +1,14 @@
 // A slow model of all that the command prints, for logs that also have lines that aren't records.
 // It takes its matches from model.tests.
 import random
-import ./model { Event, Found, Pattern, stamp }
+import ./model { Event, Format, Found, Pattern, stamp }
 
 pub type Line =
   | record(Event)
   | undeclared(Int)
   | untyped(Int, members: Text)
   | bad_field(Int)
-  | no_time
+  | no_time(Format)
   | not_json
   | blank
 
@@ -23,13 +23,13 @@ const untyped_members: [Str] = [
   `"type":"b","type":7`,
 ]
 
-pub fn Line.text(self) -> Text {
+pub fn Line.text(self, format: Format) -> Text {
   text: Text = match self {
     :record(event) => event.line()
-    :undeclared(time) => "\{\"type\":\"d\",\"id\":0,\"time\":\"{stamp(time)}\"}"
-    :untyped(time, members) => "\{{members},\"id\":0,\"time\":\"{stamp(time)}\"}"
-    :bad_field(time) => "\{\"type\":\"b\",\"id\":\"0\",\"time\":\"{stamp(time)}\"}"
-    :no_time => `{"type":"b","id":0}`
+    :undeclared(time) => format.line(`"type":"d","id":0`, time)
+    :untyped(time, members) => format.line("{members},\"id\":0", time)
+    :bad_field(time) => format.line(`"type":"b","id":"0"`, time)
+    :no_time(_) => `{"type":"b","id":0}`
     :not_json => `{"type":"b","id":`
     :blank => " "
   }
@@ -41,14 +41,14 @@ fn Line.time(self) -> Int? {
   match self {
     :record(event) => event.time
     :undeclared(time) | :untyped(time, _) | :bad_field(time) => time
-    :no_time | :not_json | :blank => none
+    :no_time(_) | :not_json | :blank => none
   }
 }
 
 fn Line.flaw(self) -> Text? {
   match self {
     :bad_field(_) => "the field id of b isn't a number"
-    :no_time => "time has to be a timestamp such as 2027-01-06T09:00:00Z"
+    :no_time(format) => format.time_rule
     :not_json => "the line isn't JSON"
     :record(_) | :undeclared(_) | :untyped(_, _) | :blank => none
   }
@@ -160,22 +160,23 @@ fn summary(arrivals: [Arrival], confirmed: Int, undecided: Int, delays: [Int]) -
 }
 
 // Some runs have no unreadable lines, so that a late record alone decides the exit code.
-pub fn random_logs(edit rng: random.Rng, count: Size) -> List<List<Line>> {
-  var logs = List.filled(count, List<Line>())
+pub fn random_logs(edit rng: random.Rng, formats: [Format]) -> List<List<Line>> {
+  var logs = List.filled(formats.size, List<Line>())
   events = model.random_log(edit rng) + model.random_log(edit rng)
   is_damaged = rng.below(2) == 0
   for event in model.delayed(edit rng, events, rng.below(8)) {
+    log = rng.below(formats.size)
     line: Line = match rng.below(16) {
       0 | 1 => :undeclared(event.time)
       2 => :blank
       3 if is_damaged => :bad_field(event.time)
-      4 if is_damaged => :no_time
+      4 if is_damaged => :no_time(formats[log])
       5 if is_damaged => :not_json
       6 => :untyped(event.time, untyped_members[rng.below(untyped_members.size)])
-      else => :record(event)
+      else => :record(Event { ..event, format: formats[log] })
     }
 
-    logs[rng.below(count)].push(line)
+    logs[log].push(line)
   }
 
   logs
