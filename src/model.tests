@@ -67,7 +67,7 @@ fn is_less(a: Datum, b: Datum) -> Bool {
   (a is :number(m) and b is :number(n) and m < n) or (a is :text(s) and b is :text(t) and s < t)
 }
 
-fn Test.passes(self, event: Event, taken: [Event]) -> Bool {
+pub fn Test.passes(self, event: Event, taken: [Event]) -> Bool {
   match self {
     :comparison(left, operator, right) => left.value(event, taken) is some(a)
       and right.value(event, taken) is some(b)
@@ -100,7 +100,7 @@ fn Shape.fits(self, event: Event, taken: [Event]) -> Bool {
   event.name == @name and @tests.all(each => each.passes(event, taken))
 }
 
-fn Datum.json(self) -> Text {
+pub fn Datum.json(self) -> Text {
   match self {
     :number(number) => "{number}"
     :text(text) => "\"{text}\""
@@ -314,7 +314,7 @@ fn Shape.source(self, record: Int?) -> Text {
 }
 
 // It has only the parentheses that are needed, so that the parser's precedence is tested too.
-fn Test.source(self) -> Text {
+pub fn Test.source(self) -> Text {
   match self {
     :comparison(left, operator, right) => "{left.source()} {operator} {right.source()}"
     :has(term) => "has {term.source()}"
@@ -366,7 +366,7 @@ fn random_term(edit rng: random.Rng, field: Field, records: Int) -> Term {
   }
 }
 
-fn random_test(edit rng: random.Rng, records: Int, depth: Int = 2) -> Test {
+pub fn random_test(edit rng: random.Rng, records: Int, depth: Int = 2) -> Test {
   field = Field.all[rng.below(Field.all.size)]
   match rng.below(if depth == 0 { 6 } else { 9 }) {
     0 | 1 if records > 0 => :comparison(:own(field), "==", :earlier(rng.below(records), field))
