@@ -24,9 +24,10 @@ pub fn compile(source: Str) -> Plan fails Refusal {
   refuse_repeats("the event", file.events.map(event => event.name))
   refuse_repeats("the query", file.queries.map(query => query.name))
 
-  formats = [check_format(none, file.settings)]
+  var formats = [check_format(none, file.settings)]
     + file.formats.map(format => check_format(format.name.text, format.settings))
   events = file.events.map(event => check_event(event, formats))
+  for position, edit format in formats { index_events(edit format, position, events) }
   if file.queries.is_empty() {
     fail Refusal { offset: 0, message: "this file has no query" }
   }
@@ -59,6 +60,13 @@ fn check_format(name: Text?, settings: [syntax.LogSetting]) -> plan.LogFormat {
   }
 
   format
+}
+
+fn index_events(edit format: plan.LogFormat, position: Size, events: [Event]) {
+  for at, event in events {
+    if not event.can_be_in(position) { continue }
+    if event.when is none { format.by_type[event.name] = at } else { format.by_when.push(at) }
+  }
 }
 
 fn check_event(event: syntax.Event, formats: [plan.LogFormat]) -> Event {

@@ -72,10 +72,11 @@ test "names have to be declared, once" {
 
 test "a named format has its own defaults, whatever the unnamed blocks say" {
   source = `log { time: at in s } log pay { type: msg } log { type: kind } log web {}`
-  expect compile("{source} {events} query q \{ paid }").formats == [
-    plan.LogFormat { name: none, time_path: ["at"], time_unit: :s, type_path: ["kind"] },
-    plan.LogFormat { name: "pay", time_path: ["time"], type_path: ["msg"] },
-    plan.LogFormat { name: "web", time_path: ["time"], type_path: ["type"] },
+  formats = compile("{source} {events} query q \{ paid }").formats
+  expect formats.map(each => (each.name, each.time_path, each.time_unit, each.type_path)) == [
+    (none, ["at"], :s, ["kind"]),
+    ("pay", ["time"], none, ["msg"]),
+    ("web", ["time"], none, ["type"]),
   ]
 }
 

@@ -8,12 +8,14 @@ pub data Plan { formats: List<LogFormat>, events: List<Event>, queries: List<Que
 // The position of the format that the `log` block with no name describes. Every plan has it.
 pub const unnamed_format = 0
 
-// Where a record has its timestamp and its event's name.
+// Where a record has its timestamp and its event's name, and the events that such a log can hold.
 pub data LogFormat {
   name: Text?,
   time_path: List<Text>,
   time_unit: Unit? = none,  // With none, a timestamp is in RFC 3339.
   type_path: List<Text>,
+  by_type: Map<Text, Size> = Map(),
+  by_when: List<Size> = [],  // In the order that they're declared.
 }
 
 // An event with no format can be in any log, and one with no `when` picks its lines by their type.

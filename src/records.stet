@@ -2,7 +2,7 @@
 import json
 import ./clock { Instant }
 import ./conditions { Bound }
-import ./plan { Event, Field, LogFormat, Plan, When }
+import ./plan { Event, Field, LogFormat, Plan }
 import ./values { Number, Value }
 
 // `values` has an item for each of the event's fields, which is none if an optional one is missing.
@@ -37,34 +37,45 @@ pub fn read_entry(plan: Plan, format: Size, bytes: [u8]) -> Entry {
 
   root = document.root()
   time = read_time(root, plan.formats[format]) catch e { return :unreadable(none, e.reason) }
-  type_name = member(root, plan.formats[format].type_path).as_text()
-  var is_untyped = false
-  for position, event in plan.events {
-    if not event.can_be_in(format) { continue }
-    match choice_of(event, root, type_name) {
-      :picked => {
-        values = read_fields(root, event) catch e { return :unreadable(time, e.reason) }
-        return :record(Record { time, event: position, values, line })
-      }
+  event = match choose_event(plan.formats[format], plan.events, root) {
+    :picked(position) => position
+    :passed => return :undeclared(time)
+    :passed_unread => return :untyped(time)
+  }
+
+  values = read_fields(root, plan.events[event]) catch e { return :unreadable(time, e.reason) }
+  :record(Record { time, event, values, line })
+}
+
+// It's `passed_unread` if the line isn't picked, and something that might have picked it couldn't
+// be read.
+type Choice = picked(Size) | passed | passed_unread
+
+// Finds the first event that picks the line.
+fn choose_event(format: LogFormat, events: [Event], root: json.Node) -> Choice {
+  var choice = choice_by_type(format, root)
+  for event in format.by_when {
+    if choice is :picked(typed) and typed < event { break }
+    match choice_by_when(events, event, root) {
+      :picked(_) => return :picked(event)
       :passed => {}
-      :passed_unread => is_untyped = true
+      :passed_unread => if choice is :passed { choice = :passed_unread }
     }
   }
 
-  if is_untyped { :untyped(time) } else { :undeclared(time) }
+  choice
 }
 
-// What an event makes of a line. It's `passed_unread` if it doesn't pick the line, and couldn't
-// read all that it goes by.
-type Choice = picked | passed | passed_unread
-
-fn choice_of(event: Event, root: json.Node, type_name: Str?) -> Choice {
-  if event.when is some(when) { return choice_by_condition(when, event.fields, root) }
-  name = type_name else return :passed_unread
-  if name == event.name { :picked } else { :passed }
+fn choice_by_type(format: LogFormat, root: json.Node) -> Choice {
+  if format.by_type.is_empty() { return :passed }
+  name = member(root, format.type_path).as_text() else return :passed_unread
+  event = format.by_type.get(name) else return :passed
+  :picked(event)
 }
 
-fn choice_by_condition(when: When, fields: [Field], root: json.Node) -> Choice {
+fn choice_by_when(events: [Event], event: Size, root: json.Node) -> Choice {
+  fields = events[event].fields
+  when = events[event].when else panic("the event has a when")
   var values = List<Value?>.filled(fields.size, none), has_unreadable = false
   for at in when.mentioned {
     values[at] = read_value(member(root, fields[at].path), fields[at]) catch _ {
@@ -74,8 +85,8 @@ fn choice_by_condition(when: When, fields: [Field], root: json.Node) -> Choice {
   }
 
   // A condition looks at nothing but a record's values.
-  if Bound {}.holds(when.condition, Record { time: 0, event: 0, values, line: "" }) {
-    return :picked
+  if Bound {}.holds(when.condition, Record { time: 0, event, values, line: "" }) {
+    return :picked(event)
   }
 
   if has_unreadable { :passed_unread } else { :passed }
