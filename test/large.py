@@ -85,7 +85,31 @@ def test_repeats_of_a_match_s_own_record_take_no_quadratic_time():
     assert orders_with("undecided", output) == [1] * 200_000
 
 
+def test_two_services_in_their_own_formats():
+    with open("query", "w") as file:
+        file.write("""
+        log pay { time: time in ms, type: msg }
+        log depot { time: ts in s }
+        event paid from pay { orderId: text or number }
+        event shipped from depot when msg contains "shipped" { msg: text, order_id: text }
+        query q { paid(orderId as $id) then no shipped(order_id == $id) within 1h }
+        """)
+    orders = range(200_000)
+    with open("pay", "w") as pay, open("depot", "w") as depot:
+        for order in orders:
+            second = 1799226000 + order
+            pay.write(f'{{"time":{second}123,"msg":"paid","orderId":{order}}}\n')
+            # Each shipment comes as its hour ends, but one in a hundred is a nanosecond late.
+            time = f"{second + 3600}.12300000{int(order % 100 == 0)}"
+            depot.write(f'{{"ts":{time},"msg":"it shipped","order_id":"{order}"}}\n')
+    command = [os.environ["PROGRAM"], "query", "pay=pay", "depot=depot", "--json"]
+    output = subprocess.run(command, check=True, stdout=subprocess.PIPE, timeout=120).stdout
+    assert orders_with("match", output) == sorted(map(str, orders[::100]))
+    assert orders_with("undecided", output) == []
+
+
 test_a_day_of_orders_in_two_arrival_orders()
+test_two_services_in_their_own_formats()
 test_a_burst_with_one_timestamp_takes_no_quadratic_time()
 test_tied_bids_for_different_orders_take_no_quadratic_time()
 test_tied_bids_that_keep_rising_take_no_quadratic_time()
