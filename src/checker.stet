@@ -19,6 +19,10 @@ pub fn compile(source: Str) -> Plan fails Refusal {
     every query in result.queries { meaning.can_start(query) }
   }
 
+  claim if succeeds {
+    every event in result.events { event.is_sound() }
+  }
+
   file = parser.parse(source)
   refuse_repeats("the format", file.formats.map(format => format.name))
   refuse_repeats("the event", file.events.map(event => event.name))
@@ -70,6 +74,8 @@ fn index_events(edit format: plan.LogFormat, position: Size, events: [Event]) {
 }
 
 fn check_event(event: syntax.Event, formats: [plan.LogFormat]) -> Event {
+  claim if succeeds { result.is_sound() }
+
   format = event.format.map(name => find_format(formats, name))
   var fields = List<plan.Field>()
   for field in event.fields {

@@ -145,9 +145,20 @@ fn open_logs(given: [Input]) -> Logs {
 fn search_logs(take plan: Plan, given: [Input], options: Options) -> u8 {
   proved require every query in plan.queries { meaning.can_start(query) }
 
+  // Nothing is searched for if a query mentions an event that none of the logs could hold.
+  claim before open_logs(opened) { (old plan).is_covered_by(opened.map(input => input.format)) }
+  claim before Search.new(_, _) { open_logs returned _ }
+
   // However the input stops, what's still open is printed.
   claim after open_logs returned _ { Search.finish called }
   claim after Search.finish returned remaining { print(findings: remaining) called }
+
+  if plan.unheld_event(given.map(input => input.format)) is some(unheld) {
+    event = plan.events[unheld]
+    format = plan.format_name(event)
+    warn("the event {event.name} is from the format {format}, but no log is given as {format}=FILE")
+    return exit_refused
+  }
 
   logs = open_logs(given) catch e { return io.report(exit_refused, "evq: {e}") }
   lateness = clock.span_of(options.lateness) else panic("a Lateness isn't negative")
@@ -199,13 +210,6 @@ fn main() -> u8 {
 
   given = inputs.resolve(log_arguments(), plan.formats) catch e { return cli.report(e) }
   if options.check { return 0 }
-
-  if plan.unheld_event(given.map(input => input.format)) is some(unheld) {
-    event = plan.events[unheld]
-    format = plan.format_name(event)
-    warn("the event {event.name} is from the format {format}, but no log is given as {format}=FILE")
-    return exit_refused
-  }
 
   // Ctrl-C only stops the input, so that the end of `tail -f` still lists what's undecided.
   (exit_code, signal) =

@@ -228,7 +228,12 @@ pub spec fn breaks(query: Query, position: Int, taken: [Frozen<Record>], record:
     and record.line < opening.line
     and forbids(step, context, record)
     and not forbids(step, context, opening)
-    and taken[..used].all(own => own != record)
+    and taken[..used].all(own => not repeats(record, own))
+}
+
+// The text alone isn't enough, since two formats can find different events or times in it.
+pub spec fn repeats(a: Record, b: Record) -> Bool {
+  a.line == b.line and a.event == b.event and a.time == b.time
 }
 
 // How many records the steps before this one take.
@@ -277,7 +282,7 @@ pub spec fn are_the_matches(found: [Outline], query: Query, records: [Frozen<Rec
 pub spec fn are_told_by_lines(records: [Frozen<Record>]) -> Bool {
   every a in records {
     every b in records {
-      if a.line == b.line and a.event == b.event and a.time == b.time { a == b }
+      if repeats(a, b) { a == b }
     }
   }
 }

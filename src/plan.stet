@@ -46,6 +46,8 @@ pub type Operand = field(Size) | variable(Size) | literal(Value)
 
 // Returns an event that a query mentions, and that no log of these formats can hold.
 pub fn Plan.unheld_event(self, formats: [Size]) -> Size? {
+  claim (result is none) == @is_covered_by(formats)
+
   for query in @queries {
     for step in query.steps {
       for pattern in step.forbidden {
@@ -59,6 +61,21 @@ pub fn Plan.unheld_event(self, formats: [Size]) -> Size? {
   }
 
   none
+}
+
+// Each event that a query wants or forbids can be in any log, or has one of these formats.
+pub spec fn Plan.is_covered_by(self, formats: [Size]) -> Bool {
+  every query in @queries {
+    every step in query.steps {
+      (every pattern in step.forbidden { @has_log_for(pattern, formats) })
+        and (if step.wanted is some(pattern) { @has_log_for(pattern, formats) })
+    }
+  }
+}
+
+spec fn Plan.has_log_for(self, pattern: Pattern, formats: [Size]) -> Bool {
+  event = @events.get(pattern.event) else return false
+  if event.format is some(format) { formats.has(format) } else { formats.size > 0 }
 }
 
 // The name of the format that an event is from.
@@ -150,6 +167,11 @@ spec fn kind_of(
     :literal(:number(_)) => :number
     :literal(:bool(_)) => :bool
   }
+}
+
+// An event's `when` has matching types too, and no variable.
+pub spec fn Event.is_sound(self) -> Bool {
+  if @when is some(when) { is_sound(when.condition, @fields, [], 0) }
 }
 
 pub spec fn Query.has_sound_variables(self, events: [Event]) -> Bool {

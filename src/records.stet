@@ -100,8 +100,7 @@ fn without_padding(text: Str) -> Str {
   rest
 }
 
-// So two records that tie on their time, their rank and their text are interchangeable. The text
-// alone isn't enough, since two formats can find different events or times in it.
+// So two records that tie on their time, their rank and their text are interchangeable.
 pub proof fn line_decides_record(
   plan: Plan,
   left_format: Size,
@@ -109,10 +108,12 @@ pub proof fn line_decides_record(
   right_format: Size,
   right: [u8],
 ) {
-  claim if read_entry(plan, left_format, left) is :record(a)
-      and read_entry(plan, right_format, right) is :record(b)
-      and a.line == b.line {
-    if left_format == right_format or (a.event == b.event and a.time == b.time) { a == b }
+  claim if read_entry(plan, left_format, left) returns first {
+    if read_entry(plan, right_format, right) returns second {
+      if first is :record(a) and second is :record(b) and a.line == b.line {
+        if left_format == right_format or (a.event == b.event and a.time == b.time) { a == b }
+      }
+    }
   }
 }
 

@@ -175,7 +175,7 @@ fn Ties.defeat_as(self, mention: Size, taken: [Frozen<Record>]) -> Bool {
       breaks(query, watch.step, taken, record)
         == (meaning.is_level(query, record, opening)
           and record.line < opening.line
-          and bound.records.all(own => own != record))
+          and bound.records.all(own => not meaning.repeats(record, own)))
     }
   } by {
     meaning.mentions_are_complete(query.steps, watch.step, bound.context(), record)
@@ -185,6 +185,8 @@ fn Ties.defeat_as(self, mention: Size, taken: [Frozen<Record>]) -> Bool {
   rivals.any(
     rival => rival.line < opening.line
       and watch.filter.passes_rest(bound, rival)
-      and bound.records.all(own => own != rival)
+      and bound.records.all(
+        own => (own.time, own.event) != (rival.time, rival.event) or own.line != rival.line
+      )
   )
 }

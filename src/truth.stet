@@ -88,8 +88,9 @@ spec fn is_level_silent(
     if record.time == opening.time
         and meaning.rank(query, record) == meaning.rank(query, opening)
         and meaning.forbids(step, context, record) {
-      context.records.any(own => own == record)
-        or (ending is some(next) and not meaning.is_taken_before(query, record, next))
+      context.records.any(
+        own => own.line == record.line and own.event == record.event and own.time == record.time
+      ) or (ending is some(next) and not meaning.is_taken_before(query, record, next))
     }
   }
 }
