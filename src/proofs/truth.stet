@@ -99,7 +99,6 @@ proof fn outcome_is_true(
 
   if position == query.steps.size { return }
 
-  meaning.step_is_counted(query, position)
   step = query.steps[position]
   deadline = meaning.window_end(query, position, so_far)
   context = Context { variables: query.variables, records: so_far.records }
