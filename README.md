@@ -85,7 +85,8 @@ Only logs of that format can hold an `event paid from pay`, and any log can hold
 **Picking by `when`.** In `event failed when status >= 500 { status: number }`, the condition picks
 the event's lines, and the type plays no part. It may use the event's fields, but no variables, and
 a field that's unreadable counts as missing. A line is the first event, in the order declared, that
-its log can hold and that picks it, by `when` or by type. A bad field then skips the line.
+its log can hold and that picks it, by `when` or by type. A bad field then skips the line. Declare
+a narrow `when` before a wide one: an event that loses its lines to an earlier one counts as absent.
 
 A line that no event picks is ignored. The summary counts it under "no usable type" if its type is
 missing or isn't text, unless its log can only hold events with `when`. It also does if a `when` for
@@ -106,7 +107,8 @@ since the matches may then be wrong. The summary says what lateness would have b
 ## The language
 ```
 file      = { event | query | log }                       # starts a comment
-event     = "event" name [ "from" name ] [ "when" condition ] "{" { field ":" type [ "?" ] "," } "}"
+event     = "event" name [ "from" name ] [ "when" condition ]
+            "{" { field ":" type [ "?" ] "," } "}"
 type      = "text" | "number" | "bool"                    ? allows it to be missing or null
           | "text" "or" "number" | "number" "or" "text"
 log       = "log" [ name ] "{" { setting "," } "}"
@@ -181,7 +183,10 @@ variables are tried against each attempt that the index leaves, and each level r
 that follow the rules above. These are proved for all inputs, of any run that doesn't panic:
 - **Refusal.** In an accepted query, every comparison has matching types, and every variable that's
   used is bound by an earlier step and has its field's type. It starts with an event, and each
-  absence has an end. No log is read until the query is accepted.
+  absence has an end. An event's `when` has matching types too, and no variable. No log is read
+  until the query is accepted.
+- **Missing logs.** No log is opened or searched if a query mentions an event from a format that
+  none of the logs has.
 - **Every match, once.** By the time the input stops, the search has returned each match that the
   definition gives for the records that were in time, once, and no others. That includes the
   matches whose absences are still open.
@@ -205,7 +210,11 @@ The proofs start from a query that's been parsed and checked, and from lines tha
 merged. They end where a match is handed over to be written. So these are only tested:
 - That a query's text is turned into the steps and conditions that it says, that valid queries are
   accepted, and that the search is given the queries and the lateness that you asked for.
-- Reading and merging logs, and telling a record from an undeclared, untyped or unreadable line.
+- Which file and format each argument stands for, and that each log is read in its format.
+- Reading and merging logs, which event picks a line, and telling a record from an undeclared,
+  untyped or unreadable line.
+- That a timestamp is the same instant in each form, and how `text or number` and `number or text`
+  convert.
 - That each log is read to its end, or that you're warned if it's held back when the input stops.
 - That the first Ctrl-C doesn't cut the report short, however slow its reader is.
 - Which of two numbers is the lesser, that 1.50 equals 1.5, and how a number is printed.
@@ -216,6 +225,7 @@ merged. They end where a match is handed over to be written. So these are only t
   it: that compared values have one type, that indexes are in range, and that nothing overflows.
 
 The tests compare the whole command with a slow model, which shares no code with the search or the
-definition. They use random queries, and up to three logs with late, undeclared, untyped and
-unreadable lines, and check the line at which each match is printed. Half a million lines in two
-orders give the same output, byte for byte.
+definition. They use random queries, and up to three logs in different formats, with late,
+undeclared, untyped and unreadable lines, and check the line at which each match is printed. A
+second model says which event picks a line, for random uses of `from`, `when` and the field types.
+Half a million lines in two orders give the same output, byte for byte.
