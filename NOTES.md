@@ -1,5 +1,10 @@
 # Notes
 
+## Open questions
+- How early is "as early as you can" for `--until`? A record acts on an attempt only once the newest
+  timestamp has passed it plus the lateness, as it does for printing, and an attempt isn't given up
+  ahead of its window. So a shipment ends the wait for its order at that later line, not at its own.
+
 ## Rules that must always hold
 1. I'm never told that an event didn't come while it still could: an absence is confirmed only once
    the newest timestamp has passed the window's end plus my lateness.
@@ -13,6 +18,9 @@
    README.md's Ties.
 8. I'm never told that an event didn't come when none of my logs could hold it.
 9. A timestamp means the same instant, to the nanosecond, in whichever form it's written.
+10. I'm never given a match that began outside my span.
+11. A span only selects: a match that began in it is the same as without it, with the same verdict,
+    however long after `--until` it's settled.
 
 ## Other rules that a user would notice
 - Matches are printed in the order of their ends, then of the queries, then of their records.
@@ -26,6 +34,12 @@
 - `NAME=` with no file is refused, even with `--check`. If two formats' names fit an argument, as
   `a` and `` `a=b` `` fit `a=b=c`, the shorter counts.
 - `--check` doesn't ask whether the logs that are given could hold the queries' events.
+- `--since` and `--until` take a lowercase `t` or `z` and a space for the `T`, as RFC 3339 allows,
+  but not the offsets `+01` and `+0100`, which a log may have. Digits past the nanosecond are
+  dropped, as in a log.
+- Lines outside the span that are read still count, and a late or unreadable one gets its warning.
+- After an early stop, the summary names the first line that wasn't searched in each log that hadn't
+  ended (rule 6). That line may not exist yet, and it isn't counted, even if the merge had fetched it.
 - Blank lines are passed over. A line that no event picks is never reported as late.
 - In a log that can hold no event at all, no line is counted as having no usable type.
 - With several logs, the first line with no usable type is the first in their merged order.
