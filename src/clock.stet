@@ -18,6 +18,21 @@ pub fn parse_instant(text: Str) -> Instant? {
   i128(seconds) * nanos_per_second + nanos
 }
 
+// The same, but without the offsets +hh and +hhmm, which loggers write and RFC 3339 doesn't allow.
+pub fn parse_strict_instant(text: Str) -> Instant? {
+  instant = try parse_instant(text)
+  if text.bytes is [.., 'Z' | 'z'] | [.., '+' | '-', _, _, ':', _, _] { instant } else { none }
+}
+
+// The user's span of time. A side that's none is open.
+pub data Period { since: Instant? = none, until: Instant? = none }
+
+pub fn Period.has(self, time: Instant) -> Bool {
+  (@since else time) <= time and not @is_over_at(time)
+}
+
+pub fn Period.is_over_at(self, time: Instant) -> Bool { @until is some(until) and time >= until }
+
 // What a timestamp may count. One of these is 10^places nanoseconds.
 pub table Unit | places: Size | plural: Str {
   s            | 9            | "seconds"

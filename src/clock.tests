@@ -18,6 +18,21 @@ test "a time outside the years 0 to 9999 in UTC is unreadable" {
   expect parse_instant(each("0000-01-01T00:00:00+01:00", "9999-12-31T23:59:59-01:00")) is none
 }
 
+test "a strict timestamp has only the offsets that RFC 3339 allows" {
+  ending = each("T09:00:00Z", "t09:00:00z", " 10:00:00+01:00", "T03:30:00.0-05:30")
+  expect parse_strict_instant("2027-01-06{ending}") == at("2027-01-06T09:00:00Z")
+  expect parse_strict_instant("2027-01-06T10:00:00" + each("", "+01", "+0100", "-01", ".5-0100"))
+    is none
+}
+
+test "a period has its start and not its end, and a missing side is open" {
+  times: List<Instant> = [-1, 0, 1, 2, 3]
+  expect times.filter(time => Period { since: 0, until: 2 }.has(time)) == [0, 1]
+  expect times.filter(time => Period { since: 2 }.has(time)) == [2, 3]
+  expect times.filter(time => Period { until: 0 }.has(time)) == [-1]
+  expect times.all(time => Period {}.has(time))
+}
+
 test "a count is exact, and rounded down to a nanosecond" {
   expect parse_count("1799227800.5", :s) == at("2027-01-06T09:30:00.5Z")
   expect parse_count("1799229600.1230000009", :s) == at("2027-01-06T10:00:00.123Z")

@@ -6,7 +6,7 @@ import settings
 import sockets
 import tasks
 import ./checker
-import ./clock { Instant, Span }
+import ./clock { Instant, Period, Span }
 import ./inputs { Argument, Input }
 import ./logs { Line, Logs, Place }
 import ./meaning
@@ -17,16 +17,40 @@ import ./tally { Tally }
 
 type Lateness = Duration where it >= 0s, "can't be negative"
 
+// The TIME of --since or --until.
+type Limit { instant: Instant }
+
+Limit is Shown {
+  fn text(self) -> Text { clock.instant_text(@instant) }
+}
+
+Limit is FromText {
+  misfit = "must be an RFC 3339 timestamp, such as 2027-01-06T09:00:00Z"
+
+  fn read(text: Str) -> Limit? { Limit { instant: try clock.parse_strict_instant(text) } }
+}
+
 // Finds ordered sequences of events in JSON logs, including those where an event never came.
 data Options {
   query: cli.File,             // a file that declares events and has queries
   logs: List<cli.FileOrDash>,  // logs to merge, each FILE or FORMAT=FILE, or else standard input
   lateness: Lateness = 0s,     // how far a record may be behind the newest before it, such as 5m
+  since: Limit?,               // only matches that begin at or after this RFC 3339 timestamp
+  until: Limit?,               // only matches that begin before this
   json: Bool,                  // print each match as one line of JSON
   check: Bool,                 // only check the query file
+} where is_in_order(since, until), "--since has to be before --until"
+
+Options is cli.Cli {
+  query as "QUERY", logs as "LOG", lateness as "-l --lateness"
+  since as "--since TIME", until as "--until TIME"
 }
 
-Options is cli.Cli { query as "QUERY", logs as "LOG", lateness as "-l --lateness" }
+fn is_in_order(since: Limit?, until: Limit?) -> Bool {
+  not (since is some(start) and until is some(end) and start.instant >= end.instant)
+}
+
+fn Options.period(self) -> Period { Period { since: @since?.instant, until: @until?.instant } }
 
 const exit_skipped_lines = 1
 const exit_refused = 2
@@ -162,7 +186,7 @@ fn search_logs(take plan: Plan, given: [Input], options: Options) -> u8 {
 
   logs = open_logs(given) catch e { return io.report(exit_refused, "evq: {e}") }
   lateness = clock.span_of(options.lateness) else panic("a Lateness isn't negative")
-  search = Search.new(plan.queries, lateness)
+  search = Search.new(plan.queries.map(query => query.during(options.period())), lateness)
   form: Form = if options.json { :json } else { :text }
   var run = Run { plan, logs, search, form, tally: Tally.new() }
 

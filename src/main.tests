@@ -628,6 +628,139 @@ test "--check refuses a when with mismatched types" with scenarios {
   })
 }
 
+const shop_events = `event paid { order: number } event shipped { order: number }`
+
+const unshipped =
+  `query unshipped { paid(order as $order) then no shipped(order == $order) within 10m }`
+
+const sent = `query sent { paid(order as $order) then shipped(order == $order) within 10m }`
+
+fn paid_at(clock_time: Str, order: Int) -> Text {
+  logged("{clock_time}:00", "paid", "\"order\":{order}")
+}
+
+fn shipped_at(clock_time: Str, order: Int) -> Text {
+  logged("{clock_time}:00", "shipped", "\"order\":{order}")
+}
+
+fn unshipped_match(paid_time: Str, end: Str, order: Int) -> Text {
+  shown("match unshipped at 2027-01-06T{end}:00Z: $order={order}", [paid_at(paid_time, order)])
+}
+
+fn shop_log() -> Text {
+  [
+    paid_at("08:00", 1),
+    shipped_at("08:30", 9),
+    paid_at("09:00", 2),
+    paid_at("09:20", 3),
+    shipped_at("09:25", 3),
+    paid_at("09:30", 4),
+    shipped_at("09:50", 8),
+    paid_at("11:00", 5),
+    paid_at("12:00", 6),
+  ].join("")
+}
+
+fn with_shop(scene: fn()) {
+  with_tool(() => {
+    write_lines("q", [shop_events, unshipped])
+    write_file("shop.log", shop_log())
+    scene()
+  })
+}
+
+const nine_to_ten = "--since 2027-01-06T09:00:00Z --until 2027-01-06T10:00:00Z"
+
+test "only the matches that begin in the span are printed and counted" with scenarios {
+  with_shop(() => {
+    result = run_command("q shop.log {nine_to_ten}")
+    expect result.stdout
+      == unshipped_match("09:00", "09:10", 2) + unshipped_match("09:30", "09:40", 4)
+    expect result.exit_code == 0 and result.stderr.starts_with("evq: 2 matches and 0 undecided")
+  })
+}
+
+test "either side of the span may be open, and undecided matches go by it too" with scenarios {
+  last = shown("undecided unshipped until the logs pass 2027-01-06T12:10:00Z: $order=6", [
+    paid_at("12:00", 6),
+  ])
+  with_shop(() => {
+    expect run_command("q --since 2027-01-06T09:30:00Z", input: shop_log()) == CommandResult {
+      stdout: unshipped_match("09:30", "09:40", 4) + unshipped_match("11:00", "11:10", 5) + last,
+      stderr: "evq: 2 matches and 1 undecided in 9 lines\n",
+    }
+
+    expect run_command("q shop.log --since 2027-01-06T12:00:01Z")
+      == CommandResult { stderr: "evq: 0 matches and 0 undecided in 9 lines\n" }
+
+    result = run_command("q shop.log --until 2027-01-06T10:00:00+01:00")
+    expect result.exit_code == 0 and result.stdout == unshipped_match("08:00", "08:10", 1)
+  })
+}
+
+test "a match that only ends in the span is left out, for every query" with scenarios {
+  lines = [
+    paid_at("08:58", 1),
+    paid_at("09:01", 2),
+    shipped_at("09:02", 1),
+    paid_at("09:03", 3),
+    shipped_at("09:04", 3),
+    tick,
+  ]
+  findings = [
+    shown("match sent at 2027-01-06T09:04:00Z: $order=3", [lines[3], lines[4]]),
+    unshipped_match("09:01", "09:11", 2),
+  ]
+  expect_output(
+    shop_events + unshipped + sent,
+    lines,
+    findings,
+    "q log --since 2027-01-06T09:00:00Z",
+  )
+}
+
+test "a span is exact to the nanosecond, whatever form the log's times have" with scenarios {
+  source = `log pay { time: ts in ns } event paid from pay { order: number }`
+    + `query payment { paid(order as $order) }`
+  lines = [1, 2, 3, 4].map(n => "\{\"ts\":179922600000000000{n},\"type\":\"paid\",\"order\":{n}}\n")
+  findings = [2, 3].map(
+    n => `{"query":"payment","status":"match",`
+      + "\"end\":\"2027-01-06T09:00:00.00000000{n}Z\",\"variables\":\{\"order\":{n}},"
+      + "\"records\":[{lines[n - 1].trim()}]}\n"
+  )
+  span = "--since 2027-01-06T09:00:00.000000002Z --until 2027-01-06T04:00:00.000000004-05:00"
+  expect_output(source, lines, findings, "q pay=log --json {span}")
+}
+
+test "a bad span is refused before any log is read, even with --check" with scenarios {
+  (span, reason) = each(
+    ("--until 09:00", "--until must be an RFC 3339 timestamp"),
+    ("--since 2027-01-06", "--since must be an RFC 3339 timestamp"),
+    ("--since 2027-01-06T09:00:00", "--since must be an RFC 3339 timestamp"),
+    ("--until 2027-01-06T09:00:00+0100", "--until must be an RFC 3339 timestamp"),
+    ("--until 1799226000", "--until must be an RFC 3339 timestamp"),
+    ("--since=", "--since must be an RFC 3339 timestamp"),
+    ("--since 2027-01-06T09:00:00Z --until 2027-01-06T10:00:00+01:00", "has to be before --until"),
+    ("--since 2027-01-06T09:00:01Z --until 2027-01-06T09:00:00Z", "has to be before --until"),
+  )
+  with_shop(() => {
+    for command in ["q shop.log", "q missing", "q --check"] {
+      result = run_command("{command} {span}")
+      expect result.exit_code == 2 and result.stdout == "" and result.stderr.contains(reason)
+    }
+
+    expect start_command("q {span}").wait_for_exit(1s) == 2
+  })
+}
+
+test "the help has the span's options, and --check accepts a good span" with scenarios {
+  with_shop(() => {
+    help = run_command("--help").stdout
+    expect help.contains("--since TIME") and help.contains("--until TIME")
+    expect run_command("q --check {nine_to_ten}") == CommandResult {}
+  })
+}
+
 fn text_of(lines: [transcript.Line], format: Format) -> Text {
   lines.map(each => each.text(format)).join("")
 }

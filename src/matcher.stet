@@ -1,9 +1,9 @@
 // Finds one query's matches in records that are already in time order.
 //
-// Each record that fits the first step begins an attempt, which then waits at each later step in
-// turn. The claims say that only `break_ties` changes `expects`, which is the candidates that have
-// been found and those that the attempts and the records ahead will give. A second claim on each
-// method says that no absence is accepted until its end has been passed.
+// Each record in the query's period that fits the first step begins an attempt, which then waits at
+// each later step in turn. The claims say that only `break_ties` changes `expects`, which is the
+// candidates that have been found and those that the attempts and the records ahead will give. A
+// second claim on each method says that no absence is accepted until its end has been passed.
 part proofs/matcher
 
 import ./attempts { Attempt, AttemptId, Attempts, Match }
@@ -268,7 +268,9 @@ fn Matcher.offer(edit self, record: Frozen<Record>) {
   }
 
   proof meaning.first_step_is_decided_alone(@attempts.query, record)
-  if @attempts.could_fit(0, record) { @proceed(Match { records: [record], end: record.time }, 1) }
+  if @attempts.query.period.has(record.time) and @attempts.could_fit(0, record) {
+    @proceed(Match { records: [record], end: record.time }, 1)
+  }
 }
 
 // Offers a record to the attempts that are looking out for one of the query's patterns.

@@ -1,5 +1,5 @@
 // A query file that the checker has accepted. Each name is now a position in one of these lists.
-import ./clock { Span, Unit }
+import ./clock { Period, Span, Unit }
 import ./syntax { Condition }
 import ./values { Kind, Value }
 
@@ -32,7 +32,16 @@ pub fn Event.is_held_by(self, formats: [Size]) -> Bool { formats.any(format => @
 // two.
 pub data Field { path: List<Text>, kind: Kind, converts: Bool, is_optional: Bool }
 
-pub data Query { name: Text, window: Span?, steps: List<Step>, variables: List<Variable> }
+// A match's first record has to be in the period, which comes from the command line.
+pub data Query {
+  name: Text,
+  window: Span?,
+  steps: List<Step>,
+  variables: List<Variable>,
+  period: Period = Period {},
+}
+
+pub fn Query.during(self, period: Period) -> Query { Query { ..self, period } }
 
 // A variable stands for one field of one of a match's records.
 pub data Variable { name: Text, kind: Kind, record: Size, field: Size }
