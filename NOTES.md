@@ -38,7 +38,7 @@
   but not the offsets `+01` and `+0100`, which a log may have. Digits past the nanosecond are
   dropped, as in a log.
 - Lines outside the span that are read still count, and a late or unreadable one gets its warning.
-- After an early stop, the summary names the first line that wasn't searched in each log that hadn't
+- After an early stop, a note names the first line that wasn't searched in each log that hadn't
   ended (rule 6). That line may not exist yet, and it isn't counted, even if the merge had fetched it.
 - Blank lines are passed over. A line that no event picks is never reported as late.
 - In a log that can hold no event at all, no line is counted as having no usable type.

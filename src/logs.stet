@@ -37,7 +37,7 @@ pub fn Logs.next(edit self, plan: Plan) -> Line? {
   line
 }
 
-// After `next` has failed, says where each of the other logs stopped, unless it had ended.
+// Says where each log stopped, unless it had ended, or `next` failed to read it.
 pub fn Logs.held_back(self) -> List<Place> {
   unread = @unread.map(log => Place { log, line_number: @logs[log].lines_read + 1 })
   (@heads.unordered().map(line => line.place) + unread).sorted_by(place => place.log)

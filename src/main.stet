@@ -36,7 +36,7 @@ data Options {
   logs: List<cli.FileOrDash>,  // logs to merge, each FILE or FORMAT=FILE, or else standard input
   lateness: Lateness = 0s,     // how far a record may be behind the newest before it, such as 5m
   since: Limit?,               // only matches that begin at or after this RFC 3339 timestamp
-  until: Limit?,               // only matches that begin before this
+  until: Limit?,               // only matches that begin before this; exit once they're settled
   json: Bool,                  // print each match as one line of JSON
   check: Bool,                 // only check the query file
 } where is_in_order(since, until), "--since has to be before --until"
@@ -77,7 +77,7 @@ fn Run.read_logs(edit self) {
   claim after Logs.next returned some(line) { Run.take_line(line: line) called }
   claim after Search.settle returned settled { print(findings: settled) called }
 
-  while @logs.next(@plan) is some(line) {
+  while not @search.is_done() and @logs.next(@plan) is some(line) {
     @take_line(line)
     print(@search.settle(), @plan, @form, edit @tally)
   }
@@ -198,6 +198,12 @@ fn search_logs(take plan: Plan, given: [Input], options: Options) -> u8 {
     if has_failed { warn("{e}") }
   }
 
+  reason = if run.search.is_done() {
+    "the span is settled"
+  } else {
+    "it was waiting for another log"
+  }
+
   print((take run.search).finish(), run.plan, form, edit run.tally)
   match Stdout.flush() {
     :done => {}
@@ -206,9 +212,7 @@ fn search_logs(take plan: Plan, given: [Input], options: Options) -> u8 {
   }
 
   for place in run.logs.held_back() {
-    warn(
-      "{run.logs.describe(place)}: not searched from here on, since it was waiting for another log"
-    )
+    warn("{run.logs.describe(place)}: not searched from here on, since {reason}")
   }
 
   for note in run.tally.summary(run.plan, run.logs) { warn(note) }

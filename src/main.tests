@@ -676,7 +676,11 @@ test "only the matches that begin in the span are printed and counted" with scen
     result = run_command("q shop.log {nine_to_ten}")
     expect result.stdout
       == unshipped_match("09:00", "09:10", 2) + unshipped_match("09:30", "09:40", 4)
-    expect result.exit_code == 0 and result.stderr.starts_with("evq: 2 matches and 0 undecided")
+    expect result.exit_code == 0 and result.stderr == """
+      evq: shop.log:9: not searched from here on, since the span is settled
+      evq: 2 matches and 0 undecided in 8 lines
+
+      """
   })
 }
 
@@ -758,6 +762,94 @@ test "the help has the span's options, and --check accepts a good span" with sce
     help = run_command("--help").stdout
     expect help.contains("--since TIME") and help.contains("--until TIME")
     expect run_command("q --check {nine_to_ten}") == CommandResult {}
+  })
+}
+
+fn tick_at(clock_time: Str) -> Text { logged(clock_time, "tick", `"n":0`) }
+
+// Sends the lines down a pipe that stays open, and expects an exit at the last of them.
+fn expect_stop(queries: Str, options: Str, lines: [Text], findings: [Text]) {
+  with_tool(() => {
+    write_lines("q", [shop_events, queries])
+    process = start_command("q {nine_to_ten} {options}".trim())
+    for each in lines {
+      scenarios.wait(1s)
+      expect process.stderr() == ""
+      process.type_text(each)
+    }
+
+    expect process.wait_for_exit(1s) == 0
+    expect process.stdout() == findings.join("")
+    expect process.stderr().contains("and 0 undecided in {lines.size} lines")
+  })
+}
+
+test "with nothing open, it exits when the logs reach --until plus the lateness" with scenarios {
+  expect_stop(unshipped, "", [tick_at("09:59:59.999999999"), tick_at("10:00:00")], [])
+}
+
+test "it waits for a record that's late, but in time to begin in the span" with scenarios {
+  lines = [tick_at("10:04:59"), paid_at("09:59", 1), tick_at("10:05:59.9"), tick_at("10:06:00")]
+  found = shown("match payment at 2027-01-06T09:59:00Z", [lines[1]])
+  expect_stop(`query payment { paid }`, "-l 6m", lines, [found])
+}
+
+test "it reads past --until to confirm an absence that began in the span" with scenarios {
+  lines = [paid_at("09:55", 1), paid_at("10:00", 2), tick_at("10:06:00"), tick_at("10:06:01")]
+  expect_stop(unshipped, "-l 1m", lines, [unshipped_match("09:55", "10:05", 1)])
+}
+
+test "a record after --until still ends an absence, or completes a match" with scenarios {
+  lines = [paid_at("09:55", 1), tick_at("10:01:00"), shipped_at("10:02", 1), tick_at("10:02:01")]
+  found = shown("match sent at 2027-01-06T10:02:00Z: $order=1", [lines[0], lines[2]])
+  expect_stop(unshipped + sent, "", lines, [found])
+}
+
+test "a step with no window is waited for, but only if it began in the span" with scenarios {
+  lines = [
+    paid_at("08:59", 1),
+    paid_at("09:30", 2),
+    paid_at("10:00", 3),
+    shipped_at("23:00", 2),
+    tick_at("23:00:01"),
+  ]
+  found = shown("match ever at 2027-01-06T23:00:00Z: $o=2", [lines[1], lines[3]])
+  expect_stop(`query ever { paid(order as $o) then shipped(order == $o) }`, "", lines, [found])
+}
+
+test "an absence in the span is undecided if the input ends first" with scenarios {
+  input = paid_at("09:55", 1) + paid_at("10:01", 2) + shipped_at("10:02", 9)
+  heading = "undecided unshipped until the logs pass 2027-01-06T10:05:00Z: $order=1"
+  with_shop(() => {
+    expect run_command("q {nine_to_ten}", input: input) == CommandResult {
+      stdout: shown(heading, [paid_at("09:55", 1)]),
+      stderr: "evq: 0 matches and 1 undecided in 3 lines\n",
+    }
+  })
+}
+
+test "the exit code goes by the lines that were read" with scenarios {
+  with_shop(() => {
+    expect run_command("q {nine_to_ten}", input: shop_log() + "oops\n" + paid_at("09:00", 7))
+      == run_command("q {nine_to_ten}", input: shop_log())
+    expect run_command("q {nine_to_ten}", input: shop_log()).exit_code == 0
+    expect run_command("q {nine_to_ten}", input: "oops\n" + shop_log()).exit_code == 1
+  })
+}
+
+test "an early stop says where each log was left, and waits for none" with scenarios {
+  with_shop(() => {
+    write_file("ended.log", shipped_at("09:05", 2))
+    process = start_command("q shop.log ended.log - {nine_to_ten}")
+    process.type_text(tick_at("10:00:00"))
+    expect process.wait_for_exit(1s) == 0
+    expect process.stdout() == unshipped_match("09:30", "09:40", 4)
+    expect process.stderr() == """
+      evq: shop.log:8: not searched from here on, since the span is settled
+      evq: standard input:2: not searched from here on, since the span is settled
+      evq: 1 match and 0 undecided in 9 lines
+
+      """
   })
 }
 

@@ -146,6 +146,12 @@ pub fn Search.settle(edit self) -> List<Finding> {
   findings
 }
 
+// Whether every match that begins in its query's period has been returned, whatever comes next.
+// Ask this after `settle`.
+pub fn Search.is_done(self) -> Bool {
+  @watermark().horizon() is some(horizon) and @trackers.all(each => each.is_done(horizon))
+}
+
 // Returns the remaining matches when the input stops. Only these can be undecided.
 pub fn Search.finish(take self) -> List<Finding> {
   // With those that it has already reported, they're each match of each query, once. That includes

@@ -97,6 +97,11 @@ pub fn Tracker.advance(edit self, batch: [Frozen<Record>], horizon: Instant) -> 
   found
 }
 
+// Whether no attempt is open, and no record from the horizon on could begin one.
+pub fn Tracker.is_done(self, horizon: Instant) -> Bool {
+  @matcher.attempts.query.period.is_over_at(horizon) and @matcher.attempts.by_id.is_empty()
+}
+
 // Takes the last records, and returns the remaining matches, as if nothing more could come.
 pub fn Tracker.finish(take self, batch: [Frozen<Record>]) -> List<Match> {
   proved require @is_ready_for(batch)

@@ -36,6 +36,18 @@ exec 3>&-
 test "$code" = 143
 wait_for 'undecided unshipped until the logs pass 2027-01-06T11:11:00Z: $id=2'
 
+# With --until it exits by itself, though the pipe is still open, as standard input or by name.
+for log in - live; do
+  mkfifo live
+  exec 3<> live
+  { record 09:30 paid 1; record 10:00 paid 2; record 10:31 paid 3; } >&3
+  timeout 30 "$PROGRAM" q "$log" --until 2027-01-06T10:00:00Z < live > out 2> err
+  exec 3>&-
+  rm live
+  grep -qF 'match unshipped at 2027-01-06T10:30:00Z: $id=1' out
+  grep -q '1 match and 0 undecided in 3 lines' err
+done
+
 # Opening a pipe that has no writer would block, so this shows that a bad query opens no log.
 sed 's/order == $id/order == "1"/' q > bad
 code=0
