@@ -887,6 +887,35 @@ test "the command agrees with the model on several logs with bad lines" (seed: u
   )
 }
 
+test "with a span, the command agrees with the model on what it finds and where it stops"
+    with scenarios {
+  var rng = random.new(1), stopped_with_matches = 0, undecided = 0
+  with_tool(
+    () => for _ in 0..600 {
+      patterns = List.filled_by(1 + rng.below(2), _ => model.random_pattern(edit rng))
+      lateness = rng.below(5)
+      limits = model.random_limits(edit rng)
+      formats = random_formats(edit rng, 1 + rng.below(3))
+      logs = transcript.random_logs(edit rng, formats)
+      names = List.filled_by(logs.size, at => "log{at}")
+      write_file("q", model.query_file(patterns))
+      for at, name in names { write_file(name, text_of(logs[at], formats[at])) }
+
+      expected = transcript.of(patterns, names, logs, lateness, limits)
+      command = "q {arguments_for(names, formats)} -l {lateness}s{limits.options()}"
+      expect run_command(command) == CommandResult {
+        exit_code: expected.exit_code,
+        stdout: expected.stdout,
+        stderr: expected.stderr,
+      }
+
+      if expected.stops_early and not expected.stdout.is_empty() { stopped_with_matches += 1 }
+      if expected.stdout.contains("undecided") { undecided += 1 }
+    }
+  )
+  expect stopped_with_matches > 50 and undecided > 20
+}
+
 test "each match is printed at the line that settles it, and no sooner" (seed: u32) with scenarios {
   var rng = random.new(seed)
   patterns = List.filled_by(6, _ => model.random_pattern(edit rng))

@@ -207,6 +207,10 @@ fn tie_rank(pattern: Pattern, event: Event) -> Int {
   ) else shapes.size
 }
 
+fn taken_order(pattern: Pattern, events: [Event]) -> List<Event> {
+  events.sorted_by(event => (event.time, tie_rank(pattern, event), event.line()))
+}
+
 fn in_time(arrivals: [Event], lateness: Int) -> List<Event> {
   var kept = List<Event>()
   for at, event in arrivals {
@@ -222,7 +226,7 @@ pub data Found { query: Int, taken: List<Event>, end: Int, absent_until: Int? }
 pub fn matches_among(patterns: [Pattern], events: [Event]) -> List<Found> {
   var matches = List<Found>()
   for query, pattern in patterns {
-    log = events.sorted_by(event => (event.time, tie_rank(pattern, event), event.line()))
+    log = taken_order(pattern, events)
     for at, event in log {
       if not pattern.first.fits(event, []) { continue }
       start = Progress { taken: [event], next: at + 1, end: event.time }
@@ -240,6 +244,53 @@ pub fn matches_among(patterns: [Pattern], events: [Event]) -> List<Found> {
   matches.sorted_by(
     found => (found.end, found.query, found.taken.map(event => (event.time, event.line())))
   )
+}
+
+// The values of --since and --until.
+pub data Limits { since: Int? = none, until: Int? = none }
+
+pub fn Limits.allow(self, first: Event) -> Bool {
+  not (@since is some(since) and first.time < since)
+    and not (@until is some(until) and first.time >= until)
+}
+
+// Each option has a space before it.
+pub fn Limits.options(self) -> Text {
+  (@since.map(time => " --since {stamp(time)}") else "")
+    + (@until.map(time => " --until {stamp(time)}") else "")
+}
+
+// Whether an attempt that began within the limits has got through some stages by the horizon, and
+// is still waiting at the next.
+pub fn has_open_attempt(pattern: Pattern, events: [Event], limits: Limits, horizon: Int) -> Bool {
+  log = taken_order(pattern, events.filter(event => event.time < horizon))
+  for at, event in log {
+    if not pattern.first.fits(event, []) or not limits.allow(event) { continue }
+    start = Progress { taken: [event], next: at + 1, end: event.time }
+    for done in 0..pattern.stages.size {
+      earlier = Pattern { ..pattern, stages: pattern.stages[..done] }
+      for so_far in completions(earlier, earlier.stages, log, start) {
+        if so_far.end < horizon and is_waiting(pattern, done, log, so_far, horizon) { return true }
+      }
+    }
+  }
+
+  false
+}
+
+fn is_waiting(pattern: Pattern, at: Int, log: [Event], so_far: Progress, horizon: Int) -> Bool {
+  stage = pattern.stages[at]
+  if stage.window is some(window) and so_far.end + window < horizon { return false }
+  if pattern.window is some(window)
+      and so_far.taken[0].time + window < horizon
+      and (stage.wanted is not none or stage.window is none) {
+    return false
+  }
+
+  var enders = copy stage.forbidden
+  if stage.wanted is some(wanted) and not stage.takes_every { enders.push(wanted) }
+  not is_broken_by_tie(pattern, at, log, so_far.taken)
+    and not log[so_far.next..].any(event => enders.any(shape => shape.fits(event, so_far.taken)))
 }
 
 fn expected(patterns: [Pattern], arrivals: [Event], lateness: Int) -> List<Text> {
@@ -414,6 +465,11 @@ pub fn random_pattern(edit rng: random.Rng) -> Pattern {
   }
 
   Pattern { first: random_shape(edit rng, 0), stages, window }
+}
+
+pub fn random_limits(edit rng: random.Rng) -> Limits {
+  since = random_below(edit rng, 6)
+  Limits { since, until: random_below(edit rng, 8).map(length => (since else 0) + 1 + length) }
 }
 
 // Few values and times, so that joins, ties and duplicates are common.

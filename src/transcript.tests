@@ -1,7 +1,7 @@
 // A slow model of all that the command prints, for logs that also have lines that aren't records.
 // It takes its matches from model.tests.
 import random
-import ./model { Event, Format, Found, Pattern, stamp }
+import ./model { Event, Format, Found, Limits, Pattern, stamp }
 
 pub type Line =
   | record(Event)
@@ -54,7 +54,9 @@ fn Line.flaw(self) -> Text? {
   }
 }
 
-data Arrival { place: Text, line: Line }
+data Arrival { log: Text, number: Int, line: Line }
+
+fn Arrival.place(self) -> Text { "{@log}:{@number}" }
 
 // Always takes the earliest of the logs' next lines, and one with no time before any other.
 fn merged(names: [Text], logs: [List<Line>]) -> List<Arrival> {
@@ -64,36 +66,90 @@ fn merged(names: [Text], logs: [List<Line>]) -> List<Arrival> {
     log = open.min_by(each => logs[each][lines_read[each]].time() else -1) else return arrivals
     line = logs[log][lines_read[log]]
     lines_read[log] += 1
-    arrivals.push(Arrival { place: "{names[log]}:{lines_read[log]}", line })
+    arrivals.push(Arrival { log: names[log], number: lines_read[log], line })
   }
 }
 
 fn newest_in(arrivals: [Arrival]) -> Int? { arrivals.filter_map(each => each.line.time()).max() }
 
-// `stdout_after` has what's been printed after each line, while the input is still open.
-pub data Transcript { exit_code: Int, stdout: Text, stderr: Text, stdout_after: List<Text> }
-
-pub fn of(patterns: [Pattern], names: [Text], logs: [List<Line>], lateness: Int) -> Transcript {
-  arrivals = merged(names, logs)
-  var in_time = List<Event>(), delays = List<Int>(), warnings = List<Text>()
+fn records_in_time(arrivals: [Arrival], lateness: Int) -> List<Event> {
+  var kept = List<Event>()
   for at, arrival in arrivals {
-    if arrival.line.flaw() is some(flaw) { warnings.push("{arrival.place}: skipped: {flaw}") }
+    :record(event) = arrival.line else continue
+    if (newest_in(arrivals[..at]) else 0) - event.time <= lateness { kept.push(event) }
+  }
+
+  kept
+}
+
+// Whether no match could begin within the limits after these lines, and none is under way.
+fn is_settled(patterns: [Pattern], arrivals: [Arrival], lateness: Int, limits: Limits) -> Bool {
+  until = limits.until else return false
+  horizon = (newest_in(arrivals) else return false) - lateness
+  events = records_in_time(arrivals, lateness)
+  horizon >= until
+    and not patterns.any(pattern => model.has_open_attempt(pattern, events, limits, horizon))
+}
+
+// A log's end is only found by asking it for the line after its last. Blank lines are passed over
+// on the way to the line that waits in the merge.
+fn unsearched(names: [Text], arrivals: [Arrival], read: Int) -> List<Text> {
+  last = arrivals[read - 1]
+  names.filter_map(name => {
+    if name == last.log { return "{name}:{last.number + 1}" }
+    (try arrivals[read..].first_where(each => each.log == name and each.line is not :blank)).place()
+  })
+}
+
+// `stdout_after` has what's been printed after each line that's read, while the input is still
+// open.
+pub data Transcript {
+  exit_code: Int,
+  stdout: Text,
+  stderr: Text,
+  stdout_after: List<Text>,
+  stops_early: Bool,
+}
+
+pub fn of(
+  patterns: [Pattern],
+  names: [Text],
+  logs: [List<Line>],
+  lateness: Int,
+  limits: Limits = Limits {},
+) -> Transcript {
+  // The matches come from the whole of the logs, so an early stop mustn't change them.
+  whole = merged(names, logs)
+  matches = model.matches_among(patterns, records_in_time(whole, lateness))
+    .filter(found => limits.allow(found.taken[0]))
+  stop = List
+    .filled_by(whole.size, at => at + 1)
+    .first_where(read => is_settled(patterns, whole[..read], lateness, limits))
+  arrivals = whole[..(stop else whole.size)]
+
+  var delays = List<Int>(), warnings = List<Text>()
+  for at, arrival in arrivals {
+    if arrival.line.flaw() is some(flaw) { warnings.push("{arrival.place()}: skipped: {flaw}") }
     :record(event) = arrival.line else continue
     newest = newest_in(arrivals[..at]) else event.time
-    if newest - event.time <= lateness {
-      in_time.push(event)
-    } else {
+    if newest - event.time > lateness {
       cause = arrivals.first_where(each => each.line.time() == newest) else panic("it was seen")
-      reason = "it's {newest - event.time}s behind {cause.place}, which is more than the lateness"
-      warnings.push("{arrival.place}: skipped: {reason}")
+      reason = "it's {newest - event.time}s behind {cause.place()}, which is more than the lateness"
+      warnings.push("{arrival.place()}: skipped: {reason}")
       delays.push(newest - event.time)
     }
   }
 
-  matches = model.matches_among(patterns, in_time)
-  newest = newest_in(arrivals) else 0
+  var notes = copy warnings
+  if stop is some(read) {
+    for place in unsearched(names, whole, read) {
+      notes.push("{place}: not searched from here on, since the span is settled")
+    }
+  }
+
+  newest = newest_in(whole) else 0
   undecided = matches.count(found => awaited(found, newest, lateness) is not none)
-  notes = warnings + summary(arrivals, matches.size - undecided, undecided, delays)
+  notes.append(summary(arrivals, matches.size - undecided, undecided, delays))
   Transcript {
     exit_code: if warnings.is_empty() { 0 } else { 1 },
     stdout: printed(matches, newest, lateness),
@@ -102,6 +158,7 @@ pub fn of(patterns: [Pattern], names: [Text], logs: [List<Line>], lateness: Int)
       so_far = newest_in(arrivals[..=at]) else 0
       printed(matches.filter(found => so_far > found.end + lateness), so_far, lateness)
     }),
+    stops_early: stop is not none,
   }
 }
 
@@ -147,7 +204,7 @@ fn summary(arrivals: [Arrival], confirmed: Int, undecided: Int, delays: [Int]) -
   untyped = arrivals.filter(each => each.line is :untyped(_, _))
   if untyped.first() is some(first) {
     ignored = untyped.size.with_noun("line", "lines")
-    notes.push("ignored {ignored} with no usable type, the first at {first.place}")
+    notes.push("ignored {ignored} with no usable type, the first at {first.place()}")
   }
 
   for name in ["a", "b", "c"] {
