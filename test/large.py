@@ -108,7 +108,33 @@ def test_two_services_in_their_own_formats():
     assert orders_with("undecided", output) == []
 
 
+def test_an_hour_of_a_week():
+    """Without the span, the second query would have five billion matches."""
+    with open("query", "w") as file:
+        file.write(EVENTS + """
+        query q { paid(order as $id) then no shipped(order == $id) within 1h }
+        query flood { bid then every bid }
+        """)
+    with open("log", "w") as file:
+        for order in range(7 * 24 * 600):
+            time = (START + datetime.timedelta(seconds=order * 6)).isoformat()
+            events = [("paid", order)]
+            if order % 100 != 0:
+                events.append(("shipped", order - 500))
+            if not 60_000 <= order < 60_600:
+                events.append(("bid", order))
+            for event, number in events:
+                file.write(f'{{"time":"{time}Z","type":"{event}","order":{number},"amount":1}}\n')
+        file.write("never read\n")
+    span = ["--since", "2027-01-10T04:00:00Z", "--until", "2027-01-10T05:00:00Z"]
+    command = [os.environ["PROGRAM"], "query", "log", "--json", *span]
+    output = subprocess.run(command, check=True, stdout=subprocess.PIPE, timeout=60).stdout
+    assert orders_with("match", output) == list(range(60_000, 60_600, 100))
+    assert orders_with("undecided", output) == []
+
+
 test_a_day_of_orders_in_two_arrival_orders()
+test_an_hour_of_a_week()
 test_two_services_in_their_own_formats()
 test_a_burst_with_one_timestamp_takes_no_quadratic_time()
 test_tied_bids_for_different_orders_take_no_quadratic_time()
