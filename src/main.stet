@@ -10,7 +10,7 @@ import ./clock { Instant, Period, Span }
 import ./inputs { Argument, Input }
 import ./logs { Line, Logs, Place }
 import ./meaning
-import ./plan { Plan }
+import ./plan { Plan, Query }
 import ./report
 import ./search { Finding, Search }
 import ./tally { Tally }
@@ -77,7 +77,10 @@ fn Run.read_logs(edit self) {
   claim after Logs.next returned some(line) { Run.take_line(line: line) called }
   claim after Search.settle returned settled { print(findings: settled) called }
 
-  while not @search.is_done() and @logs.next(@plan) is some(line) {
+  // Unless a log fails, it only stops when the logs have ended or nothing more can be found.
+  claim if succeeds { @search.is_done or last Logs.next returned none }
+
+  while not @search.is_done and @logs.next(@plan) is some(line) {
     @take_line(line)
     print(@search.settle(), @plan, @form, edit @tally)
   }
@@ -173,6 +176,15 @@ fn search_logs(take plan: Plan, given: [Input], options: Options) -> u8 {
   claim before open_logs(opened) { (old plan).is_covered_by(opened.map(input => input.format)) }
   claim before Search.new(_, _) { open_logs returned _ }
 
+  // Every query is searched for, and just in the span that was asked for.
+  claim before Search.new(queries, _) {
+    queries.size == (old plan).queries.size and every at, query in queries {
+      query == Query { ..(old plan).queries[at], period: query.period }
+        and query.period.since == options.since?.instant
+        and query.period.until == options.until?.instant
+    }
+  }
+
   // However the input stops, what's still open is printed.
   claim after open_logs returned _ { Search.finish called }
   claim after Search.finish returned remaining { print(findings: remaining) called }
@@ -198,11 +210,7 @@ fn search_logs(take plan: Plan, given: [Input], options: Options) -> u8 {
     if has_failed { warn("{e}") }
   }
 
-  reason = if run.search.is_done() {
-    "the span is settled"
-  } else {
-    "it was waiting for another log"
-  }
+  reason = if run.search.is_done { "the span is settled" } else { "it was waiting for another log" }
 
   print((take run.search).finish(), run.plan, form, edit run.tally)
   match Stdout.flush() {

@@ -67,6 +67,8 @@ pub fn Matcher.accept(edit self, record: Frozen<Record>) {
     if (old self).is_decided_by(limit) and record.time < limit { @is_decided_by(limit) }
   }
 
+  claim if (old self).is_idle() and @attempts.query.period.is_over_at(record.time) { @is_idle() }
+
   @close_windows(record.time)
   @offer(record)
 }
@@ -85,6 +87,7 @@ pub fn Matcher.close_windows(edit self, horizon: Instant?) {
   }
 
   claim @has_closed(horizon)
+  claim if (old self).is_idle() { @is_idle() }
 
   while @attempts.first_due() is some((deadline, id)) {
     if horizon is some(time) and deadline >= time { break }
@@ -144,6 +147,8 @@ pub fn Matcher.break_ties(edit self, batch: [Ranked], first_new: AttemptId) {
     if (old self).is_decided_by(limit) { @is_decided_by(limit) }
   }
 
+  claim if (old self).is_idle() { @is_idle() }
+
   rivals = ties.rivals_in(@attempts.query, batch)
   prove every record in records_of(rivals) { log.has(record) }
   if not rivals.is_empty() { @drop_defeated(rivals, first_new) }
@@ -168,6 +173,8 @@ fn Matcher.drop_defeated(edit self, rivals: [Ranked], first_new: AttemptId) {
   claim every limit: Instant {
     if (old self).is_decided_by(limit) { @is_decided_by(limit) }
   }
+
+  claim if (old self).is_idle() { @is_idle() }
 
   tied = Ties.new(@attempts, rivals)
   var defeated = List<AttemptId>()
@@ -239,6 +246,8 @@ fn Matcher.offer(edit self, record: Frozen<Record>) {
     if (old self).is_decided_by(limit) and record.time < limit { @is_decided_by(limit) }
   }
 
+  claim if (old self).is_idle() and @attempts.query.period.is_over_at(record.time) { @is_idle() }
+
   prove every future: Future {
     @worth(View { future: future.after([record]) })
       == @worth(offering(future, record, @attempts.mentions().size))
@@ -257,6 +266,8 @@ fn Matcher.offer(edit self, record: Frozen<Record>) {
     invariant every limit: Instant {
       if (old self).is_decided_by(limit) and record.time < limit { @is_decided_by(limit) }
     }
+
+    invariant if (old self).is_idle() { @is_idle() }
 
     @offer_as(at, record)
   }
@@ -284,6 +295,8 @@ fn Matcher.offer_as(edit self, mention: Size, record: Frozen<Record>) {
   claim every limit: Instant {
     if (old self).is_decided_by(limit) and record.time < limit { @is_decided_by(limit) }
   }
+
+  claim if (old self).is_idle() { @is_idle() }
 
   ids = @attempts.met_by(mention, record)
   prove every future: Future {
@@ -392,6 +405,8 @@ pub spec fn Matcher.has_closed(self, horizon: Int?) -> Bool {
     if attempt.deadline is some(deadline) { horizon is some(time) and deadline >= time }
   }
 }
+
+pub spec fn Matcher.is_idle(self) -> Bool { @attempts.by_id.is_empty() and @found.is_empty() }
 
 // An id that had been given out before stands for the same attempt, or for none.
 pub spec fn Matcher.only_adds_new(self, before: Matcher) -> Bool {

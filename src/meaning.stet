@@ -1,6 +1,6 @@
 // What a query means, as README.md describes it. This is the measure that the search is proved
 // against, so it's slow and plain. All that it shares with the search is how two numbers compare.
-part proofs/meaning, proofs/broken
+part proofs/meaning, proofs/broken, proofs/period
 
 import ./clock { Period }
 import ./plan { Operand, Pattern, Query, Step, Variable }

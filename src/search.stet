@@ -44,6 +44,7 @@ pub spec fn matches_for(findings: [Finding], query: Int) -> [Outline] {
 pub type Search {
   reorder: Reorder,
   trackers: List<Tracker>,
+  pub readonly is_done: Bool = false,  // It has returned every match, whatever records come next.
   pub readonly queries: ProofOnly<List<Query>>,
   pub readonly accepted: ProofOnly<List<Frozen<Record>>> = proof_only([]),
   pub readonly reported: ProofOnly<List<Finding>> = proof_only([]),
@@ -67,6 +68,21 @@ pub type Search {
 
   claim every method {
     @queries == old @queries and @watermark().lateness == (old self).watermark().lateness
+  }
+
+  // It's never done without an --until, or before the logs have reached that plus the lateness.
+  claim if @is_done { are_spent(@trackers) }
+  claim if @is_done {
+    every query in @queries {
+      query.period.until is some(until)
+        and @reorder.watermark.newest is some(newest)
+        and newest >= until + @reorder.watermark.lateness
+    }
+  }
+
+  // Stopping once it's done loses nothing: if it were given more, it would return no more.
+  claim every method {
+    if old @is_done { @is_done and @reported == old @reported }
   }
 
 pub fn Search.new(queries: [Query], lateness: Span) -> Search {
@@ -143,13 +159,8 @@ pub fn Search.settle(edit self) -> List<Finding> {
   }
 
   @reported = proof_only(@reported + findings)
+  @is_done = @trackers.all(each => each.is_done(horizon))
   findings
-}
-
-// Whether every match that begins in its query's period has been returned, whatever comes next.
-// Ask this after `settle`.
-pub fn Search.is_done(self) -> Bool {
-  @watermark().horizon() is some(horizon) and @trackers.all(each => each.is_done(horizon))
 }
 
 // Returns the remaining matches when the input stops. Only these can be undecided.
@@ -168,6 +179,7 @@ pub fn Search.finish(take self) -> List<Finding> {
   }
 
   claim every finding in result { is_judged_rightly(finding, (old self).watermark()) }
+  claim if old @is_done { result.is_empty() }
 
   spec before = self
   watermark = @watermark()
@@ -223,6 +235,8 @@ fn advance_all(
     is_judged_rightly(finding, watermark) and finding.verdict is :confirmed
   }
 
+  claim if are_spent(old trackers) { are_spent(trackers) and result.is_empty() }
+
   var findings = List<Finding>()
   for query in 0..trackers.size {
     invariant trackers.size == old trackers.size
@@ -242,6 +256,8 @@ fn advance_all(
         and is_judged_rightly(finding, watermark)
         and finding.verdict is :confirmed
     }
+
+    invariant if are_spent(old trackers) { are_spent(trackers) and findings.is_empty() }
 
     judge(edit findings, query, trackers[query].advance(batch, horizon), watermark)
   }
@@ -264,6 +280,7 @@ fn finish_all(
   }
 
   claim every finding in result { is_judged_rightly(finding, watermark) }
+  claim if are_spent(trackers) { result.is_empty() }
 
   spec before = trackers
   var findings = List<Finding>()
@@ -279,6 +296,8 @@ fn finish_all(
     invariant every finding in findings {
       finding.query < query and is_judged_rightly(finding, watermark)
     }
+
+    invariant if are_spent(before) { findings.is_empty() }
 
     judge(edit findings, query, each.finish(batch), watermark)
   }
@@ -302,6 +321,10 @@ fn finish_all(
   }
 
   sorted
+}
+
+spec fn are_spent(trackers: [Tracker]) -> Bool {
+  every each in trackers { each.is_spent() }
 }
 
 proof fn reports_add_up(returned: [Outline], reported: [Finding], more: [Finding], query: Int) {

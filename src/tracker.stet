@@ -16,6 +16,7 @@ pub type Tracker {
   log: ProofOnly<List<Frozen<Record>>> = proof_only([]),
 }
   claim meaning.is_log_of(@matcher.attempts.query, @log, @given)
+  claim @matcher.found.is_empty()
   claim every record in @given { @horizon is some(time) and record.time < time }
   claim every found in @returned {
     every record in found.records { @horizon is some(time) and record.time < time }
@@ -50,6 +51,8 @@ pub spec fn Tracker.is_ready_for(self, batch: [Frozen<Record>]) -> Bool {
   }
 }
 
+pub spec fn Tracker.is_spent(self) -> Bool { @horizon is some(time) and @is_done(time) }
+
 pub spec fn outlines(matches: [Match]) -> [Outline] { matches.map(found => found.outline()) }
 
 pub fn Tracker.new(take query: Query) -> Tracker {
@@ -68,6 +71,7 @@ pub fn Tracker.advance(edit self, batch: [Frozen<Record>], horizon: Instant) -> 
   claim @query() == (old self).query() and @horizon == horizon
   claim @given == old @given + batch and @returned == old @returned + outlines(result)
   claim every found in result { found.is_decided_by(horizon) }
+  claim if (old self).is_spent() { @is_spent() and result.is_empty() }
 
   spec before = self
   log = feed(edit @matcher, batch)
@@ -106,6 +110,7 @@ pub fn Tracker.is_done(self, horizon: Instant) -> Bool {
 pub fn Tracker.finish(take self, batch: [Frozen<Record>]) -> List<Match> {
   proved require @is_ready_for(batch)
   claim meaning.are_the_matches(@returned + outlines(result), @query(), @given + batch)
+  claim if @is_spent() { result.is_empty() }
 
   spec before = self
   var rest = @matcher
@@ -170,6 +175,10 @@ fn feed(edit matcher: Matcher, batch: [Frozen<Record>]) -> ProofOnly<List<Frozen
   claim matcher.attempts.query == old matcher.attempts.query
   claim meaning.is_log_of(matcher.attempts.query, result, batch)
   claim has_taken(matcher, old matcher, result)
+  claim if batch.all(record => matcher.attempts.query.period.is_over_at(record.time))
+      and (old matcher).is_idle() {
+    matcher.is_idle()
+  }
 
   claim every limit: Instant {
     if (old matcher).is_decided_by(limit) and batch.all(record => record.time < limit) {

@@ -6,14 +6,16 @@ import ./meaning { Context, Outline }
 import ./plan { Query, Step }
 import ./records { Record }
 
-// The match's events happened, fit their steps, and came in order and within their windows. No
-// forbidden record lies inside any of its absences, and `absent_until` is at or past all their
-// ends.
+// The match began in the user's span. Its events happened, fit their steps, and came in order and
+// within their windows. No forbidden record lies inside any of its absences, and `absent_until` is
+// at or past all their ends.
 pub spec fn is_true(found: Outline, query: Query, records: [Frozen<Record>]) -> Bool {
   opaque
   found.records.first() is some(first)
     and records.has(first)
     and meaning.begins(query, first)
+    and not (query.period.since is some(since) and first.time < since)
+    and not (query.period.until is some(until) and first.time >= until)
     and is_true_from(found, query, records, 1, 1, first.time)
 }
 
