@@ -61,11 +61,38 @@ searched. Warnings and a summary go to standard error.
 | Option | |
 |-|-|
 | `-l`, `--lateness TIME` | How far a record may be behind the newest timestamp before it. The default is `0s`. |
+| `--since TIME` | Only the matches that begin at or after this RFC 3339 timestamp. |
+| `--until TIME` | Only the matches that begin before this one. It exits once they're settled. |
 | `--json` | One object per match, with `query`, `status` (`match` or `undecided`), `until` if it's undecided, `end`, `variables` and `records`. |
 | `--check` | Check the query file, and read no log. |
 
 It exits with 0 whether or not anything matched, with 1 if it skipped a line, with 2 for a refused
 query, a bad option or a log that can't be read, and with 101 if its output can't be written.
+
+### One span of time
+Of the first example's orders, this leaves out number 4, which was paid for at 10:02:
+
+```
+$ ./evq examples/orders.evq examples/orders.log --lateness 5m \
+    --since 2027-01-06T09:00:00Z --until 2027-01-06T10:00:00Z
+match unshipped at 2027-01-06T10:05:00Z: $order=2 $amount=149.5
+  {"time":"2027-01-06T09:05:00Z","type":"paid","order":2,"amount":149.5}
+evq: examples/orders.log:8: not searched from here on, since the span is settled
+evq: 1 match and 0 undecided in 7 lines
+```
+A match, confirmed or undecided, is in the span if its first record is. Its other records and its
+absences may run past `--until`. Either option may be left out, and `--since` has to be the earlier.
+Each takes any offset and counts to the nanosecond, whatever form the logs' times have.
+
+With `--until`, it stops reading and exits, even on an open pipe, at the first line where:
+- The newest timestamp has reached `--until` plus the lateness, so no more matches can begin.
+- No attempt that began in the span is still open. One ends when the newest timestamp has passed its
+  window's end, or the record that ends it, plus the lateness.
+
+So it goes by the logs' timestamps and not by the clock, and a quiet log keeps it waiting. So does a
+step with no window, until its event comes, or with `every` until the input ends. The counts and the
+exit code go by the lines that were read, including those before `--since`. A late or unreadable
+line after the stop is never seen, so a note says where each log was left.
 
 ## Logs
 Each line is a JSON object with an RFC 3339 `time`, and its event's name in `type`. To use other
@@ -201,6 +228,11 @@ that follow the rules above. These are proved for all inputs, of any run that do
   absences plus the lateness. Otherwise it's undecided, and is only returned once the input stops.
 - **Reordering.** Two orders of the same records, both within the lateness, give the same matches
   with the same verdicts. Records with one timestamp can only be taken in one order.
+- **Spans.** No match began outside the span. The matches are exactly those that began in it, of
+  the ones that the same records give with no span.
+- **Stopping early.** Unless a log fails or you interrupt it, reading only stops short of the logs'
+  end once the newest timestamp has reached `--until` plus the lateness, and no further records
+  could make the search return another match, confirmed or undecided.
 - **Skipped lines.** A record is turned away exactly when it's more than the lateness behind the
   newest timestamp, and each other record is searched. Each late or unreadable line gets a warning.
 - **Printing.** Whatever the search returns is printed, even after Ctrl-C or a log that fails,
@@ -210,12 +242,14 @@ The proofs start from a query that's been parsed and checked, and from lines tha
 merged. They end where a match is handed over to be written. So these are only tested:
 - That a query's text is turned into the steps and conditions that it says, that valid queries are
   accepted, and that the search is given the queries and the lateness that you asked for.
+- Which instants `--since` and `--until` stand for, and that a bad span is refused.
+- That it does stop early, at the first line that One span of time describes.
 - Which file and format each argument stands for, and that each log is read in its format.
 - Reading and merging logs, which event picks a line, and telling a record from an undeclared,
   untyped or unreadable line.
 - That a timestamp is the same instant in each form, and how `text or number` and `number or text`
   convert.
-- That each log is read to its end, or that you're warned if it's held back when the input stops.
+- That each log is read to its end, or that you're told where it was left when the input stops.
 - That the first Ctrl-C doesn't cut the report short, however slow its reader is.
 - Which of two numbers is the lesser, that 1.50 equals 1.5, and how a number is printed.
 - That a match is printed as soon as it's settled, and in order.
@@ -226,6 +260,7 @@ merged. They end where a match is handed over to be written. So these are only t
 
 The tests compare the whole command with a slow model, which shares no code with the search or the
 definition. They use random queries, and up to three logs in different formats, with late,
-undeclared, untyped and unreadable lines, and check the line at which each match is printed. A
-second model says which event picks a line, for random uses of `from`, `when` and the field types.
-Half a million lines in two orders give the same output, byte for byte.
+undeclared, untyped and unreadable lines, and check the line at which each match is printed. With
+random spans, they check the line at which it stops, and that the matches are those of the whole
+logs. A second model says which event picks a line, for random uses of `from`, `when` and the field
+types. Half a million lines in two orders give the same output, byte for byte.

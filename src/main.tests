@@ -42,6 +42,23 @@ test "the example in README.md" with scenarios {
   })
 }
 
+test "the example of a span in README.md" with scenarios {
+  with_tool(() => {
+    expect run_command("q log --lateness 5m {nine_to_ten}") == CommandResult {
+      stdout: """
+        match unshipped at 2027-01-06T10:05:00Z: $order=2 $amount=149.5
+          \{"time":"2027-01-06T09:05:00Z","type":"paid","order":2,"amount":149.5}
+
+        """,
+      stderr: """
+        evq: log:8: not searched from here on, since the span is settled
+        evq: 1 match and 0 undecided in 7 lines
+
+        """,
+    }
+  })
+}
+
 test "the example of logins" with scenarios {
   with_tool(() => {
     write_file("q", logins_query)
