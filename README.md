@@ -207,36 +207,44 @@ variables are tried against each attempt that the index leaves, and each level r
 
 ## What's proved, and what's tested
 [src/meaning.stet](src/meaning.stet) defines a query's matches, in a few slow and plain functions
-that follow the rules above. These are proved for all inputs, of any run that doesn't panic:
+that follow the rules above. The rules below are proved for all inputs, of any run that doesn't
+panic.
+
+They speak only of the lines that were read, and of the records among them that were *in time*,
+which means within the lateness. So an absence can be confirmed though its event is in a late or
+unreadable line. If that line comes after an early stop, you get no warning of it, and it doesn't
+change the exit code.
+
 - **Refusal.** In an accepted query, every comparison has matching types, and every variable that's
   used is bound by an earlier step and has its field's type. It starts with an event, and each
   absence has an end. An event's `when` has matching types too, and no variable. No log is read
   until the query is accepted.
 - **Missing logs.** No log is opened or searched if a query mentions an event from a format that
   none of the logs has.
-- **Every match, once.** By the time the input stops, the search has returned each match that the
-  definition gives for the records that were in time, once, and no others. That includes the
-  matches whose absences are still open.
+- **Every match, once.** By the time the input stops, the search has found each match that the
+  definition gives, once, and no others. That includes the undecided ones.
 - **Matches are true.** A match's records were in the logs, fit their steps, and came in order and
-  within their windows. No forbidden record that was in time lies inside one of its absences.
-  Nor is one level with an absence's opening record, unless it's one of the two exceptions, or isn't
-  taken before the event that ends the absence. [src/truth.stet](src/truth.stet) says this as a
-  check on the definition, and takes from it only when a record fits a pattern, and the order of
-  ties. It doesn't cover any other record that has the same timestamp as the start of an absence,
-  or as the event that ends it: see Ties.
-- **Verdicts.** A match is confirmed exactly when the newest timestamp has passed the end of all its
-  absences plus the lateness. Otherwise it's undecided, and is only returned once the input stops.
+  within their windows. No forbidden record lies inside one of its absences.
+  [src/truth.stet](src/truth.stet) says this separately, as a check on the definition.
+- **Tied records.** Records with one timestamp can only be taken in one order. A forbidden record
+  that's level with an absence's opening record breaks the absence, apart from the two exceptions in
+  Ties. Any other tie with an absence's start, or with the event that ends it, goes by that order,
+  and so may fall outside the absence.
+- **Verdicts.** A match with an absence is confirmed exactly when the newest timestamp has passed
+  the end of all its absences plus the lateness. Otherwise it's undecided, and is only reported once
+  the input stops. A match with no absence is never undecided.
 - **Reordering.** Two orders of the same records, both within the lateness, give the same matches
-  with the same verdicts. Records with one timestamp can only be taken in one order.
-- **Spans.** No match began outside the span. The matches are exactly those that began in it, of
-  the ones that the same records give with no span.
-- **Stopping early.** Unless a log fails or you interrupt it, reading only stops short of the logs'
-  end once the newest timestamp has reached `--until` plus the lateness, and no further records
-  could make the search return another match, confirmed or undecided.
-- **Skipped lines.** A record is turned away exactly when it's more than the lateness behind the
-  newest timestamp, and each other record is searched. Each late or unreadable line gets a warning.
-- **Printing.** Whatever the search returns is printed, even after Ctrl-C or a log that fails,
-  unless the program is killed first or its output can't be written.
+  with the same verdicts.
+- **Spans.** No match began outside the span. Of the matches that the same records give with no
+  span, you get exactly those that began in it.
+- **Stopping early.** It doesn't stop early until the newest timestamp has reached `--until` plus
+  the lateness, and reading on couldn't give another match, confirmed or undecided. Ctrl-C, or a log
+  that fails, can stop it sooner.
+- **Skipped lines.** A record is skipped as late exactly when it's more than the lateness behind the
+  newest timestamp, and each other record is searched. Each late record and each unreadable line
+  gets a warning. A line that no event picks gets none, however late it is.
+- **Printing.** Whatever the search finds is printed, even after Ctrl-C or a log that fails, unless
+  the program is killed first or its output can't be written.
 
 The proofs start from a query that's been parsed and checked, and from lines that have been read and
 merged. They end where a match is handed over to be written. So these are only tested:
@@ -250,6 +258,7 @@ merged. They end where a match is handed over to be written. So these are only t
 - That a timestamp is the same instant in each form, and how `text or number` and `number or text`
   convert.
 - That each log is read to its end, or that you're told where it was left when the input stops.
+  This fails for the file that's being read at a Ctrl-C or a failure: see [REVIEWS.md](REVIEWS.md).
 - That the first Ctrl-C doesn't cut the report short, however slow its reader is.
 - Which of two numbers is the lesser, that 1.50 equals 1.5, and how a number is printed.
 - That a match is printed as soon as it's settled, and in order.
