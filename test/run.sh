@@ -64,6 +64,17 @@ for extra in '' 'not JSON'; do
   grep -q "couldn't write" err
 done
 
+# It says so at once, though the pipe that it follows is still open.
+mkfifo live
+exec 3<> live
+{ record 09:00 paid 1; record 10:01 paid 2; } >&3
+code=0
+timeout 10 "$PROGRAM" q < live > /dev/full 2> err || code=$?
+exec 3>&-
+rm live
+test "$code" = 101 || { echo "exited with $code, with its output lost and its input open"; exit 1; }
+grep -q "couldn't write" err
+
 # The limits let it read the FILE of NAME=FILE, wherever that is.
 { echo 'log shop {}'; cat q; } > named
 mkdir folder
