@@ -230,6 +230,15 @@ fn search_logs(take plan: Plan, given: [Input], options: Options) -> u8 {
 // A print can wait for a slow reader, and one Ctrl-C mustn't kill the program while it does.
 claim before Console.print(_) inside sockets.until_signal { true }
 
+// It never waits for a log unless all that it has printed has been written. A line that's already
+// in the reader's buffer needs no wait.
+claim before io.Reader.read_line(reader) {
+  reader.buffered().has('\n') or after Console.print(_) returned _ { Stdout.flush returned :done }
+}
+
+// It reads no more once it has learned that output was lost.
+claim before io.Reader.read_line(_) { Stdout.flush never returned :failed(_) }
+
 fn main() -> u8 {
   // No log is opened or read until the query file has been accepted.
   claim before search_logs(_, _, _) { checker.compile returned _ }
