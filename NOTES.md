@@ -21,6 +21,7 @@
 10. I'm never given a match that began outside my span.
 11. A span only selects: a match that began in it is the same as without it, with the same verdict,
     however long after `--until` it's settled.
+12. It never goes on following my logs once its output is lost.
 
 ## Other rules that a user would notice
 - Matches are printed in the order of their ends, then of the queries, then of their records.
@@ -47,6 +48,7 @@
 - The summary names each declared event that had no readable record, since a misspelled name would
   otherwise look like an absence. If no log has that event's format, it says so too.
 - If one log can't be read partway through, all input stops there, and open absences are undecided.
+- Once output is lost there's no summary. Lines that it had already fetched may still get warnings.
 - SIGTERM acts as Ctrl-C does. After the report, the program ends by the signal that it received.
   The report waits for a slow reader, such as `less`. A second Ctrl-C, but not a second SIGTERM,
   gives it up. SIGHUP ends the program with no report.

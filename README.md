@@ -67,7 +67,9 @@ searched. Warnings and a summary go to standard error.
 | `--check` | Check the query file, and read no log. |
 
 It exits with 0 whether or not anything matched, with 1 if it skipped a line, with 2 for a refused
-query, a bad option or a log that can't be read, and with 101 if its output can't be written.
+query, a bad option or a log that can't be read, and with 101 if its output can't be written. It
+says so and exits when a write fails, without waiting for more input. It waits for a slow reader,
+and a closed pipe, as after `| head`, ends it quietly.
 
 ### One span of time
 Of the first example's orders, this leaves out number 4, which was paid for at 10:02:
@@ -245,6 +247,8 @@ change the exit code.
   gets a warning. A line that no event picks gets none, however late it is.
 - **Printing.** Whatever the search finds is printed, even after Ctrl-C or a log that fails, unless
   the program is killed first or its output can't be written.
+- **Lost output.** It only asks a log for a line that it hasn't already fetched once all that it has
+  printed has been written. It reads no more after it has found that a write failed.
 
 The proofs start from a query that's been parsed and checked, and from lines that have been read and
 merged. They end where a match is handed over to be written. So these are only tested:
@@ -259,6 +263,7 @@ merged. They end where a match is handed over to be written. So these are only t
   convert.
 - That each log is read to its end, or that you're told where it was left when the input stops.
   This fails for the file that's being read at a Ctrl-C or a failure: see [REVIEWS.md](REVIEWS.md).
+- That it reports lost output and exits, and that a slow reader is no failure.
 - That the first Ctrl-C doesn't cut the report short, however slow its reader is.
 - Which of two numbers is the lesser, that 1.50 equals 1.5, and how a number is printed.
 - That a match is printed as soon as it's settled, and in order.

@@ -2,6 +2,7 @@
 // is in order to within some lateness, then so is the result.
 import io
 import ./clock { Instant }
+import ./output
 import ./plan { Plan }
 import ./records { Entry }
 
@@ -26,7 +27,7 @@ pub fn Logs.add(edit self, take reader: io.Reader, format: Size) {
   @logs.push(Log { reader, format })
 }
 
-// Returns none when every log has ended.
+// Returns none when every log has ended. It fails, and doesn't wait for a log, if output was lost.
 pub fn Logs.next(edit self, plan: Plan) -> Line? {
   while @unread.pop() is some(log) {
     if @read_line(log, plan) is some(line) { @heads.push(line, comes_first) }
@@ -52,6 +53,8 @@ pub fn Logs.describe(self, place: Place) -> Text {
 fn Logs.read_line(edit self, position: Size, plan: Plan) -> Line? {
   edit log = @logs[position]
   loop {
+    // A flush for each line would be slow, and a line that's already buffered needs no wait.
+    if not log.reader.buffered().has('\n') { output.flush() }
     bytes = try log.reader.read_line()
     log.lines_read += 1
     if not bytes.trim().is_empty() {

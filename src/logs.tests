@@ -1,7 +1,7 @@
-import system { FakeDisk }
+import system { FakeDisk, FakeStdout }
 import ./samples { second }
 
-with Fs, Disk, FileInfo, FileControl = FakeDisk.new()
+with Fs, Disk, FileInfo, FileControl = FakeDisk.new(), Stdout = FakeStdout.new()
 
 fn merged(contents: [Text]) -> List<Line> {
   compiled = samples.plan_for(`query q { a }`)

@@ -10,6 +10,7 @@ import ./clock { Instant, Period, Span }
 import ./inputs { Argument, Input }
 import ./logs { Line, Logs, Place }
 import ./meaning
+import ./output
 import ./plan { Plan, Query }
 import ./report
 import ./search { Finding, Search }
@@ -77,7 +78,8 @@ fn Run.read_logs(edit self) {
   claim after Logs.next returned some(line) { Run.take_line(line: line) called }
   claim after Search.settle returned settled { print(findings: settled) called }
 
-  // Unless a log fails, it only stops when the logs have ended or nothing more can be found.
+  // Unless a log or the output fails, it only stops when the logs have ended or nothing more can be
+  // found.
   claim if succeeds { @search.is_done or last Logs.next returned none }
 
   while not @search.is_done and @logs.next(@plan) is some(line) {
@@ -157,6 +159,13 @@ fn warn(message: Str) {
   io.print_error("evq: {printf.replace_control_chars(message)}")
 }
 
+fn report_lost(lost: output.Lost) -> u8 {
+  match lost {
+    :closed => exit_closed_pipe
+    :unwritten => io.report(exit_lost_output, "evq: couldn't write all of the output")
+  }
+}
+
 fn read_query(options: Options) -> Text { io.read_text(options.query.path()) }
 
 fn log_arguments() -> List<Argument> {
@@ -185,8 +194,8 @@ fn search_logs(take plan: Plan, given: [Input], options: Options) -> u8 {
     }
   }
 
-  // However the input stops, what's still open is printed.
-  claim after open_logs returned _ { Search.finish called }
+  // However the input stops, what's still open is printed, unless the output has been lost.
+  claim after open_logs returned _ { Search.finish called or Stdout.flush returned :failed(_) }
   claim after Search.finish returned remaining { print(findings: remaining) called }
 
   if plan.unheld_event(given.map(input => input.format)) is some(unheld) {
@@ -206,18 +215,19 @@ fn search_logs(take plan: Plan, given: [Input], options: Options) -> u8 {
   // might have ended.
   var has_failed = false
   run.read_logs() catch e {
-    has_failed = not tasks.is_canceled()
-    if has_failed { warn("{e}") }
+    match e {
+      output.Lost(lost) => return report_lost(lost)
+      io.Error(problem) => {
+        has_failed = not tasks.is_canceled()
+        if has_failed { warn("{problem}") }
+      }
+    }
   }
 
   reason = if run.search.is_done { "the span is settled" } else { "it was waiting for another log" }
 
   print((take run.search).finish(), run.plan, form, edit run.tally)
-  match Stdout.flush() {
-    :done => {}
-    :failed(:closed) => return exit_closed_pipe  // As after `| head`.
-    :failed(_) => return io.report(exit_lost_output, "evq: couldn't write all of the output")
-  }
+  output.flush() catch lost { return report_lost(lost) }
 
   for place in run.logs.held_back() {
     warn("{run.logs.describe(place)}: not searched from here on, since {reason}")
