@@ -870,6 +870,80 @@ test "an early stop says where each log was left, and waits for none" with scena
   })
 }
 
+fn expect_shop(events: Str, absence: Str, lines: [Text], expected: CommandResult) {
+  with_tool(() => {
+    write_lines("q", [
+      "event paid \{ order: number } {events}",
+      "query unshipped \{ paid(order as $order) then no {absence} within 1h }",
+    ])
+    write_file("shop.log", lines.join("") + tick)
+    expect run_command("q shop.log") == expected
+  })
+}
+
+test "the summary names an optional field that no record had" with scenarios {
+  lines = [paid_at("09:00", 1), paid_at("09:05", 2), shipped_at("09:10", 1)]
+  expected = CommandResult {
+    stdout: unshipped_match("09:00", "10:00", 1) + unshipped_match("09:05", "10:05", 2),
+    stderr: """
+      evq: 2 matches and 0 undecided in 4 lines
+      evq: no record of the event shipped had the field order_id
+
+      """,
+  }
+
+  expect_shop(`event shipped { order_id: number? }`, `shipped(order_id == $order)`, lines, expected)
+}
+
+test "a field doesn't count as seen if it's null, in an unreadable line or in another event"
+    with scenarios {
+  lines = [
+    logged("09:00:00", "paid", `"order":1,"parcel":{"order":1}`),
+    logged("09:10:00", "shipped", `"depot":"north","parcel":{"order":null}`),
+    logged("09:11:00", "shipped", `"depot":7,"parcel":{"order":1}`),
+    logged("09:12:00", "shipped", `"depot":"south"`),
+  ]
+  expected = CommandResult {
+    exit_code: 1,
+    stdout: shown("match unshipped at 2027-01-06T10:00:00Z: $order=1", [lines[0]]),
+    stderr: """
+      evq: shop.log:3: skipped: the field depot of shipped isn't text
+      evq: 1 match and 0 undecided in 5 lines
+      evq: skipped 1 unreadable line, so the matches may be wrong
+      evq: no record of the event shipped had the field parcel.order
+
+      """,
+  }
+
+  events = `event shipped { depot: text, parcel.order: number? }`
+  expect_shop(events, `shipped(parcel.order == $order)`, lines, expected)
+}
+
+test "unseen fields are named as they're declared, but not those of an unseen event"
+    with scenarios {
+  lines = [
+    paid_at("09:00", 1),
+    paid_at("09:05", 2),
+    logged("09:10:00", "shipped", `"n":0`),
+    shipped_at("09:11", 1),
+    logged("09:12:00", "shipped", `"order":null`),
+  ]
+  expected = CommandResult {
+    stdout: unshipped_match("09:05", "10:05", 2),
+    stderr: """
+      evq: 1 match and 0 undecided in 6 lines
+      evq: no record of the event shipped had the field weight
+      evq: no record of the event shipped had the field carrier
+      evq: found no readable record of the event lost
+
+      """,
+  }
+
+  events = `event shipped { weight: number?, order: number?, carrier: text? }`
+    + `event lost { order: number? }`
+  expect_shop(events, `shipped(order == $order)`, lines, expected)
+}
+
 fn text_of(lines: [transcript.Line], format: Format) -> Text {
   lines.map(each => each.text(format)).join("")
 }
