@@ -208,8 +208,21 @@ fn summary(arrivals: [Arrival], confirmed: Int, undecided: Int, delays: [Int]) -
   }
 
   for name in ["a", "b", "c"] {
-    if not arrivals.any(each => each.line is :record(event) and event.name == name) {
+    events = arrivals.filter_map(each => if each.line is :record(event) and event.name == name {
+      event
+    } else {
+      none
+    })
+
+    if events.is_empty() {
       notes.push("found no readable record of the event {name}")
+      continue
+    }
+
+    for field in model.Field.all {
+      if events.all(event => event.fields[Int(field)] is none) {
+        notes.push("no record of the event {name} had the field {field.path}")
+      }
     }
   }
 
