@@ -47,6 +47,8 @@
 - The timestamp of a line that's skipped for a bad field still counts as seen.
 - The summary names each declared event that had no readable record, since a misspelled name would
   otherwise look like an absence. If no log has that event's format, it says so too.
+- The notes on unseen events and unseen fields are together, in the order of the events. A record
+  that's late, or outside the span, still counts as having had its fields.
 - If one log can't be read partway through, all input stops there, and open absences are undecided.
 - Once output is lost there's no summary. Lines that it had already fetched may still get warnings.
 - SIGTERM acts as Ctrl-C does. After the report, the program ends by the signal that it received.

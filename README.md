@@ -130,6 +130,9 @@ a count outside the years 1980 to 9999, so that a wrong unit is noticed.
 would print for it. So 1001 and 1.001e3 are `"1001"`, which isn't `"01001"`. `number or text` is a
 number field that also takes a text that's exactly a JSON number, such as `"502"`.
 
+A misspelled optional field can look like an absence. So the summary names each one that was missing
+or null in every readable record of its event, if the event had any.
+
 A record that's later than the lateness, or a line that can't be read, is skipped with a warning,
 since the matches may then be wrong. The summary says what lateness would have been enough.
 

@@ -124,7 +124,7 @@ fn Run.take_line(edit self, take line: Line) {
     }
     :record(record) => {
       time = record.time
-      @tally.count_event(record.event)
+      @tally.count_record(record)
       if not @search.add(record) { @warn_late(line.place, time) }
     }
   }

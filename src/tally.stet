@@ -1,7 +1,8 @@
 // Counts what a run found and what it left out, for the summary at its end.
 import ./clock { Span }
 import ./logs { Logs, Place }
-import ./plan { Plan }
+import ./plan { Event, Field, Plan }
+import ./records { Record }
 import ./search { Verdict }
 
 pub type Tally {
@@ -13,14 +14,23 @@ pub type Tally {
   first_untyped: Place? = none,
   late: Size = 0,
   worst_delay: Span = 0,
-  events_seen: Set<Size> = Set(),
+
+  // For each event that has had a readable record, the fields that none of its records has had.
+  unseen_fields: Map<Size, List<Size>> = Map(),
 }
 
 pub fn Tally.new() -> Tally { Tally {} }
 
 pub fn Tally.count_line(edit self) { @lines += 1 }
-pub fn Tally.count_event(edit self, event: Size) { @events_seen.add(event) }
 pub fn Tally.count_unreadable(edit self) { @unreadable += 1 }
+
+pub fn Tally.count_record(edit self, record: Record) {
+  edit unseen = @unseen_fields.get_or_insert_by(
+    record.event,
+    () => List.filled_by(record.values.size, field => field),
+  )
+  unseen.retain(field => record.values[field] is none)
+}
 
 pub fn Tally.count_untyped(edit self, place: Place) {
   @untyped += 1
@@ -68,7 +78,11 @@ pub fn Tally.summary(self, plan: Plan, logs: Logs) -> List<Text> {
   // A misspelled declaration would otherwise look like an event that never came.
   formats = logs.formats()
   for position, event in plan.events {
-    if @events_seen.has(position) { continue }
+    if @unseen_fields.get(position) is some(unseen) {
+      notes.append(unseen.map(field => unseen_field_note(event, event.fields[field])))
+      continue
+    }
+
     var note = "found no readable record of the event {event.name}"
     if not event.is_held_by(formats) {
       note.add(", since no log has the format {plan.format_name(event)}")
@@ -78,4 +92,8 @@ pub fn Tally.summary(self, plan: Plan, logs: Logs) -> List<Text> {
   }
 
   notes
+}
+
+fn unseen_field_note(event: Event, field: Field) -> Text {
+  "no record of the event {event.name} had the field {plan.path_text(field.path)}"
 }
