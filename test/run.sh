@@ -75,6 +75,15 @@ rm live
 test "$code" = 101 || { echo "exited with $code, with its output lost and its input open"; exit 1; }
 grep -q "couldn't write" err
 
+# One pipe under two names is refused, since each line would reach only one of them.
+{ echo 'log a {} log b {}'; sed 's/event paid/& from a/; s/event shipped/& from b/' q; } > two
+code=0
+{ record 09:00 paid 1; record 09:01 shipped 1; record 12:00 other 0; } |
+  "$PROGRAM" two a=- b=/dev/stdin > out 2> err || code=$?
+test "$code" = 2 || { echo "exited with $code, given one pipe twice: $(cat out err)"; exit 1; }
+test ! -s out
+grep -q 'a=-.* and .*b=/dev/stdin.* are the same pipe' err
+
 # The limits let it read the FILE of NAME=FILE, wherever that is.
 { echo 'log shop {}'; cat q; } > named
 mkdir folder
