@@ -4,6 +4,8 @@
 - How early is "as early as you can" for `--until`? A record acts on an attempt only once the newest
   timestamp has passed it plus the lateness, as it does for printing, and an attempt isn't given up
   ahead of its window. So a shipment ends the wait for its order at that later line, not at its own.
+- Should a terminal or another device that's given under two names be refused, as a pipe is? It
+  isn't today, so lines that are typed at `a=- b=/dev/stdin` each reach only one of the two.
 
 ## Rules that must always hold
 1. I'm never told that an event didn't come while it still could: an absence is confirmed only once
@@ -34,6 +36,7 @@
   member's name, the last value counts.
 - `NAME=` with no file is refused, even with `--check`. If two formats' names fit an argument, as
   `a` and `` `a=b` `` fit `a=b=c`, the shorter counts.
+- One pipe under two names is refused even with `--check`. The first such pair is named.
 - `--check` doesn't ask whether the logs that are given could hold the queries' events.
 - `--since` and `--until` take a lowercase `t` or `z` and a space for the `T`, as RFC 3339 allows,
   but not the offsets `+01` and `+0100`, which a log may have. Digits past the nanosecond are

@@ -58,6 +58,9 @@ input and lists what's undecided. The merge needs a line from each open log, so 
 back the others. If the input stops then, a warning says from which line each of them wasn't
 searched. Warnings and a summary go to standard error.
 
+A pipe can only be read once, so one that's given twice, under any names, is refused. An ordinary
+file may be given twice.
+
 | Option | |
 |-|-|
 | `-l`, `--lateness TIME` | How far a record may be behind the newest timestamp before it. The default is `0s`. |
@@ -260,6 +263,7 @@ merged. They end where a match is handed over to be written. So these are only t
 - Which instants `--since` and `--until` stand for, and that a bad span is refused.
 - That it does stop early, at the first line that One span of time describes.
 - Which file and format each argument stands for, and that each log is read in its format.
+- That a pipe that's given twice is refused.
 - Reading and merging logs, which event picks a line, and telling a record from an undeclared,
   untyped or unreadable line.
 - That a timestamp is the same instant in each form, and how `text or number` and `number or text`

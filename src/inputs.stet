@@ -1,5 +1,7 @@
 // Works out from the command line which logs to read, and in what formats.
 import cli
+import io
+import system
 import ./plan { LogFormat, unnamed_format }
 
 // With no path, it's standard input.
@@ -7,7 +9,7 @@ pub data Input { format: Size, path: Path? }
 
 // A LOG argument, and each way to read it as NAME=FILE, with the shortest name first. Only the
 // query file can say which is meant.
-pub type Argument { whole: Path?, splits: List<Split> }
+pub type Argument { text: Text, whole: Path?, splits: List<Split> }
 
 // `path` is none if there's no file after the name.
 data Split { name: Text, is_dash: Bool, path: Path? }
@@ -23,7 +25,7 @@ pub fn Argument.new(log: cli.FileOrDash) -> Argument {
     splits.push(Split { name: text[..at], is_dash: file == "-", path: Path.read(file) })
   }
 
-  Argument { whole: log.path(), splits }
+  Argument { text, whole: log.path(), splits }
 }
 
 fn Argument.input(self, formats: [LogFormat]) -> Input {
@@ -45,5 +47,26 @@ pub fn resolve(arguments: [Argument], formats: [LogFormat]) -> List<Input> {
     fail cli.invalid("evq", "standard input can only be read once")
   }
 
+  // Each line of a pipe would reach only one of its readers.
+  var pipes = Map<PipeId, Text>()
+  for at, input in inputs {
+    pipe = input.pipe() else continue
+    if pipes.get(pipe) is some(earlier) {
+      both = system.unquoted_line("{earlier} and {arguments[at].text}")
+      fail cli.invalid("evq", "{both} are the same pipe, which can only be read once")
+    }
+
+    pipes[pipe] = arguments[at].text
+  }
+
   inputs
+}
+
+data PipeId { device: Int, inode: Int }
+
+// Returns none if it isn't a pipe. It isn't opened, since that would wake a named pipe's writer.
+fn Input.pipe(self) -> PipeId? {
+  // If it can't be looked up, opening it will say why.
+  stat = try (io.stat(@path else "/dev/stdin") catch _ { none })
+  if stat.kind is :pipe { PipeId { device: stat.device, inode: stat.inode } } else { none }
 }

@@ -252,8 +252,9 @@ claim before io.Reader.read_line(_) { Stdout.flush never returned :failed(_) }
 fn main() -> u8 {
   // No log is opened or read until the query file has been accepted.
   claim before search_logs(_, _, _) { checker.compile returned _ }
+  claim before io.stat(_) { checker.compile returned _ }
   claim never uses Stdin except [search_logs]
-  claim never uses files except [read_query, search_logs]
+  claim never uses files except [read_query, search_logs, io.stat]
   claim read_query.calls.size <= 1
 
   options = cli.read<Options>("evq") catch e { return cli.report(e) }
