@@ -870,6 +870,46 @@ test "an early stop says where each log was left, and waits for none" with scena
   })
 }
 
+test "an early stop names the line with the newest timestamp, which may be wrong" with scenarios {
+  wrong = `{"time":"2072-01-06T08:00:00Z","type":"tick"}` + "\n"
+  lines = [paid_at("07:00", 9), shipped_at("07:30", 9), wrong, paid_at("09:00", 1), tick]
+  with_shop(() => {
+    write_file("shop.log", lines.join(""))
+    expect run_command("q shop.log {nine_to_ten}") == CommandResult {
+      stderr: """
+        evq: shop.log:4: not searched from here on, since the span is settled
+        evq: the newest timestamp was 2072-01-06T08:00:00Z, at shop.log:3
+        evq: 0 matches and 0 undecided in 3 lines
+
+        """,
+    }
+  })
+}
+
+test "that timestamp is in UTC, and is the newest that was searched in any log" with scenarios {
+  with_tool(() => {
+    write_lines("q", [`log depot { time: ts in ms }`, shop_events, unshipped.replace("10m", "1h")])
+    write_file("pay.log", paid_at("09:00", 1) + paid_at("09:05", 2) + tick)
+    write_lines("depot.log", [
+      `{"ts":1799226600000,"type":"shipped","order":1}`,
+      `{"ts":1799230200000,"type":"idle"}`,
+      `{"ts":1799230200125,"type":"idle"}`,
+      `{"ts":1799230200125,"type":"idle"}`,
+    ])
+    command = "q pay.log depot=depot.log -l 5m --until 2027-01-06T09:30:00Z"
+    expect run_command(command) == CommandResult {
+      stdout: unshipped_match("09:05", "10:05", 2),
+      stderr: """
+        evq: pay.log:3: not searched from here on, since the span is settled
+        evq: depot.log:4: not searched from here on, since the span is settled
+        evq: the newest timestamp was 2027-01-06T10:10:00.125Z, at depot.log:3
+        evq: 1 match and 0 undecided in 5 lines
+
+        """,
+    }
+  })
+}
+
 fn expect_shop(events: Str, absence: Str, lines: [Text], expected: CommandResult) {
   with_tool(() => {
     write_lines("q", [
