@@ -72,6 +72,10 @@ fn merged(names: [Text], logs: [List<Line>]) -> List<Arrival> {
 
 fn newest_in(arrivals: [Arrival]) -> Int? { arrivals.filter_map(each => each.line.time()).max() }
 
+fn first_place_of(time: Int, arrivals: [Arrival]) -> Text {
+  (arrivals.first_where(each => each.line.time() == time) else panic("it was seen")).place()
+}
+
 fn records_in_time(arrivals: [Arrival], lateness: Int) -> List<Event> {
   var kept = List<Event>()
   for at, arrival in arrivals {
@@ -133,8 +137,8 @@ pub fn of(
     :record(event) = arrival.line else continue
     newest = newest_in(arrivals[..at]) else event.time
     if newest - event.time > lateness {
-      cause = arrivals.first_where(each => each.line.time() == newest) else panic("it was seen")
-      reason = "it's {newest - event.time}s behind {cause.place()}, which is more than the lateness"
+      cause = first_place_of(newest, arrivals)
+      reason = "it's {newest - event.time}s behind {cause}, which is more than the lateness"
       warnings.push("{arrival.place()}: skipped: {reason}")
       delays.push(newest - event.time)
     }
@@ -145,6 +149,9 @@ pub fn of(
     for place in unsearched(names, whole, read) {
       notes.push("{place}: not searched from here on, since the span is settled")
     }
+
+    time = newest_in(arrivals) else panic("only a timestamp can settle a span")
+    notes.push("the newest timestamp was {stamp(time)}, at {first_place_of(time, arrivals)}")
   }
 
   newest = newest_in(whole) else 0
