@@ -83,6 +83,7 @@ $ ./evq examples/orders.evq examples/orders.log --lateness 5m \
 match unshipped at 2027-01-06T10:05:00Z: $order=2 $amount=149.5
   {"time":"2027-01-06T09:05:00Z","type":"paid","order":2,"amount":149.5}
 evq: examples/orders.log:8: not searched from here on, since the span is settled
+evq: the newest timestamp was 2027-01-06T10:30:00Z, at examples/orders.log:7
 evq: 1 match and 0 undecided in 7 lines
 ```
 A match, confirmed or undecided, is in the span if its first record is. Its other records and its
@@ -97,7 +98,8 @@ With `--until`, it stops reading and exits, even on an open pipe, at the first l
 So it goes by the logs' timestamps and not by the clock, and a quiet log keeps it waiting. So does a
 step with no window, until its event comes, or with `every` until the input ends. The counts and the
 exit code go by the lines that were read, including those before `--since`. A late or unreadable
-line after the stop is never seen, so a note says where each log was left.
+line after the stop is never seen, so a note says where each log was left. Another gives the newest
+timestamp, and the first line that had it.
 
 ## Logs
 Each line is a JSON object with an RFC 3339 `time`, and its event's name in `type`. To use other
@@ -205,6 +207,9 @@ sequence that still lacks an event isn't reported, even if the input stops insid
 **Beware of the newest timestamp.** There's one for all the logs, and no limit on how far it jumps.
 - One wrong timestamp far in the future confirms every open absence. The records after it are
   reported as late, but if there are none, there's no warning.
+- With `--until`, such a timestamp can also settle the span, even before it begins. The run stops
+  there, so the span's later matches are missed, with no warning and no change to the exit code. A
+  log can't say whether a jump is wrong, so check the note that gives the newest timestamp.
 - A log that ends early counts as silent while the others go on. If the shipping log stops at 10:00
   and the payment log goes on to 12:00, shipments count as absent until 12:00.
 

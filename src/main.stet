@@ -132,13 +132,33 @@ fn Run.take_line(edit self, take line: Line) {
   if @search.watermark().newest != newest { @newest_place = line.place }
 }
 
+// The newest timestamp, and the first line that had it.
+fn Run.newest(self) -> (Instant, Place) {
+  time = @search.watermark().newest else panic("a timestamp has been seen")
+  (time, @newest_place else panic("the newest timestamp has a place"))
+}
+
 fn Run.warn_late(edit self, place: Place, time: Instant) {
-  newest = @search.watermark().newest else panic("a late record follows a newer one")
-  newest_place = @newest_place else panic("the newest timestamp has a place")
+  (newest, newest_place) = @newest()
   delay = Span(newest - time)
   @tally.count_late(delay)
   reason = "it's {clock.span_text(delay)} behind {@logs.describe(newest_place)}"
   warn("{@logs.describe(place)}: skipped: {reason}, which is more than the lateness")
+}
+
+// Says where each log that hadn't ended was left, and why.
+fn Run.notes_on_stop(self) -> List<Text> {
+  reason = if @search.is_done { "the span is settled" } else { "it was waiting for another log" }
+  var notes = @logs.held_back()
+    .map(place => "{@logs.describe(place)}: not searched from here on, since {reason}")
+
+  // One wrong date is enough to settle a span, and only the user can tell that it's wrong.
+  if @search.is_done {
+    (time, place) = @newest()
+    notes.push("the newest timestamp was {clock.instant_text(time)}, at {@logs.describe(place)}")
+  }
+
+  notes
 }
 
 fn print(findings: [Finding], plan: Plan, form: Form, edit tally: Tally) {
@@ -224,16 +244,11 @@ fn search_logs(take plan: Plan, given: [Input], options: Options) -> u8 {
     }
   }
 
-  reason = if run.search.is_done { "the span is settled" } else { "it was waiting for another log" }
-
+  notes = run.notes_on_stop()
   print((take run.search).finish(), run.plan, form, edit run.tally)
   output.flush() catch lost { return report_lost(lost) }
 
-  for place in run.logs.held_back() {
-    warn("{run.logs.describe(place)}: not searched from here on, since {reason}")
-  }
-
-  for note in run.tally.summary(run.plan, run.logs) { warn(note) }
+  for note in notes + run.tally.summary(run.plan, run.logs) { warn(note) }
   if has_failed { exit_refused } else if run.tally.has_skipped() { exit_skipped_lines } else { 0 }
 }
 

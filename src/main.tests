@@ -52,6 +52,7 @@ test "the example of a span in README.md" with scenarios {
         """,
       stderr: """
         evq: log:8: not searched from here on, since the span is settled
+        evq: the newest timestamp was 2027-01-06T10:30:00Z, at log:7
         evq: 1 match and 0 undecided in 7 lines
 
         """,
@@ -695,6 +696,7 @@ test "only the matches that begin in the span are printed and counted" with scen
       == unshipped_match("09:00", "09:10", 2) + unshipped_match("09:30", "09:40", 4)
     expect result.exit_code == 0 and result.stderr == """
       evq: shop.log:9: not searched from here on, since the span is settled
+      evq: the newest timestamp was 2027-01-06T11:00:00Z, at shop.log:8
       evq: 2 matches and 0 undecided in 8 lines
 
       """
@@ -864,6 +866,7 @@ test "an early stop says where each log was left, and waits for none" with scena
     expect process.stderr() == """
       evq: shop.log:8: not searched from here on, since the span is settled
       evq: standard input:2: not searched from here on, since the span is settled
+      evq: the newest timestamp was 2027-01-06T10:00:00Z, at standard input:1
       evq: 1 match and 0 undecided in 9 lines
 
       """
