@@ -270,6 +270,7 @@ test "Ctrl-C says where a log was held back by a quiet pipe" with scenarios {
     expect process.wait_for_exit(1s) == 130 and process.stdout() == ""
     expect process.stderr() == """
       evq: payments:2: not searched from here on, since it was waiting for another log
+      evq: standard input:2: not searched from here on, since the search was interrupted
       evq: 0 matches and 0 undecided in 2 lines
       evq: found no readable record of the event cancelled
 
@@ -282,7 +283,12 @@ test "a log that can't be read stops the others, so that they confirm nothing" w
     write_file("folder/file", "")
     result = run_command("q log folder")
     expect result.exit_code == 2 and result.stdout == ""
-    expect result.stderr.starts_with("evq: \"folder\": it's a folder\nevq: log:1: not searched")
+    expect result.stderr.starts_with("""
+      evq: "folder": it's a folder
+      evq: log:1: not searched from here on, since another log couldn't be read
+      evq: folder:1: not searched from here on, since it couldn't be read
+      evq: 0 matches and 0 undecided in 0 lines
+      """)
   })
 }
 
