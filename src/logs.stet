@@ -23,12 +23,19 @@ pub type Logs {
 pub fn Logs.new() -> Logs { Logs {} }
 
 pub fn Logs.add(edit self, take reader: io.Reader, format: Size) {
+  claim @is_open((old @logs).size)
+
   @unread.insert(0, @logs.size)
   @logs.push(Log { reader, format })
 }
 
 // Returns none when every log has ended. It fails, and doesn't wait for a log, if output was lost.
 pub fn Logs.next(edit self, plan: Plan) -> Line? {
+  // Even if this fails, a log is only dropped once a read has found its end.
+  claim every log: Size {
+    if (old self).is_open(log) { @is_open(log) or Logs.read_line(position: log) returned none }
+  }
+
   while @unread.pop() is some(log) {
     if @read_line(log, plan) is some(line) { @heads.push(line, comes_first) }
   }
@@ -38,8 +45,14 @@ pub fn Logs.next(edit self, plan: Plan) -> Line? {
   line
 }
 
+spec fn Logs.is_open(self, log: Size) -> Bool {
+  @unread.has(log) or @heads.unordered().any(line => line.place.log == log)
+}
+
 // Says where each log stopped, unless it had ended, or `next` failed to read it.
 pub fn Logs.held_back(self) -> List<Place> {
+  claim every log: Size { @is_open(log) == result.any(place => place.log == log) }
+
   unread = @unread.map(log => Place { log, line_number: @logs[log].lines_read + 1 })
   (@heads.unordered().map(line => line.place) + unread).sorted_by(place => place.log)
 }

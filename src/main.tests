@@ -1,6 +1,8 @@
 // These tests run the real main on a simulated machine.
 import random
-import server/scenarios { CommandResult, becomes_true, run_command, start_command, write_file }
+import server/scenarios {
+  CommandResult, HostProcess, becomes_true, run_command, start_command, write_file,
+}
 import ./model { Format }
 import ./transcript
 
@@ -1056,6 +1058,9 @@ test "with a span, the command agrees with the model on what it finds and where 
   expect stopped_with_matches > 50 and undecided > 20
 }
 
+const not_searched = ": not searched from here on, since "
+const interrupted = "the search was interrupted"
+
 test "each match is printed at the line that settles it, and no sooner" (seed: u32) with scenarios {
   var rng = random.new(seed)
   patterns = List.filled_by(6, _ => model.random_pattern(edit rng))
@@ -1074,50 +1079,123 @@ test "each match is printed at the line that settles it, and no sooner" (seed: u
     if rng.below(2) == 0 {
       process.close_input()
       expect process.wait_for_exit(1s) == expected.exit_code
+      expect process.stderr() == expected.stderr
     } else {
       scenarios.wait(1s)
       process.signal(:int)
       expect process.wait_for_exit(1s) == 130
+      note = "evq: standard input:{lines.size + 1}{not_searched}{interrupted}\n"
+      expect process.stderr().count(note) == 1
+      expect process.stderr().replace(note, "") == expected.stderr
     }
 
     expect process.stdout() == expected.stdout
-    expect process.stderr() == expected.stderr
   })
 }
 
-test "after Ctrl-C, each line has been searched, or is said not to be" (seed: u32) with scenarios {
-  var rng = random.new(seed)
+// Some random logs, of which one is a pipe that's never closed.
+data LiveLogs {
+  patterns: List<model.Pattern>,
+  lateness: Int,
+  formats: List<Format>,
+  logs: List<List<transcript.Line>>,
+  piped: Int,
+}
+
+fn LiveLogs.random(edit rng: random.Rng, count: Size) -> LiveLogs {
   patterns = List.filled_by(3, _ => model.random_pattern(edit rng))
   lateness = rng.below(5)
-  formats = random_formats(edit rng, 2 + rng.below(2))
+  formats = random_formats(edit rng, count)
   logs = transcript.random_logs(edit rng, formats)
-  piped = rng.below(logs.size)
-  operands: List<Text> = List.filled_by(logs.size, at => if at == piped { "-" } else { "log{at}" })
-  names = operands.map(operand => operand.replace("-", "standard input"))
-  with_tool(() => {
-    write_file("q", model.query_file(patterns))
-    for at, log_lines in logs { write_file("log{at}", text_of(log_lines, formats[at])) }
-    process = start_command("q {arguments_for(operands, formats)} -l {lateness}s")
-    process.type_text(text_of(logs[piped], formats[piped]))
-    scenarios.wait(1s)
-    process.signal(:int)
-    expect process.wait_for_exit(1s) == 130
+  LiveLogs { patterns, lateness, formats, logs, piped: rng.below(count) }
+}
 
-    // The rest of what it says has to be the whole truth about the logs, cut where it said.
-    var searched = copy logs, other_notes = ""
-    for note in process.stderr().lines() {
-      (place, some(_)) = note.trim_prefix("evq: ").cut_text(": not searched from here on") else {
-        other_notes.add("{note}\n")
+fn LiveLogs.operands(self) -> List<Text> {
+  List.filled_by(@logs.size, at => if at == @piped { "-" } else { "log{at}" })
+}
+
+// The files' lines are padded, so that it takes several reads to get through them.
+fn LiveLogs.start(self) -> HostProcess {
+  write_file("q", model.query_file(@patterns))
+  for at, lines in @logs {
+    write_file("log{at}", text_of(lines, @formats[at]).replace("\n", "{" ".repeat(1000)}\n"))
+  }
+
+  start_command("q {arguments_for(@operands(), @formats)} -l {@lateness}s")
+}
+
+fn LiveLogs.piped_text(self) -> Text { text_of(@logs[@piped], @formats[@piped]) }
+
+// The rest of what it says has to be the whole truth about the logs, cut where it said. Returns the
+// reason that it gave for each log that it cut.
+fn LiveLogs.expect_whole_truth(self, stdout: Str, stderr: Str) -> Map<Int, Text> {
+  names = @operands().map(operand => operand.replace("-", "standard input"))
+  var searched = copy @logs, reasons = Map<Int, Text>(), other_notes = ""
+  for note in stderr.lines() {
+    (place, some(reason)) = note.trim_prefix("evq: ").cut_text(not_searched) else {
+      other_notes.add("{note}\n")
+      continue
+    }
+
+    (name, some(digits)) = place.cut(':') else panic("a place has a line number")
+    at = names.find_where(each => each == name) else panic("a place is in a log")
+    number = digits.to_int() else panic("not a number")
+    expect not reasons.has(at) and number <= @logs[at].size + 1
+    searched[at].truncate(number - 1)
+    reasons[at] = reason
+  }
+
+  expected = transcript.of(@patterns, names, searched, @lateness)
+  expect other_notes == expected.stderr
+  expect stdout == expected.stdout
+  expect reasons.has(@piped)
+  reasons
+}
+
+test "after a signal, each line has been searched, or is said not to be" (seed: u32)
+    with scenarios {
+  var rng = random.new(seed)
+  live = LiveLogs.random(edit rng, 1 + rng.below(3))
+  is_ctrl_c = rng.below(2) == 0
+  with_tool(() => {
+    process = live.start()
+    process.type_text(live.piped_text() + if rng.below(2) == 0 { "" } else { `{"time":` })
+    scenarios.wait(1s)
+    process.signal(if is_ctrl_c { :int } else { :term })
+    expect process.wait_for_exit(1s) == if is_ctrl_c { 130 } else { 143 }
+    for at, reason in live.expect_whole_truth(process.stdout(), process.stderr()) {
+      expect reason == if at == live.piped { interrupted } else { "it was waiting for another log" }
+    }
+  })
+}
+
+test "after a log fails, each line has been searched, or is said not to be" with scenarios {
+  var rng = random.new(1), failures = 0
+  with_tool(
+    () => for _ in 0..100 {
+      live = LiveLogs.random(edit rng, 2 + rng.below(2))
+      emptied = (live.piped + 1) % live.logs.size
+      process = live.start()
+      scenarios.wait(1s)
+      scenarios.main_host().edit_disk(disk => { disk.files["log{emptied}"] = [] })
+      process.type_text(live.piped_text())
+
+      // It may have read all of the file already, or be waiting for the pipe.
+      exit_code = process.wait_for_exit(1s) else {
+        process.signal(:kill)
         continue
       }
 
-      (name, some(number)) = place.cut(':') else panic("a place has a line number")
-      at = names.find_where(each => each == name) else panic("a place is in a log")
-      searched[at].truncate((number.to_int() else panic("not a number")) - 1)
-    }
+      error = "evq: \"log{emptied}\": it's busy\n"
+      expect exit_code == 2 and process.stderr().count(error) == 1
+      reasons = live.expect_whole_truth(process.stdout(), process.stderr().replace(error, ""))
+      expect reasons.has(emptied)
+      for at, reason in reasons {
+        expect reason == "{if at == emptied { "it" } else { "another log" }} couldn't be read"
+      }
 
-    expected = transcript.of(patterns, names, searched, lateness)
-    expect other_notes == expected.stderr
-    expect process.stdout() == expected.stdout
-  })
+      failures += 1
+    }
+  )
+  expect failures > 30
 }
