@@ -24,6 +24,7 @@
 11. A span only selects: a match that began in it is the same as without it, with the same verdict,
     however long after `--until` it's settled.
 12. It never goes on following my logs once its output is lost.
+13. Whenever I get a summary, each log was searched to its end, or I'm told where it was left.
 
 ## Other rules that a user would notice
 - Matches are printed in the order of their ends, then of the queries, then of their records.
@@ -42,8 +43,10 @@
   but not the offsets `+01` and `+0100`, which a log may have. Digits past the nanosecond are
   dropped, as in a log.
 - Lines outside the span that are read still count, and a late or unreadable one gets its warning.
-- After an early stop, a note names the first line that wasn't searched in each log that hadn't
-  ended (rule 6). That line may not exist yet, and it isn't counted, even if the merge had fetched it.
+- The line at which a log is said to be left (rule 13) may not exist yet, and it isn't counted, even
+  if the merge had fetched it.
+- After a signal, a log that a pipe was holding back "was waiting for another log", and for any other
+  "the search was interrupted". After a failure, "it" or "another log" "couldn't be read".
 - Blank lines are passed over. A line that no event picks is never reported as late.
 - In a log that can hold no event at all, no line is counted as having no usable type.
 - With several logs, the first line with no usable type is the first in their merged order.

@@ -55,8 +55,8 @@ evq: 1 match and 1 undecided in 10 lines
 `evq QUERY [LOG...]` merges its logs by time, or reads standard input if there are none (or for
 `-`). It prints each match once nothing can change it, so it can follow `tail -f`. Ctrl-C stops the
 input and lists what's undecided. The merge needs a line from each open log, so a quiet pipe holds
-back the others. If the input stops then, a warning says from which line each of them wasn't
-searched. Warnings and a summary go to standard error.
+back the others. After a signal, or a log that fails, a note for each log that hadn't ended says
+from which line it wasn't searched, and why. Warnings and a summary go to standard error.
 
 A pipe can only be read once, so one that's given twice, under any names, is refused. An ordinary
 file may be given twice.
@@ -258,11 +258,14 @@ change the exit code.
   gets a warning. A line that no event picks gets none, however late it is.
 - **Printing.** Whatever the search finds is printed, even after Ctrl-C or a log that fails, unless
   the program is killed first or its output can't be written.
+- **Unfinished logs.** The merge counts a log as unfinished until a read has found its end, even if
+  a read fails or is interrupted.
 - **Lost output.** It only asks a log for a line that it hasn't already fetched once all that it has
   printed has been written. It reads no more after it has found that a write failed.
 
-The proofs start from a query that's been parsed and checked, and from lines that have been read and
-merged. They end where a match is handed over to be written. So these are only tested:
+But for those last two, the proofs start from a query that's been parsed and checked, and from lines
+that have been read and merged. They end where a match is handed over to be written. So these are
+only tested:
 - That a query's text is turned into the steps and conditions that it says, that valid queries are
   accepted, and that the search is given the queries and the lateness that you asked for.
 - Which instants `--since` and `--until` stand for, and that a bad span is refused.
@@ -273,8 +276,7 @@ merged. They end where a match is handed over to be written. So these are only t
   untyped or unreadable line.
 - That a timestamp is the same instant in each form, and how `text or number` and `number or text`
   convert.
-- That each log is read to its end, or that you're told where it was left when the input stops.
-  This fails for the file that's being read at a Ctrl-C or a failure: see [REVIEWS.md](REVIEWS.md).
+- That you're told where each unfinished log was left, with the right line and reason.
 - That it reports lost output and exits, and that a slow reader is no failure.
 - That the first Ctrl-C doesn't cut the report short, however slow its reader is.
 - Which of two numbers is the lesser, that 1.50 equals 1.5, and how a number is printed.

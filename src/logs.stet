@@ -36,8 +36,9 @@ pub fn Logs.next(edit self, plan: Plan) -> Line? {
     if (old self).is_open(log) { @is_open(log) or Logs.read_line(position: log) returned none }
   }
 
-  while @unread.pop() is some(log) {
+  while @awaited() is some(log) {
     if @read_line(log, plan) is some(line) { @heads.push(line, comes_first) }
+    _ = @unread.pop()
   }
 
   line = try @heads.pop(comes_first)
@@ -45,11 +46,17 @@ pub fn Logs.next(edit self, plan: Plan) -> Line? {
   line
 }
 
+// The log that `next` will read first, or that it was reading when it failed.
+pub fn Logs.awaited(self) -> Size? { @unread.last() }
+
+// Whether it's a pipe or the like, which can keep the others waiting.
+pub fn Logs.is_live(self, log: Size) -> Bool { @logs[log].reader.size() is none }
+
 spec fn Logs.is_open(self, log: Size) -> Bool {
   @unread.has(log) or @heads.unordered().any(line => line.place.log == log)
 }
 
-// Says where each log stopped, unless it had ended, or `next` failed to read it.
+// Gives the first line that `next` hasn't returned, for each log that hasn't ended.
 pub fn Logs.held_back(self) -> List<Place> {
   claim every log: Size { @is_open(log) == result.any(place => place.log == log) }
 

@@ -147,10 +147,11 @@ fn Run.warn_late(edit self, place: Place, time: Instant) {
 }
 
 // Says where each log that hadn't ended was left, and why.
-fn Run.notes_on_stop(self) -> List<Text> {
-  reason = if @search.is_done { "the span is settled" } else { "it was waiting for another log" }
-  var notes = @logs.held_back()
-    .map(place => "{@logs.describe(place)}: not searched from here on, since {reason}")
+fn Run.notes_on_stop(self, has_failed: Bool) -> List<Text> {
+  var notes = @logs.held_back().map(place => {
+    reason = @reason_for_leaving(place.log, has_failed)
+    "{@logs.describe(place)}: not searched from here on, since {reason}"
+  })
 
   // One wrong date is enough to settle a span, and only the user can tell that it's wrong.
   if @search.is_done {
@@ -159,6 +160,19 @@ fn Run.notes_on_stop(self) -> List<Text> {
   }
 
   notes
+}
+
+fn Run.reason_for_leaving(self, log: Size, has_failed: Bool) -> Text {
+  if @search.is_done { return "the span is settled" }
+
+  awaited = @logs.awaited() else panic("only a read can fail or be interrupted")
+  if has_failed {
+    if log == awaited { "it couldn't be read" } else { "another log couldn't be read" }
+  } else if log != awaited and @logs.is_live(awaited) {
+    "it was waiting for another log"
+  } else {
+    "the search was interrupted"
+  }
 }
 
 fn print(findings: [Finding], plan: Plan, form: Form, edit tally: Tally) {
@@ -244,7 +258,7 @@ fn search_logs(take plan: Plan, given: [Input], options: Options) -> u8 {
     }
   }
 
-  notes = run.notes_on_stop()
+  notes = run.notes_on_stop(has_failed)
   print((take run.search).finish(), run.plan, form, edit run.tally)
   output.flush() catch lost { return report_lost(lost) }
 
