@@ -1,9 +1,6 @@
 # Notes
 
 ## Open questions
-- How early is "as early as you can" for `--until`? A record acts on an attempt only once the newest
-  timestamp has passed it plus the lateness, as it does for printing, and an attempt isn't given up
-  ahead of its window. So a shipment ends the wait for its order at that later line, not at its own.
 - Should a terminal or another device that's given under two names be refused, as a pipe is? It
   isn't today, so lines that are typed at `a=- b=/dev/stdin` each reach only one of the two.
 

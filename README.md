@@ -124,12 +124,17 @@ a narrow `when` before a wide one: an event that loses its lines to an earlier o
 
 A line that no event picks is ignored. The summary counts it under "no usable type" if its type is
 missing or isn't text, unless its log can only hold events with `when`. It also does if a `when` for
-its log mentions a field that's present, not null, and unreadable.
+its log mentions a field that's present, not null, and unreadable. But a `when` that can't read its
+field isn't noted if another event takes the line.
 
 **Times.** With `time: ts in s`, or `in ms`, `in us` or `in ns`, the time counts those units since
 1970 in UTC, as a JSON number or a text that's exactly one. Fractions and exponents are exact,
 rounded down to a nanosecond. Anything else there, even RFC 3339, makes the line unreadable. So does
 a count outside the years 1980 to 9999, so that a wrong unit is noticed.
+
+Logs that differ in precision can put an event before its cause. If a `paid` is at 09:00:00.123, and
+its `shipped` is in a log that writes only 09:00:00, the order counts as unshipped, whatever the
+lateness.
 
 **Fields.** `text or number` is a text field that also takes a number, as the text that a variable
 would print for it. So 1001 and 1.001e3 are `"1001"`, which isn't `"01001"`. `number or text` is a
@@ -140,6 +145,9 @@ or null in every readable record of its event, if the event had any.
 
 A record that's later than the lateness, or a line that can't be read, is skipped with a warning,
 since the matches may then be wrong. The summary says what lateness would have been enough.
+
+A file is read to the size that it had at the start, and it's an error if it's found to be shorter.
+But a file that's rewritten while it's read may go unnoticed.
 
 ## The language
 ```
@@ -216,7 +224,8 @@ sequence that still lacks an event isn't reported, even if the input stops insid
 **Speed.** It reads about 400,000 lines a second, and holds only the records inside the lateness
 and the attempts that are still open. A step with no window waits until the input ends. Give each
 step a `field == $variable` condition where you can: those are indexed, and other conditions with
-variables are tried against each attempt that the index leaves, and each level record.
+variables are tried against each attempt that the index leaves, and each level record. `every`
+before another step can take quadratic time, even when it's indexed.
 
 ## What's proved, and what's tested
 [src/meaning.stet](src/meaning.stet) defines a query's matches, in a few slow and plain functions

@@ -1,4 +1,6 @@
 # Reviews
+The three bugs below have been fixed, and the owner has settled the 14 questions. README.md and
+NOTES.md say what holds today.
 
 ## 2027-01-06, of 6aec1be
 One small bug. I found no match that README.md's rules forbid, no lost match and no panic.
