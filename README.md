@@ -285,7 +285,7 @@ only tested:
   untyped or unreadable line.
 - That a timestamp is the same instant in each form, and how `text or number` and `number or text`
   convert.
-- That you're told where each unfinished log was left, with the right line and reason.
+- That each log is read to its end, or that you're told where it was left, and why.
 - That it reports lost output and exits, and that a slow reader is no failure.
 - That the first Ctrl-C doesn't cut the report short, however slow its reader is.
 - Which of two numbers is the lesser, that 1.50 equals 1.5, and how a number is printed.

@@ -71,6 +71,8 @@ pub fn Logs.describe(self, place: Place) -> Text {
 }
 
 fn Logs.read_line(edit self, position: Size, plan: Plan) -> Line? {
+  claim if succeeds and result is none { last io.Reader.read_line returned none }
+
   edit log = @logs[position]
   loop {
     // A flush for each line would be slow, and a line that's already buffered needs no wait.

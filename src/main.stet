@@ -228,6 +228,10 @@ fn search_logs(take plan: Plan, given: [Input], options: Options) -> u8 {
     }
   }
 
+  // The rules below on reading a line cover all that's read of the logs.
+  claim never uses Stdin except [io.reader_or_stdin, io.Reader.read_line]
+  claim never uses files except [io.reader_or_stdin, io.Reader.read_line]
+
   // However the input stops, what's still open is printed, unless the output has been lost.
   claim after open_logs returned _ { Search.finish called or Stdout.flush returned :failed(_) }
   claim after Search.finish returned remaining { print(findings: remaining) called }
