@@ -59,7 +59,8 @@ back the others. After a signal, or a log that fails, a note for each log that h
 from which line it wasn't searched, and why. Warnings and a summary go to standard error.
 
 A pipe can only be read once, so one that's given twice, under any names, is refused. An ordinary
-file may be given twice.
+file may be given twice. So may a terminal or another device, but then lines that are typed at
+`a=- b=/dev/stdin` each reach only one of the two logs.
 
 | Option | |
 |-|-|
@@ -97,7 +98,7 @@ With `--until`, it stops reading and exits, even on an open pipe, at the first l
 
 So it goes by the logs' timestamps and not by the clock, and a quiet log keeps it waiting. So does a
 step with no window, until its event comes, or with `every` until the input ends. The counts and the
-exit code go by the lines that were read, including those before `--since`. A late or unreadable
+exit code go by the lines that were read, including those outside the span. A late or unreadable
 line after the stop is never seen, so a note says where each log was left. Another gives the newest
 timestamp, and the first line that had it.
 
@@ -114,7 +115,7 @@ argument, even one with `=`, is a file for the unnamed block.
 
 Only logs of that format can hold an `event paid from pay`, and any log can hold an event with no
 `from`. If a query mentions an event that none of your logs could hold, the run is refused.
-`--check` needs no logs.
+`--check` needs no logs, and doesn't ask that of any that you give it.
 
 **Picking by `when`.** In `event failed when status >= 500 { status: number }`, the condition picks
 the event's lines, and the type plays no part. It may use the event's fields, but no variables, and
