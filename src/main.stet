@@ -2,56 +2,19 @@
 import cli
 import io
 import printf
-import settings
 import sockets
 import tasks
 import ./checker
-import ./clock { Instant, Period, Span }
-import ./inputs { Argument, Input }
+import ./clock { Instant, Span }
+import ./inputs { Input }
 import ./logs { Line, Logs, Place }
 import ./meaning
+import ./options { Options, log_arguments }
 import ./output
 import ./plan { Plan, Query }
-import ./report
+import ./report { Form }
 import ./search { Finding, Search }
 import ./tally { Tally }
-
-type Lateness = Duration where it >= 0s, "can't be negative"
-
-// The TIME of --since or --until.
-type Limit { instant: Instant }
-
-Limit is Shown {
-  fn text(self) -> Text { clock.instant_text(@instant) }
-}
-
-Limit is FromText {
-  misfit = "must be an RFC 3339 timestamp, such as 2027-01-06T09:00:00Z"
-
-  fn read(text: Str) -> Limit? { Limit { instant: try clock.parse_strict_instant(text) } }
-}
-
-// Finds ordered sequences of events in JSON logs, including those where an event never came.
-data Options {
-  query: cli.File,             // a file that declares events and has queries
-  logs: List<cli.FileOrDash>,  // logs to merge, each FILE or FORMAT=FILE, or else standard input
-  lateness: Lateness = 0s,     // how far a record may be behind the newest before it, such as 5m
-  since: Limit?,               // only matches that begin at or after this RFC 3339 timestamp
-  until: Limit?,               // only matches that begin before this; exit once they're settled
-  json: Bool,                  // print each match as one line of JSON
-  check: Bool,                 // only check the query file
-} where is_in_order(since, until), "--since has to be before --until"
-
-Options is cli.Cli {
-  query as "QUERY", logs as "LOG", lateness as "-l --lateness"
-  since as "--since TIME", until as "--until TIME"
-}
-
-fn is_in_order(since: Limit?, until: Limit?) -> Bool {
-  not (since is some(start) and until is some(end) and start.instant >= end.instant)
-}
-
-fn Options.period(self) -> Period { Period { since: @since?.instant, until: @until?.instant } }
 
 const exit_skipped_lines = 1
 const exit_refused = 2
@@ -61,8 +24,6 @@ const exit_closed_pipe = 141
 // In effect there's no limit, since a slow reader such as `less` mustn't cost the user the list of
 // what's undecided. A second Ctrl-C still ends the program at once.
 const signal_grace = 365 * 24h
-
-type Form = text | json
 
 // A search in progress, and what's needed to tell the user about it.
 type Run {
@@ -179,12 +140,7 @@ fn print(findings: [Finding], plan: Plan, form: Form, edit tally: Tally) {
   claim Console.print.calls.size == findings.size
 
   for finding in findings {
-    query = plan.queries[finding.query]
-    match form {
-      :text => Console.print(report.as_text(finding, query))
-      :json => Console.print(report.as_json(finding, query))
-    }
-
+    Console.print(form.write(finding, plan.queries[finding.query]))
     tally.count_finding(finding.verdict)
   }
 }
@@ -201,10 +157,6 @@ fn report_lost(lost: output.Lost) -> u8 {
 }
 
 fn read_query(options: Options) -> Text { io.read_text(options.query.path()) }
-
-fn log_arguments() -> List<Argument> {
-  settings.load(() => cli.given<Options>().logs.map(log => Argument.new(log)))
-}
 
 fn open_logs(given: [Input]) -> Logs {
   var logs = Logs.new()
@@ -244,9 +196,9 @@ fn search_logs(take plan: Plan, given: [Input], options: Options) -> u8 {
   }
 
   logs = open_logs(given) catch e { return io.report(exit_refused, "evq: {e}") }
-  lateness = clock.span_of(options.lateness) else panic("a Lateness isn't negative")
-  search = Search.new(plan.queries.map(query => query.during(options.period())), lateness)
-  form: Form = if options.json { :json } else { :text }
+  queries = plan.queries.map(query => query.during(options.period()))
+  search = Search.new(queries, options.allowed_lateness())
+  form = options.form()
   var run = Run { plan, logs, search, form, tally: Tally.new() }
 
   // If one log fails or is interrupted, they all stop. The others would confirm absences that it

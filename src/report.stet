@@ -7,8 +7,17 @@ import ./conditions { Bound }
 import ./plan { Query }
 import ./search { Finding }
 
+pub type Form = text | json
+
+pub fn Form.write(self, finding: Finding, query: Query) -> Text {
+  match self {
+    :text => as_text(finding, query)
+    :json => as_json(finding, query)
+  }
+}
+
 // A heading, and then each of the match's records as it was logged.
-pub fn as_text(finding: Finding, query: Query) -> Text {
+fn as_text(finding: Finding, query: Query) -> Text {
   var heading = match finding.verdict {
     :confirmed => "match {query.name} at {instant_text(finding.found.end)}"
     :undecided(until) => "undecided {query.name} until the logs pass {instant_text(until)}"
@@ -29,7 +38,7 @@ pub fn as_text(finding: Finding, query: Query) -> Text {
 }
 
 // One JSON object, on one line.
-pub fn as_json(finding: Finding, query: Query) -> Text {
+fn as_json(finding: Finding, query: Query) -> Text {
   var variables = json.object()
   for at, variable in query.variables {
     variables = variables.raw(variable.name, variable_json(finding, query, at))
