@@ -9,6 +9,9 @@ import ./records { Entry }
 pub data Place { log: Size, line_number: Int }
 pub data Line { place: Place, entry: Entry }
 
+// A read of this log failed, or was interrupted.
+pub data ReadFailure { log: Size, problem: io.Error }
+
 type Log { reader: io.Reader, format: Size, lines_read: Int = 0 }
 
 pub type Logs {
@@ -36,8 +39,9 @@ pub fn Logs.next(edit self, plan: Plan) -> Line? {
     if (old self).is_open(log) { @is_open(log) or Logs.read_line(position: log) returned none }
   }
 
-  while @awaited() is some(log) {
-    if @read_line(log, plan) is some(line) { @heads.push(line, comes_first) }
+  while @unread.last() is some(log) {
+    head = @read_line(log, plan) catch io.Error(problem) { fail ReadFailure { log, problem } }
+    if head is some(line) { @heads.push(line, comes_first) }
     _ = @unread.pop()
   }
 
@@ -45,9 +49,6 @@ pub fn Logs.next(edit self, plan: Plan) -> Line? {
   @unread.push(line.place.log)
   line
 }
-
-// The log that `next` will read first, or that it was reading when it failed.
-pub fn Logs.awaited(self) -> Size? { @unread.last() }
 
 // Whether it's a pipe or the like, which can keep the others waiting.
 pub fn Logs.is_live(self, log: Size) -> Bool { @logs[log].reader.size() is none }

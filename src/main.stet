@@ -7,11 +7,12 @@ import tasks
 import ./checker
 import ./clock { Instant, Span }
 import ./inputs { Input }
-import ./logs { Line, Logs, Place }
+import ./logs { Line, Logs, Place, ReadFailure }
 import ./meaning
 import ./options { Options, log_arguments }
 import ./output
 import ./plan { Plan, Query }
+import ./records { Record }
 import ./report { Form }
 import ./search { Finding, Search }
 import ./tally { Tally }
@@ -25,6 +26,17 @@ const exit_closed_pipe = 141
 // what's undecided. A second Ctrl-C still ends the program at once.
 const signal_grace = 365 * 24h
 
+// The newest timestamp, and the first line that had it.
+data Newest { time: Instant, place: Place }
+
+// Why the input stopped. If one log fails or is interrupted, they all stop, since the others would
+// confirm absences that it might have ended.
+type Stop =
+  | ended                       // Every log was read to its end.
+  | settled(Newest)             // Nothing more can be found in the span.
+  | interrupted(reading: Size)  // A signal came while it was reading this log.
+  | failed(ReadFailure)
+
 // A search in progress, and what's needed to tell the user about it.
 type Run {
   plan: Plan,
@@ -32,20 +44,36 @@ type Run {
   search: Search,
   form: Form,
   tally: Tally,
-  newest_place: Place? = none,
+  newest: Newest? = none,
 }
 
-fn Run.read_logs(edit self) {
+spec fn Run.agrees_on_newest(self) -> Bool { @newest?.time == @search.watermark().newest }
+
+fn Run.read_logs(edit self) -> Stop {
+  proved require @agrees_on_newest() and not @search.is_done
   claim after Logs.next returned some(line) { Run.take_line(line: line) called }
   claim after Search.settle returned settled { print(findings: settled) called }
 
   // Unless a log or the output fails, it only stops when the logs have ended or nothing more can be
-  // found.
-  claim if succeeds { @search.is_done or last Logs.next returned none }
+  // found. It gives the true reason.
+  claim if succeeds {
+    (result is :settled(_)) == @search.is_done and match result {
+      :ended => last Logs.next returned none
+      :settled(newest) => newest.time == @search.watermark().newest
+      :interrupted(_) | :failed(_) => Logs.next failed _
+    }
+  }
 
-  while not @search.is_done and @logs.next(@plan) is some(line) {
-    @take_line(line)
+  loop {
+    invariant @agrees_on_newest() and not @search.is_done
+
+    next = @logs.next(@plan) catch ReadFailure(failure) {
+      return if tasks.is_canceled() { :interrupted(failure.log) } else { :failed(failure) }
+    }
+
+    @take_line(next else return :ended)
     print(@search.settle(), @plan, @form, edit @tally)
+    if @search.is_done and @newest is some(newest) { return :settled(newest) }
   }
 }
 
@@ -56,6 +84,9 @@ fn Run.take_line(edit self, take line: Line) {
     :unreadable(_, _) => true
     :undeclared(_) | :untyped(_) => false
   }
+
+  proved require @agrees_on_newest()
+  claim @agrees_on_newest()
 
   // Each record is searched unless it's too late, and no line is skipped without a warning.
   claim @search.accepted
@@ -70,69 +101,70 @@ fn Run.take_line(edit self, take line: Line) {
       before.newest
     }
 
-  newest = @search.watermark().newest
   @tally.count_line()
   match take line.entry {
-    :undeclared(time) => @search.see(time)
+    :undeclared(time) => @see(time, line.place)
     :untyped(time) => {
-      @search.see(time)
+      @see(time, line.place)
       @tally.count_untyped(line.place)
     }
     :unreadable(time, reason) => {
-      if time is some(known) { @search.see(known) }
+      if time is some(known) { @see(known, line.place) }
       @tally.count_unreadable()
       warn("{@logs.describe(line.place)}: skipped: {reason}")
     }
-    :record(record) => {
-      time = record.time
-      @tally.count_record(record)
-      if not @search.add(record) { @warn_late(line.place, time) }
-    }
+    :record(record) => @take_record(record, line.place)
   }
-
-  if @search.watermark().newest != newest { @newest_place = line.place }
 }
 
-// The newest timestamp, and the first line that had it.
-fn Run.newest(self) -> (Instant, Place) {
-  time = @search.watermark().newest else panic("a timestamp has been seen")
-  (time, @newest_place else panic("the newest timestamp has a place"))
+// Notes the timestamp of a line that has no record to search.
+fn Run.see(edit self, time: Instant, place: Place) {
+  @newest = @newest_with(time, place)
+  @search.see(time)
 }
 
-fn Run.warn_late(edit self, place: Place, time: Instant) {
-  (newest, newest_place) = @newest()
-  delay = Span(newest - time)
+fn Run.take_record(edit self, take record: Record, place: Place) {
+  time = record.time
+  newest = @newest_with(time, place)
+  @newest = newest
+  @tally.count_record(record)
+  if @search.add(record) { return }
+
+  delay = Span(newest.time - time)
   @tally.count_late(delay)
-  reason = "it's {clock.span_text(delay)} behind {@logs.describe(newest_place)}"
+  reason = "it's {clock.span_text(delay)} behind {@logs.describe(newest.place)}"
   warn("{@logs.describe(place)}: skipped: {reason}, which is more than the lateness")
 }
 
+// What the newest timestamp is once this line has been seen.
+fn Run.newest_with(self, time: Instant, place: Place) -> Newest {
+  if @newest is some(newest) and newest.time >= time { newest } else { Newest { time, place } }
+}
+
 // Says where each log that hadn't ended was left, and why.
-fn Run.notes_on_stop(self, has_failed: Bool) -> List<Text> {
-  var notes = @logs.held_back().map(place => {
-    reason = @reason_for_leaving(place.log, has_failed)
-    "{@logs.describe(place)}: not searched from here on, since {reason}"
+fn notes_on_stop(stop: Stop, logs: Logs) -> List<Text> {
+  var notes = logs.held_back().map(place => {
+    reason = reason_for_leaving(place.log, stop, logs)
+    "{logs.describe(place)}: not searched from here on, since {reason}"
   })
 
   // One wrong date is enough to settle a span, and only the user can tell that it's wrong.
-  if @search.is_done {
-    (time, place) = @newest()
-    notes.push("the newest timestamp was {clock.instant_text(time)}, at {@logs.describe(place)}")
+  if stop is :settled(Newest { time, place }) {
+    notes.push("the newest timestamp was {clock.instant_text(time)}, at {logs.describe(place)}")
   }
 
   notes
 }
 
-fn Run.reason_for_leaving(self, log: Size, has_failed: Bool) -> Text {
-  if @search.is_done { return "the span is settled" }
-
-  awaited = @logs.awaited() else panic("only a read can fail or be interrupted")
-  if has_failed {
-    if log == awaited { "it couldn't be read" } else { "another log couldn't be read" }
-  } else if log != awaited and @logs.is_live(awaited) {
-    "it was waiting for another log"
-  } else {
-    "the search was interrupted"
+fn reason_for_leaving(log: Size, stop: Stop, logs: Logs) -> Text {
+  match stop {
+    :ended => panic("no log is left once they've all ended")
+    :settled(_) => "the span is settled"
+    :interrupted(reading) if reading != log and logs.is_live(reading) =>
+      "it was waiting for another log"
+    :interrupted(_) => "the search was interrupted"
+    :failed(failure) if failure.log == log => "it couldn't be read"
+    :failed(_) => "another log couldn't be read"
   }
 }
 
@@ -201,25 +233,20 @@ fn search_logs(take plan: Plan, given: [Input], options: Options) -> u8 {
   form = options.form()
   var run = Run { plan, logs, search, form, tally: Tally.new() }
 
-  // If one log fails or is interrupted, they all stop. The others would confirm absences that it
-  // might have ended.
-  var has_failed = false
-  run.read_logs() catch e {
-    match e {
-      output.Lost(lost) => return report_lost(lost)
-      io.Error(problem) => {
-        has_failed = not tasks.is_canceled()
-        if has_failed { warn("{problem}") }
-      }
-    }
-  }
+  stop = run.read_logs() catch lost { return report_lost(lost) }
+  if stop is :failed(failure) { warn("{failure.problem}") }
 
-  notes = run.notes_on_stop(has_failed)
   print((take run.search).finish(), run.plan, form, edit run.tally)
   output.flush() catch lost { return report_lost(lost) }
 
-  for note in notes + run.tally.summary(run.plan, run.logs) { warn(note) }
-  if has_failed { exit_refused } else if run.tally.has_skipped() { exit_skipped_lines } else { 0 }
+  for note in notes_on_stop(stop, run.logs) + run.tally.summary(run.plan, run.logs) { warn(note) }
+  if stop is :failed(_) {
+    exit_refused
+  } else if run.tally.has_skipped() {
+    exit_skipped_lines
+  } else {
+    0
+  }
 }
 
 // A print can wait for a slow reader, and one Ctrl-C mustn't kill the program while it does.

@@ -71,7 +71,9 @@ pub type Search {
   }
 
   // It's never done without an --until, or before the logs have reached that plus the lateness.
-  claim if @is_done { are_spent(@trackers) }
+  claim if @is_done {
+    are_spent(@trackers) and @reorder.watermark.newest is not none
+  }
   claim if @is_done {
     every query in @queries {
       query.period.until is some(until)
