@@ -6,15 +6,16 @@ import server/scenarios {
 import ./model { Format }
 import ./transcript
 
-const query: [u8] = embed "../examples/orders.evq"
-const log: [u8] = embed "../examples/orders.log"
+const orders_query: [u8] = embed "../examples/orders.evq"
+const orders_log: [u8] = embed "../examples/orders.log"
 const logins_query: [u8] = embed "../examples/logins.evq"
 const logins_log: [u8] = embed "../examples/logins.log"
 const services_query: [u8] = embed "../examples/services.evq"
 const pay_log: [u8] = embed "../examples/pay.log"
 const depot_log: [u8] = embed "../examples/depot.log"
 
-fn with_tool(scene: fn()) {
+// Plays the scene on a machine that has the files `q` and `log`.
+fn with_tool(query: [u8], log: [u8] = [], scene: fn()) {
   scenarios.run(main, autostart: false, () => {
     write_file("q", query)
     write_file("log", log)
@@ -22,8 +23,46 @@ fn with_tool(scene: fn()) {
   })
 }
 
-fn line(clock_time: Str, event: Str, order: Int) -> Text {
-  "\{\"time\":\"2027-01-06T{clock_time}:00Z\",\"type\":\"{event}\",\"order\":{order},\"amount\":5}\n"
+// The last line gets no newline.
+fn write_lines(name: Str, lines: [Str]) { write_file(name, lines.join("\n")) }
+
+// A line of a log, with its newline. `clock_time` is like 09:00:00.
+fn logged(clock_time: Str, event: Str, members: Str = "") -> Text {
+  comma = if members.is_empty() { "" } else { "," }
+  "\{\"time\":\"2027-01-06T{clock_time}Z\",\"type\":\"{event}\"{comma}{members}}\n"
+}
+
+// A finding as it's printed.
+fn shown(heading: Str, lines: [Text]) -> Text { "{heading}\n  {lines.join("  ")}" }
+
+// Expects just these findings in a log of these lines, and no line to be skipped.
+fn expect_output(query: Str, lines: [Text], findings: [Text], command: Str = "q log") {
+  with_tool(query, lines.join(""), () => {
+    result = run_command(command)
+    expect result.stdout == findings.join("")
+    expect result.exit_code == 0
+  })
+}
+
+const paid_event = `event paid { order: number } `
+const shop_events: Text = paid_event + `event shipped { order: number } `
+
+// The query for orders that weren't shipped in time. `field` is where a shipment has its order.
+fn unshipped(window: Str, field: Str = "order") -> Text {
+  absence = "no shipped({field} == $order) within {window}"
+  "query unshipped \{ paid(order as $order) then {absence} }"
+}
+
+fn payment(clock_time: Str, order: Int) -> Text {
+  logged(clock_time, "paid", "\"order\":{order},\"amount\":5")
+}
+
+fn shipment(clock_time: Str, order: Int) -> Text {
+  logged(clock_time, "shipped", "\"order\":{order}")
+}
+
+fn unshipped_match(paid_time: Str, end: Str, order: Int) -> Text {
+  shown("match unshipped at 2027-01-06T{end}Z: $order={order}", [payment(paid_time, order)])
 }
 
 test "the example in README.md" with scenarios {
@@ -34,10 +73,10 @@ test "the example in README.md" with scenarios {
     `  {"time":"2027-01-06T10:02:00Z","type":"paid","order":4,"amount":60}`,
   ].join("\n") + "\n"
   expected = CommandResult { stdout, stderr: "evq: 1 match and 1 undecided in 7 lines\n" }
-  with_tool(() => {
+  with_tool(orders_query, orders_log, () => {
     expect run_command("q log --lateness 5m") == expected
-    expect run_command("q -l 3m", input: log).stdout == stdout.replace("11:07", "11:05")
-    expect run_command("q - -l 5m", input: log) == expected
+    expect run_command("q -l 3m", input: orders_log).stdout == stdout.replace("11:07", "11:05")
+    expect run_command("q - -l 5m", input: orders_log) == expected
 
     objects = run_command("q log -l 5m --json").stdout.lines().map(each => copy each)
     expect objects.size == 2 and objects[1].contains(`"status":"undecided"`)
@@ -45,7 +84,7 @@ test "the example in README.md" with scenarios {
 }
 
 test "the example of a span in README.md" with scenarios {
-  with_tool(() => {
+  with_tool(orders_query, orders_log, () => {
     expect run_command("q log --lateness 5m {nine_to_ten}") == CommandResult {
       stdout: """
         match unshipped at 2027-01-06T10:05:00Z: $order=2 $amount=149.5
@@ -63,22 +102,12 @@ test "the example of a span in README.md" with scenarios {
 }
 
 test "the example of logins" with scenarios {
-  with_tool(() => {
-    write_file("q", logins_query)
+  with_tool(logins_query, () => {
     result = run_command("q", input: logins_log)
     expect result.stdout.starts_with(
       `match guessed at 2027-01-06T09:03:00Z: $user="ann" $from="NO"`
     )
     expect result.stderr == "evq: 1 match and 0 undecided in 7 lines\n"
-  })
-}
-
-fn with_services(scene: fn()) {
-  with_tool(() => {
-    write_file("q", services_query)
-    write_file("pay.log", pay_log)
-    write_file("depot.log", depot_log)
-    scene()
   })
 }
 
@@ -89,7 +118,9 @@ test "the example of each service's own log" with scenarios {
     `undecided unshipped until the logs pass 2027-01-06T11:02:00Z: $order="A-7"`,
     `  {"time":1799229720000,"msg":"payment captured","orderId":"A-7"}`,
   ].join("\n") + "\n"
-  with_services(() => {
+  with_tool(services_query, () => {
+    write_file("pay.log", pay_log)
+    write_file("depot.log", depot_log)
     expect run_command("q pay=pay.log depot=depot.log")
       == CommandResult { stdout, stderr: "evq: 1 match and 1 undecided in 10 lines\n" }
 
@@ -103,7 +134,7 @@ test "the example of each service's own log" with scenarios {
 
 test "a time in the wrong unit is noticed, and confirms nothing" with scenarios {
   paid = `{"time":1799226000000,"msg":"payment captured","orderId":3}`
-  with_services(() => {
+  with_tool(services_query, () => {
     write_lines("pay.log", [
       `{"time":1799226000,"msg":"payment captured","orderId":1}`,
       `{"time":"2027-01-06T09:00:00Z","msg":"payment captured","orderId":2}`,
@@ -128,7 +159,7 @@ test "a time in the wrong unit is noticed, and confirms nothing" with scenarios 
 }
 
 test "a record that's too late is reported, with the lateness that it needs" with scenarios {
-  with_tool(() => {
+  with_tool(orders_query, orders_log, () => {
     result = run_command("q log -l 2m59s")
     expect result.exit_code == 1
     expect result.stderr == """
@@ -141,8 +172,8 @@ test "a record that's too late is reported, with the lateness that it needs" wit
 }
 
 test "an unreadable line is reported, and its timestamp still counts" with scenarios {
-  input = line("09:00", "paid", 1) + "panic!\n" + `{"time":"2027-01-06T11:00:00Z","type":"shipped"}`
-  with_tool(() => {
+  input = payment("09:00:00", 1) + "panic!\n" + `{"time":"2027-01-06T11:00:00Z","type":"shipped"}`
+  with_tool(orders_query, orders_log, () => {
     result = run_command("q", input: input)
     expect result.exit_code == 1 and result.stdout.starts_with("match unshipped")
     expect result.stderr == """
@@ -158,8 +189,8 @@ test "an unreadable line is reported, and its timestamp still counts" with scena
 }
 
 test "a late line of an undeclared type does no harm, so it isn't reported" with scenarios {
-  with_tool(() => {
-    write_file("more", concat([log, line("08:00", "viewed", 1)]))
+  with_tool(orders_query, orders_log, () => {
+    write_file("more", concat([orders_log, logged("08:00:00", "viewed")]))
     expect run_command("q more -l 5m").exit_code == 0
   })
 }
@@ -171,12 +202,9 @@ test "the summary counts the lines with no usable type, and says where the first
     `{"time":"2027-01-06T09:10:00Z","event":"shipped","order":1}`,
     `{"time":"2027-01-06T09:11:00Z","type":7}`,
     `{"time":"2027-01-06T09:12:00Z","type":"shipped","order":2}`,
-    tick,
+    `{"time":"2027-01-06T11:00:00Z","type":"tick"}`,
   ]
-  source = `event paid { order: number } event shipped { order: number }`
-    + `query unshipped { paid(order as $order) then no shipped(order == $order) within 1h }`
-  with_tool(() => {
-    write_file("q", source)
+  with_tool(shop_events + unshipped("1h"), () => {
     write_file("shop.log", lines.join("\n"))
     expect run_command("q shop.log") == CommandResult {
       stdout: "match unshipped at 2027-01-06T10:00:00Z: $order=1\n  {lines[0]}\n",
@@ -193,21 +221,18 @@ test "the summary counts the lines with no usable type, and says where the first
 }
 
 test "separate logs need no lateness, in either order" with scenarios {
-  with_tool(() => {
-    write_file(
-      "payments",
-      line("09:00", "paid", 1) + line("09:30", "paid", 2) + line("11:00", "paid", 3),
-    )
-    write_file("shipping", line("09:00", "shipped", 1) + line("11:00", "cancelled", 3))
+  with_tool(orders_query, orders_log, () => {
+    write_file("payments", payment("09:00:00", 1) + payment("09:30:00", 2) + payment("11:00:00", 3))
+    write_file("shipping", shipment("09:00:00", 1) + logged("11:00:00", "cancelled", `"order":3`))
     expect run_command(each("q payments shipping", "q shipping payments")) == CommandResult {
-      stdout: "match unshipped at 2027-01-06T10:30:00Z: $order=2 $amount=5\n  {line("09:30", "paid", 2)}",
+      stdout: "match unshipped at 2027-01-06T10:30:00Z: $order=2 $amount=5\n  {payment("09:30:00", 2)}",
       stderr: "evq: 1 match and 0 undecided in 5 lines\n",
     }
   })
 }
 
 test "a bad query is refused before any log is opened or waited for" with scenarios {
-  with_tool(() => {
+  with_tool(orders_query, orders_log, () => {
     write_file("bad", "event paid \{ order: number }\nquery q \{ paid(order == $id) }\n")
     stderr = """
       bad:2:25: unbound variable: no earlier step has `as $id`
@@ -222,7 +247,7 @@ test "a bad query is refused before any log is opened or waited for" with scenar
 }
 
 test "bad arguments" with scenarios {
-  with_tool(() => {
+  with_tool(orders_query, orders_log, () => {
     missing = CommandResult { exit_code: 2, stderr: "evq: \"missing\": no such file or folder\n" }
     expect run_command(each("missing log", "q log missing")) == missing
     expect run_command(each("", "q - -", "q --lateness=-1s", "q -l soon")).exit_code == 2
@@ -230,11 +255,11 @@ test "bad arguments" with scenarios {
 }
 
 test "a match is printed as soon as it's confirmed, while the input is still open" with scenarios {
-  with_tool(() => {
+  with_tool(orders_query, orders_log, () => {
     process = start_command("q -l 5m")
-    process.type_text(line("09:00", "paid", 1) + line("10:05", "viewed", 1))
+    process.type_text(payment("09:00:00", 1) + logged("10:05:00", "viewed"))
     expect not becomes_true(1m, () => not process.stdout().is_empty())
-    process.type_text(line("10:06", "viewed", 1))
+    process.type_text(logged("10:06:00", "viewed"))
     expect becomes_true(1s, () => process.stdout().starts_with("match unshipped"))
     process.close_input()
     expect process.wait_for_exit(1s) == 0
@@ -242,7 +267,7 @@ test "a match is printed as soon as it's confirmed, while the input is still ope
 }
 
 test "a reader that goes away ends the tool quietly, with 141" with scenarios {
-  with_tool(() => {
+  with_tool(orders_query, orders_log, () => {
     process = start_command("q log -l 5m")
     process.close_output()
     expect process.wait_for_exit(1m) == 141 and process.stderr() == ""
@@ -250,9 +275,9 @@ test "a reader that goes away ends the tool quietly, with 141" with scenarios {
 }
 
 test "Ctrl-C stops the input, and what's open is reported as undecided" with scenarios {
-  with_tool(() => {
+  with_tool(orders_query, orders_log, () => {
     process = start_command("q")
-    process.type_text(line("09:00", "paid", 1) + "oops\n")
+    process.type_text(payment("09:00:00", 1) + "oops\n")
     expect becomes_true(1s, () => process.stderr().contains("isn't JSON"))
     process.signal(:int)
     expect process.wait_for_exit(1s) == 130
@@ -263,10 +288,10 @@ test "Ctrl-C stops the input, and what's open is reported as undecided" with sce
 }
 
 test "Ctrl-C says where a log was held back by a quiet pipe" with scenarios {
-  with_tool(() => {
-    write_file("payments", line("09:00", "paid", 1) + line("09:20", "paid", 2))
+  with_tool(orders_query, orders_log, () => {
+    write_file("payments", payment("09:00:00", 1) + payment("09:20:00", 2))
     process = start_command("q payments -")
-    process.type_text(line("09:10", "shipped", 1))
+    process.type_text(shipment("09:10:00", 1))
     scenarios.wait(1s)
     process.signal(:int)
     expect process.wait_for_exit(1s) == 130 and process.stdout() == ""
@@ -281,7 +306,7 @@ test "Ctrl-C says where a log was held back by a quiet pipe" with scenarios {
 }
 
 test "a log that can't be read stops the others, so that they confirm nothing" with scenarios {
-  with_tool(() => {
+  with_tool(orders_query, orders_log, () => {
     write_file("folder/file", "")
     result = run_command("q log folder")
     expect result.exit_code == 2 and result.stdout == ""
@@ -294,27 +319,7 @@ test "a log that can't be read stops the others, so that they confirm nothing" w
   })
 }
 
-fn logged(clock_time: Str, event: Str, members: Str) -> Text {
-  "\{\"time\":\"2027-01-06T{clock_time}Z\",\"type\":\"{event}\",{members}}\n"
-}
-
-const tick = `{"time":"2027-01-06T11:00:00Z","type":"tick"}`
-
-fn shown(heading: Str, lines: [Text]) -> Text { "{heading}\n  {lines.join("  ")}" }
-
-fn expect_output(source: Str, lines: [Text], findings: [Text], command: Str = "q log") {
-  with_tool(() => {
-    write_file("q", source)
-    write_file("log", lines.join(""))
-    result = run_command(command)
-    expect result.stdout == findings.join("")
-    expect result.exit_code == 0
-  })
-}
-
 test "an id of up to 40 digits is printed in full" with scenarios {
-  source = `event paid { order: number } event shipped { order: number }`
-    + `query unshipped { paid(order as $order) then no shipped(order == $order) within 1h }`
   ids: [Str] = [
     "1234567890123456789012",
     "9876543210987654321098765432109876543210",
@@ -323,8 +328,8 @@ test "an id of up to 40 digits is printed in full" with scenarios {
   paid = List.filled_by(3, at => logged("09:00:0{at}", "paid", "\"order\":{ids[at]}"))
   heading = "match unshipped at 2027-01-06T10:00"
   expect_output(
-    source,
-    [paid[0], paid[1], paid[2], tick],
+    shop_events + unshipped("1h"),
+    [paid[0], paid[1], paid[2], logged("11:00:00", "tick")],
     [
       shown("{heading}:00Z: $order={ids[0]}", [paid[0]]),
       shown("{heading}:01Z: $order={ids[1]}", [paid[1]]),
@@ -345,7 +350,13 @@ fn auction(name: Str, end: Str) -> Text {
 }
 
 test "only the highest of tied bids wins, however they're spelled" with scenarios {
-  lines = [bid("vase", 95), bid("vase", 100), bid("lamp", 85), bid("lamp", 90), tick]
+  lines = [
+    bid("vase", 95),
+    bid("vase", 100),
+    bid("lamp", 85),
+    bid("lamp", 90),
+    logged("11:00:00", "tick"),
+  ]
   expect_output(auction("winner", "within 5m"), lines, [
     shown(`match winner at 2027-01-06T09:05:00Z: $item="lamp" $a=90`, [bid("lamp", 90)]),
     shown(`match winner at 2027-01-06T09:05:00Z: $item="vase" $a=100`, [bid("vase", 100)]),
@@ -365,7 +376,7 @@ test "a tied bid that lost isn't undecided, even if it's logged late" with scena
 
 test "a tied bid also breaks an absence that lasts until an event" with scenarios {
   closed = logged("09:01:00", "closed", `"item":"vase"`)
-  lines = [bid("vase", 100), bid("vase", 95), closed, tick]
+  lines = [bid("vase", 100), bid("vase", 95), closed, logged("11:00:00", "tick")]
   expect_output(auction("sold", `before closed(item == $item)`), lines, [
     shown(`match sold at 2027-01-06T09:01:00Z: $item="vase" $a=100`, [bid("vase", 100), closed]),
   ])
@@ -379,7 +390,7 @@ test "tied last beats give one match, whether or not they're identical" with sce
   b2 = logged("09:00:00", "beat", `"host":"b","n":2`)
   expect_output(
     source,
-    [a, b2, a, b1, tick],
+    [a, b2, a, b1, logged("11:00:00", "tick")],
     [
       shown(`match silent at 2027-01-06T09:01:00Z: $h="a"`, [a]),
       shown(`match silent at 2027-01-06T09:01:00Z: $h="b"`, [b2]),
@@ -397,7 +408,7 @@ test "a match's own record, or a repeat of it, doesn't break its absence" with s
   (ab, bc, oq, qr) = (move("a", "b"), move("b", "c"), move("o", "q"), move("q", "r"))
   expect_output(
     source,
-    [move("p", "q", "08:59:00"), qr, oq, bc, ab, ab, tick],
+    [move("p", "q", "08:59:00"), qr, oq, bc, ab, ab, logged("11:00:00", "tick")],
     [
       shown(`match drained at 2027-01-06T10:00:00Z: $u="b"`, [ab, bc]),
       shown(`match drained at 2027-01-06T10:00:00Z: $u="b"`, [ab, bc]),
@@ -414,7 +425,7 @@ test "a tied record that fits an earlier pattern is still before the absence" wi
   again = logged("09:00:00", "attempt", `"job":1`)
   expect_output(
     source,
-    [first, failed, again, tick],
+    [first, failed, again, logged("11:00:00", "tick")],
     [
       shown(`match gave_up at 2027-01-06T09:01:00Z: $j=1`, [first, failed]),
       shown(`match gave_up at 2027-01-06T09:01:00Z: $j=1`, [again, failed]),
@@ -422,16 +433,14 @@ test "a tied record that fits an earlier pattern is still before the absence" wi
   )
 }
 
-fn write_lines(name: Str, lines: [Str]) { write_file(name, lines.join("\n")) }
-
 test "a timestamp is the same instant in each log's unit" with scenarios {
   paid = `{"t":1799226000123,"type":"paid","order":2}`
-  with_tool(() => {
-    write_lines("q", [
-      `log a { time: t in ms } log b { time: t in s } log c { time: t in ns } log { time: t in us }`,
-      `event paid { order: number } event shipped { order: number }`,
-      `query unshipped { paid(order as $o) then no shipped(order == $o) within 1h }`,
-    ])
+  query = [
+    `log a { time: t in ms } log b { time: t in s } log c { time: t in ns } log { time: t in us }`,
+    shop_events,
+    unshipped("1h"),
+  ].join("\n")
+  with_tool(query, () => {
     write_lines("a.log", [
       `{"t":1799226000123,"type":"paid","order":1}`,
       paid,
@@ -445,7 +454,7 @@ test "a timestamp is the same instant in each log's unit" with scenarios {
     write_file("u.log", `{"t":1799229600123000,"type":"shipped","order":4}`)
     input = `{"t":"1799229600123000000","type":"shipped","order":3}`
     expect run_command("q a=a.log b=b.log c=- u.log", input: input) == CommandResult {
-      stdout: "match unshipped at 2027-01-06T10:00:00.123Z: $o=2\n  {paid}\n",
+      stdout: "match unshipped at 2027-01-06T10:00:00.123Z: $order=2\n  {paid}\n",
       stderr: "evq: 1 match and 0 undecided in 8 lines\n",
     }
   })
@@ -468,8 +477,7 @@ test "only a declared format's name is taken off an argument" with scenarios {
     ("pay", "pay", "time has to be a timestamp"),
     ("./pay=x", "./pay=x", "time has to be a timestamp"),
   )
-  with_tool(() => {
-    write_file("q", two_formats)
+  with_tool(two_formats, () => {
     write_file(file.trim_prefix("./"), "\{}")
     result = run_command("q {argument}", input: "\{}")
     expect result.exit_code == 1
@@ -478,8 +486,7 @@ test "only a declared format's name is taken off an argument" with scenarios {
 }
 
 test "bad arguments with a format" with scenarios {
-  with_tool(() => {
-    write_file("q", two_formats)
+  with_tool(two_formats, () => {
     expect run_command("q pay=missing")
       == CommandResult { exit_code: 2, stderr: "evq: \"missing\": no such file or folder\n" }
 
@@ -503,13 +510,13 @@ test "a record that only shares its text with a match's own still breaks its abs
     ("type: kind", "opened", won),
     ("time: placed", "bid", won + shown("match q at 2027-01-06T09:05:00Z: $a=95", [higher, lower])),
   )
-  with_tool(() => {
-    write_lines("q", [
-      "log early \{ {settings} } event opened \{} event bid \{ amount: number }",
-      "query q \{ {first} then every bid(amount as $a) then no bid(amount > $a) within 5m }",
-    ])
+  query = [
+    "log early \{ {settings} } event opened \{} event bid \{ amount: number }",
+    "query q \{ {first} then every bid(amount as $a) then no bid(amount > $a) within 5m }",
+  ].join("\n")
+  with_tool(query, () => {
     write_file("first", higher)
-    write_file("bids", lower + higher + tick)
+    write_file("bids", lower + higher + logged("11:00:00", "tick"))
     expect run_command(each("q early=first bids", "q bids early=first")).stdout == expected
   })
 }
@@ -519,12 +526,12 @@ test "logs may share a format, and only they hold its events" with scenarios {
   error = `{"time":1799226060,"type":"error","app":"shop"}`
   mail_deploy = `{"time":1799226040,"type":"deploy","app":"mail"}`
   mail_error = `{"time":1799226050,"type":"error","app":"mail"}`
-  with_tool(() => {
-    write_lines("q", [
-      `log { time: at, type: kind } log api { time: time in s }`,
-      `event deploy { app: text } event error from api { app: text }`,
-      `query broke { deploy(app as $app) then error(app == $app) within 5m }`,
-    ])
+  query = [
+    `log { time: at, type: kind } log api { time: time in s }`,
+    `event deploy { app: text } event error from api { app: text }`,
+    `query broke { deploy(app as $app) then error(app == $app) within 5m }`,
+  ].join("\n")
+  with_tool(query, () => {
     write_lines("day=6.log", [deploy, `{"at":"2027-01-06T09:00:10Z","kind":"error","app":"shop"}`])
     write_lines("one.log", [error, mail_deploy])
     write_lines("two.log", [mail_error])
@@ -558,10 +565,9 @@ test "a query can't mention an event that none of the logs could hold" with scen
     stderr: "evq: the event shipped is from the format depot, but no log is given as depot=FILE\n",
   }
 
-  with_tool(() => {
-    write_file("q", "{depot_events} query q \{ {steps} }")
+  with_tool("{depot_events} query q \{ {steps} }", orders_log, () => {
     for command in ["q", "q log", "q pay=log missing", "q depot"] {
-      expect run_command(command, input: log) == refused
+      expect run_command(command, input: orders_log) == refused
     }
 
     expect run_command("q --check") == CommandResult {}
@@ -572,9 +578,8 @@ test "a query can't mention an event that none of the logs could hold" with scen
 
 test "an event that no query mentions needs no log, and the summary says why it has no record"
     with scenarios {
-  with_tool(() => {
-    write_file("q", "{depot_events} query q \{ paid }")
-    result = run_command("q", input: line("09:00", "paid", 1) + line("09:01", "shipped", 1))
+  with_tool("{depot_events} query q \{ paid }", () => {
+    result = run_command("q", input: payment("09:00:00", 1) + shipment("09:01:00", 1))
     expect result.exit_code == 0
     expect result.stderr == """
       evq: 1 match and 0 undecided in 2 lines
@@ -586,16 +591,16 @@ test "an event that no query mentions needs no log, and the summary says why it 
 
 test "a log with no types has its events picked by when" with scenarios {
   failed = `{"time":"2027-01-06T09:00:00Z","status":"502","path":"/pay","took":"0.250"}`
-  with_tool(() => {
-    write_lines("q", [
-      `log web {}`,
-      `event throttled from web when status == 503 { status: number or text, path: text }`,
-      `event failed from web when status >= 500 {`,
-      `  status: number or text, path: text, took: number or text? }`,
-      `event served from web when status < 400 { status: number or text, path: text }`,
-      `query down { failed(path as $path, status as $status, took as $took)`,
-      `  then no served(path == $path) within 1m }`,
-    ])
+  query = [
+    `log web {}`,
+    `event throttled from web when status == 503 { status: number or text, path: text }`,
+    `event failed from web when status >= 500 {`,
+    `  status: number or text, path: text, took: number or text? }`,
+    `event served from web when status < 400 { status: number or text, path: text }`,
+    `query down { failed(path as $path, status as $status, took as $took)`,
+    `  then no served(path == $path) within 1m }`,
+  ].join("\n")
+  with_tool(query, () => {
     write_lines("web.log", [
       failed,
       `{"time":"2027-01-06T09:00:05Z","status":"503","path":"/cart"}`,
@@ -615,11 +620,11 @@ test "a log with no types has its events picked by when" with scenarios {
 
 test "the summary counts a line whose field a when couldn't read" with scenarios {
   failed = `{"time":"2027-01-06T09:00:04Z","status":"5e2","path":"/c"}`
-  with_tool(() => {
-    write_lines("q", [
-      `event failed when status >= 500 { status: number or text, path: text }`,
-      `query errors { failed(path as $path) }`,
-    ])
+  query = [
+    `event failed when status >= 500 { status: number or text, path: text }`,
+    `query errors { failed(path as $path) }`,
+  ].join("\n")
+  with_tool(query, () => {
     write_lines("web.log", [
       `{"time":"2027-01-06T09:00:00Z","status":200,"path":"/a"}`,
       `{"time":"2027-01-06T09:00:01Z","status":null}`,
@@ -643,68 +648,45 @@ test "the summary counts a line whose field a when couldn't read" with scenarios
 }
 
 test "--check refuses a when with mismatched types" with scenarios {
-  with_tool(() => {
-    write_lines("q", [
-      `log web {}`,
-      `event failed from web when status == "500" { status: number or text }`,
-      `query errors { failed }`,
-    ])
+  query = [
+    `log web {}`,
+    `event failed from web when status == "500" { status: number or text }`,
+    `query errors { failed }`,
+  ].join("\n")
+  with_tool(query, () => {
     result = run_command("q --check")
     expect result.exit_code == 2 and result.stderr.starts_with("q:2:38: mismatched types")
   })
 }
 
-const shop_events = `event paid { order: number } event shipped { order: number }`
-
-const unshipped =
-  `query unshipped { paid(order as $order) then no shipped(order == $order) within 10m }`
-
 const sent = `query sent { paid(order as $order) then shipped(order == $order) within 10m }`
 
-fn paid_at(clock_time: Str, order: Int) -> Text {
-  logged("{clock_time}:00", "paid", "\"order\":{order}")
-}
-
-fn shipped_at(clock_time: Str, order: Int) -> Text {
-  logged("{clock_time}:00", "shipped", "\"order\":{order}")
-}
-
-fn unshipped_match(paid_time: Str, end: Str, order: Int) -> Text {
-  shown("match unshipped at 2027-01-06T{end}:00Z: $order={order}", [paid_at(paid_time, order)])
-}
+const shop_query: Text = shop_events + unshipped("10m")
 
 fn shop_log() -> Text {
   [
-    paid_at("08:00", 1),
-    shipped_at("08:30", 9),
-    paid_at("09:00", 2),
-    paid_at("09:20", 3),
-    shipped_at("09:25", 3),
-    paid_at("09:30", 4),
-    shipped_at("09:50", 8),
-    paid_at("11:00", 5),
-    paid_at("12:00", 6),
+    payment("08:00:00", 1),
+    shipment("08:30:00", 9),
+    payment("09:00:00", 2),
+    payment("09:20:00", 3),
+    shipment("09:25:00", 3),
+    payment("09:30:00", 4),
+    shipment("09:50:00", 8),
+    payment("11:00:00", 5),
+    payment("12:00:00", 6),
   ].join("")
-}
-
-fn with_shop(scene: fn()) {
-  with_tool(() => {
-    write_lines("q", [shop_events, unshipped])
-    write_file("shop.log", shop_log())
-    scene()
-  })
 }
 
 const nine_to_ten = "--since 2027-01-06T09:00:00Z --until 2027-01-06T10:00:00Z"
 
 test "only the matches that begin in the span are printed and counted" with scenarios {
-  with_shop(() => {
-    result = run_command("q shop.log {nine_to_ten}")
+  with_tool(shop_query, shop_log(), () => {
+    result = run_command("q log {nine_to_ten}")
     expect result.stdout
-      == unshipped_match("09:00", "09:10", 2) + unshipped_match("09:30", "09:40", 4)
+      == unshipped_match("09:00:00", "09:10:00", 2) + unshipped_match("09:30:00", "09:40:00", 4)
     expect result.exit_code == 0 and result.stderr == """
-      evq: shop.log:9: not searched from here on, since the span is settled
-      evq: the newest timestamp was 2027-01-06T11:00:00Z, at shop.log:8
+      evq: log:9: not searched from here on, since the span is settled
+      evq: the newest timestamp was 2027-01-06T11:00:00Z, at log:8
       evq: 2 matches and 0 undecided in 8 lines
 
       """
@@ -713,37 +695,39 @@ test "only the matches that begin in the span are printed and counted" with scen
 
 test "either side of the span may be open, and undecided matches go by it too" with scenarios {
   last = shown("undecided unshipped until the logs pass 2027-01-06T12:10:00Z: $order=6", [
-    paid_at("12:00", 6),
+    payment("12:00:00", 6),
   ])
-  with_shop(() => {
+  with_tool(shop_query, shop_log(), () => {
     expect run_command("q --since 2027-01-06T09:30:00Z", input: shop_log()) == CommandResult {
-      stdout: unshipped_match("09:30", "09:40", 4) + unshipped_match("11:00", "11:10", 5) + last,
+      stdout: unshipped_match("09:30:00", "09:40:00", 4)
+        + unshipped_match("11:00:00", "11:10:00", 5)
+        + last,
       stderr: "evq: 2 matches and 1 undecided in 9 lines\n",
     }
 
-    expect run_command("q shop.log --since 2027-01-06T12:00:01Z")
+    expect run_command("q log --since 2027-01-06T12:00:01Z")
       == CommandResult { stderr: "evq: 0 matches and 0 undecided in 9 lines\n" }
 
-    result = run_command("q shop.log --until 2027-01-06T10:00:00+01:00")
-    expect result.exit_code == 0 and result.stdout == unshipped_match("08:00", "08:10", 1)
+    result = run_command("q log --until 2027-01-06T10:00:00+01:00")
+    expect result.exit_code == 0 and result.stdout == unshipped_match("08:00:00", "08:10:00", 1)
   })
 }
 
 test "a match that only ends in the span is left out, for every query" with scenarios {
   lines = [
-    paid_at("08:58", 1),
-    paid_at("09:01", 2),
-    shipped_at("09:02", 1),
-    paid_at("09:03", 3),
-    shipped_at("09:04", 3),
-    tick,
+    payment("08:58:00", 1),
+    payment("09:01:00", 2),
+    shipment("09:02:00", 1),
+    payment("09:03:00", 3),
+    shipment("09:04:00", 3),
+    logged("11:00:00", "tick"),
   ]
   findings = [
     shown("match sent at 2027-01-06T09:04:00Z: $order=3", [lines[3], lines[4]]),
-    unshipped_match("09:01", "09:11", 2),
+    unshipped_match("09:01:00", "09:11:00", 2),
   ]
   expect_output(
-    shop_events + unshipped + sent,
+    shop_events + unshipped("10m") + sent,
     lines,
     findings,
     "q log --since 2027-01-06T09:00:00Z",
@@ -774,8 +758,8 @@ test "a bad span is refused before any log is read, even with --check" with scen
     ("--since 2027-01-06T09:00:00Z --until 2027-01-06T10:00:00+01:00", "has to be before --until"),
     ("--since 2027-01-06T09:00:01Z --until 2027-01-06T09:00:00Z", "has to be before --until"),
   )
-  with_shop(() => {
-    for command in ["q shop.log", "q missing", "q --check"] {
+  with_tool(shop_query, shop_log(), () => {
+    for command in ["q log", "q missing", "q --check"] {
       result = run_command("{command} {span}")
       expect result.exit_code == 2 and result.stdout == "" and result.stderr.contains(reason)
     }
@@ -785,19 +769,16 @@ test "a bad span is refused before any log is read, even with --check" with scen
 }
 
 test "the help has the span's options, and --check accepts a good span" with scenarios {
-  with_shop(() => {
+  with_tool(shop_query, shop_log(), () => {
     help = run_command("--help").stdout
     expect help.contains("--since TIME") and help.contains("--until TIME")
     expect run_command("q --check {nine_to_ten}") == CommandResult {}
   })
 }
 
-fn tick_at(clock_time: Str) -> Text { logged(clock_time, "tick", `"n":0`) }
-
 // Sends the lines down a pipe that stays open, and expects an exit at the last of them.
 fn expect_stop(queries: Str, options: Str, lines: [Text], findings: [Text]) {
-  with_tool(() => {
-    write_lines("q", [shop_events, queries])
+  with_tool(shop_events + queries, () => {
     process = start_command("q {nine_to_ten} {options}".trim())
     for each in lines {
       scenarios.wait(1s)
@@ -812,52 +793,72 @@ fn expect_stop(queries: Str, options: Str, lines: [Text], findings: [Text]) {
 }
 
 test "with nothing open, it exits when the logs reach --until plus the lateness" with scenarios {
-  expect_stop(unshipped, "", [tick_at("09:59:59.999999999"), tick_at("10:00:00")], [])
+  expect_stop(
+    unshipped("10m"),
+    "",
+    [logged("09:59:59.999999999", "tick"), logged("10:00:00", "tick")],
+    [],
+  )
 }
 
 test "it waits for a record that's late, but in time to begin in the span" with scenarios {
-  lines = [tick_at("10:04:59"), paid_at("09:59", 1), tick_at("10:05:59.9"), tick_at("10:06:00")]
+  lines = [
+    logged("10:04:59", "tick"),
+    payment("09:59:00", 1),
+    logged("10:05:59.9", "tick"),
+    logged("10:06:00", "tick"),
+  ]
   found = shown("match payment at 2027-01-06T09:59:00Z", [lines[1]])
   expect_stop(`query payment { paid }`, "-l 6m", lines, [found])
 }
 
 test "it reads past --until to confirm an absence that began in the span" with scenarios {
-  lines = [paid_at("09:55", 1), paid_at("10:00", 2), tick_at("10:06:00"), tick_at("10:06:01")]
-  expect_stop(unshipped, "-l 1m", lines, [unshipped_match("09:55", "10:05", 1)])
+  lines = [
+    payment("09:55:00", 1),
+    payment("10:00:00", 2),
+    logged("10:06:00", "tick"),
+    logged("10:06:01", "tick"),
+  ]
+  expect_stop(unshipped("10m"), "-l 1m", lines, [unshipped_match("09:55:00", "10:05:00", 1)])
 }
 
 test "a record after --until still ends an absence, or completes a match" with scenarios {
-  lines = [paid_at("09:55", 1), tick_at("10:01:00"), shipped_at("10:02", 1), tick_at("10:02:01")]
+  lines = [
+    payment("09:55:00", 1),
+    logged("10:01:00", "tick"),
+    shipment("10:02:00", 1),
+    logged("10:02:01", "tick"),
+  ]
   found = shown("match sent at 2027-01-06T10:02:00Z: $order=1", [lines[0], lines[2]])
-  expect_stop(unshipped + sent, "", lines, [found])
+  expect_stop(unshipped("10m") + sent, "", lines, [found])
 }
 
 test "a step with no window is waited for, but only if it began in the span" with scenarios {
   lines = [
-    paid_at("08:59", 1),
-    paid_at("09:30", 2),
-    paid_at("10:00", 3),
-    shipped_at("23:00", 2),
-    tick_at("23:00:01"),
+    payment("08:59:00", 1),
+    payment("09:30:00", 2),
+    payment("10:00:00", 3),
+    shipment("23:00:00", 2),
+    logged("23:00:01", "tick"),
   ]
   found = shown("match ever at 2027-01-06T23:00:00Z: $o=2", [lines[1], lines[3]])
   expect_stop(`query ever { paid(order as $o) then shipped(order == $o) }`, "", lines, [found])
 }
 
 test "an absence in the span is undecided if the input ends first" with scenarios {
-  input = paid_at("09:55", 1) + paid_at("10:01", 2) + shipped_at("10:02", 9)
+  input = payment("09:55:00", 1) + payment("10:01:00", 2) + shipment("10:02:00", 9)
   heading = "undecided unshipped until the logs pass 2027-01-06T10:05:00Z: $order=1"
-  with_shop(() => {
+  with_tool(shop_query, shop_log(), () => {
     expect run_command("q {nine_to_ten}", input: input) == CommandResult {
-      stdout: shown(heading, [paid_at("09:55", 1)]),
+      stdout: shown(heading, [payment("09:55:00", 1)]),
       stderr: "evq: 0 matches and 1 undecided in 3 lines\n",
     }
   })
 }
 
 test "the exit code goes by the lines that were read" with scenarios {
-  with_shop(() => {
-    expect run_command("q {nine_to_ten}", input: shop_log() + "oops\n" + paid_at("09:00", 7))
+  with_tool(shop_query, shop_log(), () => {
+    expect run_command("q {nine_to_ten}", input: shop_log() + "oops\n" + payment("09:00:00", 7))
       == run_command("q {nine_to_ten}", input: shop_log())
     expect run_command("q {nine_to_ten}", input: shop_log()).exit_code == 0
     expect run_command("q {nine_to_ten}", input: "oops\n" + shop_log()).exit_code == 1
@@ -865,14 +866,14 @@ test "the exit code goes by the lines that were read" with scenarios {
 }
 
 test "an early stop says where each log was left, and waits for none" with scenarios {
-  with_shop(() => {
-    write_file("ended.log", shipped_at("09:05", 2))
-    process = start_command("q shop.log ended.log - {nine_to_ten}")
-    process.type_text(tick_at("10:00:00"))
+  with_tool(shop_query, shop_log(), () => {
+    write_file("ended.log", shipment("09:05:00", 2))
+    process = start_command("q log ended.log - {nine_to_ten}")
+    process.type_text(logged("10:00:00", "tick"))
     expect process.wait_for_exit(1s) == 0
-    expect process.stdout() == unshipped_match("09:30", "09:40", 4)
+    expect process.stdout() == unshipped_match("09:30:00", "09:40:00", 4)
     expect process.stderr() == """
-      evq: shop.log:8: not searched from here on, since the span is settled
+      evq: log:8: not searched from here on, since the span is settled
       evq: standard input:2: not searched from here on, since the span is settled
       evq: the newest timestamp was 2027-01-06T10:00:00Z, at standard input:1
       evq: 1 match and 0 undecided in 9 lines
@@ -883,13 +884,18 @@ test "an early stop says where each log was left, and waits for none" with scena
 
 test "an early stop names the line with the newest timestamp, which may be wrong" with scenarios {
   wrong = `{"time":"2072-01-06T08:00:00Z","type":"tick"}` + "\n"
-  lines = [paid_at("07:00", 9), shipped_at("07:30", 9), wrong, paid_at("09:00", 1), tick]
-  with_shop(() => {
-    write_file("shop.log", lines.join(""))
-    expect run_command("q shop.log {nine_to_ten}") == CommandResult {
+  lines = [
+    payment("07:00:00", 9),
+    shipment("07:30:00", 9),
+    wrong,
+    payment("09:00:00", 1),
+    logged("11:00:00", "tick"),
+  ]
+  with_tool(shop_query, lines.join(""), () => {
+    expect run_command("q log {nine_to_ten}") == CommandResult {
       stderr: """
-        evq: shop.log:4: not searched from here on, since the span is settled
-        evq: the newest timestamp was 2072-01-06T08:00:00Z, at shop.log:3
+        evq: log:4: not searched from here on, since the span is settled
+        evq: the newest timestamp was 2072-01-06T08:00:00Z, at log:3
         evq: 0 matches and 0 undecided in 3 lines
 
         """,
@@ -898,9 +904,11 @@ test "an early stop names the line with the newest timestamp, which may be wrong
 }
 
 test "that timestamp is in UTC, and is the newest that was searched in any log" with scenarios {
-  with_tool(() => {
-    write_lines("q", [`log depot { time: ts in ms }`, shop_events, unshipped.replace("10m", "1h")])
-    write_file("pay.log", paid_at("09:00", 1) + paid_at("09:05", 2) + tick)
+  with_tool(`log depot { time: ts in ms }` + shop_events + unshipped("1h"), () => {
+    write_file(
+      "pay.log",
+      payment("09:00:00", 1) + payment("09:05:00", 2) + logged("11:00:00", "tick"),
+    )
     write_lines("depot.log", [
       `{"ts":1799226600000,"type":"shipped","order":1}`,
       `{"ts":1799230200000,"type":"idle"}`,
@@ -909,7 +917,7 @@ test "that timestamp is in UTC, and is the newest that was searched in any log" 
     ])
     command = "q pay.log depot=depot.log -l 5m --until 2027-01-06T09:30:00Z"
     expect run_command(command) == CommandResult {
-      stdout: unshipped_match("09:05", "10:05", 2),
+      stdout: unshipped_match("09:05:00", "10:05:00", 2),
       stderr: """
         evq: pay.log:3: not searched from here on, since the span is settled
         evq: depot.log:4: not searched from here on, since the span is settled
@@ -921,21 +929,15 @@ test "that timestamp is in UTC, and is the newest that was searched in any log" 
   })
 }
 
-fn expect_shop(events: Str, absence: Str, lines: [Text], expected: CommandResult) {
-  with_tool(() => {
-    write_lines("q", [
-      "event paid \{ order: number } {events}",
-      "query unshipped \{ paid(order as $order) then no {absence} within 1h }",
-    ])
-    write_file("shop.log", lines.join("") + tick)
-    expect run_command("q shop.log") == expected
-  })
-}
-
 test "the summary names an optional field that no record had" with scenarios {
-  lines = [paid_at("09:00", 1), paid_at("09:05", 2), shipped_at("09:10", 1)]
+  lines = [
+    payment("09:00:00", 1),
+    payment("09:05:00", 2),
+    shipment("09:10:00", 1),
+    logged("11:00:00", "tick"),
+  ]
   expected = CommandResult {
-    stdout: unshipped_match("09:00", "10:00", 1) + unshipped_match("09:05", "10:05", 2),
+    stdout: unshipped_match("09:00:00", "10:00:00", 1) + unshipped_match("09:05:00", "10:05:00", 2),
     stderr: """
       evq: 2 matches and 0 undecided in 4 lines
       evq: no record of the event shipped had the field order_id
@@ -943,7 +945,8 @@ test "the summary names an optional field that no record had" with scenarios {
       """,
   }
 
-  expect_shop(`event shipped { order_id: number? }`, `shipped(order_id == $order)`, lines, expected)
+  query = paid_event + `event shipped { order_id: number? }` + unshipped("1h", field: "order_id")
+  with_tool(query, lines.join(""), () => { expect run_command("q log") == expected })
 }
 
 test "a field doesn't count as seen if it's null, in an unreadable line or in another event"
@@ -953,12 +956,13 @@ test "a field doesn't count as seen if it's null, in an unreadable line or in an
     logged("09:10:00", "shipped", `"depot":"north","parcel":{"order":null}`),
     logged("09:11:00", "shipped", `"depot":7,"parcel":{"order":1}`),
     logged("09:12:00", "shipped", `"depot":"south"`),
+    logged("11:00:00", "tick"),
   ]
   expected = CommandResult {
     exit_code: 1,
     stdout: shown("match unshipped at 2027-01-06T10:00:00Z: $order=1", [lines[0]]),
     stderr: """
-      evq: shop.log:3: skipped: the field depot of shipped isn't text
+      evq: log:3: skipped: the field depot of shipped isn't text
       evq: 1 match and 0 undecided in 5 lines
       evq: skipped 1 unreadable line, so the matches may be wrong
       evq: no record of the event shipped had the field parcel.order
@@ -966,21 +970,24 @@ test "a field doesn't count as seen if it's null, in an unreadable line or in an
       """,
   }
 
-  events = `event shipped { depot: text, parcel.order: number? }`
-  expect_shop(events, `shipped(parcel.order == $order)`, lines, expected)
+  query = paid_event
+    + `event shipped { depot: text, parcel.order: number? }`
+    + unshipped("1h", field: "parcel.order")
+  with_tool(query, lines.join(""), () => { expect run_command("q log") == expected })
 }
 
 test "unseen fields are named as they're declared, but not those of an unseen event"
     with scenarios {
   lines = [
-    paid_at("09:00", 1),
-    paid_at("09:05", 2),
-    logged("09:10:00", "shipped", `"n":0`),
-    shipped_at("09:11", 1),
+    payment("09:00:00", 1),
+    payment("09:05:00", 2),
+    logged("09:10:00", "shipped"),
+    shipment("09:11:00", 1),
     logged("09:12:00", "shipped", `"order":null`),
+    logged("11:00:00", "tick"),
   ]
   expected = CommandResult {
-    stdout: unshipped_match("09:05", "10:05", 2),
+    stdout: unshipped_match("09:05:00", "10:05:00", 2),
     stderr: """
       evq: 1 match and 0 undecided in 6 lines
       evq: no record of the event shipped had the field weight
@@ -990,9 +997,11 @@ test "unseen fields are named as they're declared, but not those of an unseen ev
       """,
   }
 
-  events = `event shipped { weight: number?, order: number?, carrier: text? }`
+  query = paid_event
+    + `event shipped { weight: number?, order: number?, carrier: text? }`
     + `event lost { order: number? }`
-  expect_shop(events, `shipped(order == $order)`, lines, expected)
+    + unshipped("1h")
+  with_tool(query, lines.join(""), () => { expect run_command("q log") == expected })
 }
 
 fn text_of(lines: [transcript.Line], format: Format) -> Text {
@@ -1010,6 +1019,7 @@ fn arguments_for(files: [Text], formats: [Format]) -> Text {
 test "the command agrees with the model on several logs with bad lines" (seed: u32) with scenarios {
   var rng = random.new(seed)
   with_tool(
+    "",
     () => for _ in 0..5 {
       patterns = List.filled_by(3, _ => model.random_pattern(edit rng))
       lateness = rng.below(5)
@@ -1025,7 +1035,7 @@ test "the command agrees with the model on several logs with bad lines" (seed: u
         stdout: expected.stdout,
         stderr: expected.stderr,
       }
-    }
+    },
   )
 }
 
@@ -1033,6 +1043,7 @@ test "with a span, the command agrees with the model on what it finds and where 
     with scenarios {
   var rng = random.new(1), stopped_with_matches = 0, undecided = 0
   with_tool(
+    "",
     () => for _ in 0..600 {
       patterns = List.filled_by(1 + rng.below(2), _ => model.random_pattern(edit rng))
       lateness = rng.below(5)
@@ -1053,7 +1064,7 @@ test "with a span, the command agrees with the model on what it finds and where 
 
       if expected.stops_early and not expected.stdout.is_empty() { stopped_with_matches += 1 }
       if expected.stdout.contains("undecided") { undecided += 1 }
-    }
+    },
   )
   expect stopped_with_matches > 50 and undecided > 20
 }
@@ -1067,8 +1078,7 @@ test "each match is printed at the line that settles it, and no sooner" (seed: u
   lateness = rng.below(5)
   lines = transcript.random_logs(edit rng, [:unnamed])[0]
   expected = transcript.of(patterns, ["standard input"], [lines], lateness)
-  with_tool(() => {
-    write_file("q", model.query_file(patterns))
+  with_tool(model.query_file(patterns), () => {
     process = start_command("q -l {lateness}s")
     for at, typed in lines {
       process.type_text(typed.text(:unnamed))
@@ -1157,7 +1167,7 @@ test "after a signal, each line has been searched, or is said not to be" (seed: 
   var rng = random.new(seed)
   live = LiveLogs.random(edit rng, 1 + rng.below(3))
   is_ctrl_c = rng.below(2) == 0
-  with_tool(() => {
+  with_tool("", () => {
     process = live.start()
     process.type_text(live.piped_text() + if rng.below(2) == 0 { "" } else { `{"time":` })
     scenarios.wait(1s)
@@ -1172,6 +1182,7 @@ test "after a signal, each line has been searched, or is said not to be" (seed: 
 test "after a log fails, each line has been searched, or is said not to be" with scenarios {
   var rng = random.new(1), failures = 0
   with_tool(
+    "",
     () => for _ in 0..100 {
       live = LiveLogs.random(edit rng, 2 + rng.below(2))
       emptied = (live.piped + 1) % live.logs.size
@@ -1195,7 +1206,7 @@ test "after a log fails, each line has been searched, or is said not to be" with
       }
 
       failures += 1
-    }
+    },
   )
   expect failures > 30
 }
