@@ -2,7 +2,7 @@
 import server/scenarios { becomes_true, start_command }
 import ../main { with_tool }
 import ./helpers {
-  expect_output, logged, orders_log, orders_query, payment, shop_events, shown, unshipped,
+  expect_output, logged, orders_log, orders_query, payment, shipment, shop_events, shown, unshipped,
 }
 
 test "an id of up to 40 digits is printed in full" with scenarios {
@@ -42,4 +42,15 @@ test "a reader that goes away ends the tool quietly, with 141" with scenarios {
     process.close_output()
     expect process.wait_for_exit(1m) == 141 and process.stderr() == ""
   })
+}
+
+test "in JSON, only an undecided match has an until" with scenarios {
+  lines = [payment("09:00:00", 1), payment("08:59:59", 2), shipment("10:05:00", 9)]
+  confirmed = `{"query":"unshipped","status":"match","end":"2027-01-06T09:59:59Z",`
+    + "\"variables\":\{\"order\":2},\"records\":[{lines[1].trim()}]}\n"
+  undecided = `{"query":"unshipped","status":"undecided","until":"2027-01-06T10:05:00Z",`
+    + `"end":"2027-01-06T10:00:00Z",`
+    + "\"variables\":\{\"order\":1},\"records\":[{lines[0].trim()}]}\n"
+  query = shop_events + unshipped("1h")
+  expect_output(query, lines, [confirmed, undecided], "q log -l 5m --json")
 }

@@ -1,7 +1,7 @@
 // What the command refuses before it reads a log.
 import server/scenarios { CommandResult, run_command, start_command, write_file }
 import ../main { with_tool }
-import ./helpers { depot_events, orders_log, orders_query }
+import ./helpers { depot_events, orders_log, orders_query, shop_events, unshipped }
 
 test "a bad query is refused before any log is opened or waited for" with scenarios {
   with_tool(orders_query, orders_log, () => {
@@ -59,5 +59,13 @@ test "a query can't mention an event that none of the logs could hold" with scen
     expect run_command("q --check") == CommandResult {}
     expect run_command("q pay=log --check") == CommandResult {}
     expect run_command("q log depot=- -l 5m", input: "").exit_code == 0
+  })
+}
+
+test "a misspelled variable in an absence is refused" with scenarios {
+  with_tool(shop_events + unshipped("1h").replace("== $order", "== $ordr"), () => {
+    result = run_command("q missing")
+    expect result.exit_code == 2 and result.stdout == ""
+    expect result.stderr.contains("unbound variable: no earlier step has `as $ordr`")
   })
 }
