@@ -7,7 +7,7 @@ import time
 pub type Instant = i128
 
 // A length of time, in nanoseconds. The upper bound is above any Duration.
-pub type Span = i128 where 0 <= it <= 1 << 70
+pub type Length = i128 where 0 <= it <= 1 << 70
 
 const nanos_per_second = 1_000_000_000
 
@@ -25,13 +25,13 @@ pub fn parse_strict_instant(text: Str) -> Instant? {
 }
 
 // The user's span of time. A side that's none is open.
-pub data Period { since: Instant? = none, until: Instant? = none }
+pub data Span { since: Instant? = none, until: Instant? = none }
 
-pub fn Period.has(self, time: Instant) -> Bool {
+pub fn Span.has(self, time: Instant) -> Bool {
   (@since else time) <= time and not @is_over_at(time)
 }
 
-pub fn Period.is_over_at(self, time: Instant) -> Bool { @until is some(until) and time >= until }
+pub fn Span.is_over_at(self, time: Instant) -> Bool { @until is some(until) and time >= until }
 
 // What a timestamp may count. One of these is 10^places nanoseconds.
 pub table Unit | places: Size | plural: Str {
@@ -75,15 +75,17 @@ pub fn instant_text(instant: Instant) -> Text {
 }
 
 // Returns none for a negative duration.
-pub fn span_of(duration: Duration) -> Span? { Span.of(i128(duration.micros()) * 1000) }
+pub fn length_of(duration: Duration) -> Length? { Length.of(i128(duration.micros()) * 1000) }
 
 // Rounds up to a microsecond, so that the text can be given back as a lateness that's long enough.
-pub fn span_text(span: Span) -> Text { time.format_duration(Int((span + 999) / 1000) * 1us) }
+pub fn length_text(length: Length) -> Text {
+  time.format_duration(Int((length + 999) / 1000) * 1us)
+}
 
 // How far the logs have got, allowing for records that are still on their way.
-pub type Watermark { pub readonly lateness: Span, pub readonly newest: Instant? = none }
+pub type Watermark { pub readonly lateness: Length, pub readonly newest: Instant? = none }
 
-pub fn Watermark.new(lateness: Span) -> Watermark { Watermark { lateness } }
+pub fn Watermark.new(lateness: Length) -> Watermark { Watermark { lateness } }
 
 // Notes a record's timestamp.
 pub fn Watermark.see(edit self, time: Instant) {

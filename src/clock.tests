@@ -25,12 +25,12 @@ test "a strict timestamp has only the offsets that RFC 3339 allows" {
     is none
 }
 
-test "a period has its start and not its end, and a missing side is open" {
+test "a span has its start and not its end, and a missing side is open" {
   times: List<Instant> = [-1, 0, 1, 2, 3]
-  expect times.filter(time => Period { since: 0, until: 2 }.has(time)) == [0, 1]
-  expect times.filter(time => Period { since: 2 }.has(time)) == [2, 3]
-  expect times.filter(time => Period { until: 0 }.has(time)) == [-1]
-  expect times.all(time => Period {}.has(time))
+  expect times.filter(time => Span { since: 0, until: 2 }.has(time)) == [0, 1]
+  expect times.filter(time => Span { since: 2 }.has(time)) == [2, 3]
+  expect times.filter(time => Span { until: 0 }.has(time)) == [-1]
+  expect times.all(time => Span {}.has(time))
 }
 
 test "a count is exact, and rounded down to a nanosecond" {
@@ -97,11 +97,11 @@ test "a window may end after the year 9999" {
   expect instant_text(at("9999-12-31T23:59:59Z") + 1_000_000_000) == "the end of the year 9999"
 }
 
-test "spans" {
-  expect span_of(90s) == 90_000_000_000
-  expect span_of(-1s) is none
-  expect span_text(90_000_000_000) == "1m30s"
-  expect span_text(1_000_000_001) == "1.000001s"
+test "lengths of time" {
+  expect length_of(90s) == 90_000_000_000
+  expect length_of(-1s) is none
+  expect length_text(90_000_000_000) == "1m30s"
+  expect length_text(1_000_000_001) == "1.000001s"
 }
 
 test "the watermark passes a time only when the newest is beyond it plus the lateness" {

@@ -15,7 +15,7 @@ pub fn notes_for(outcome: Outcome, plan: Plan) -> List<Text> {
 
 // Says where each log that hadn't ended was left, and why.
 fn notes_on_stop(stop: Stop, logs: Logs) -> List<Text> {
-  var notes = logs.held_back().map(place => {
+  var notes = logs.unfinished().map(place => {
     reason = reason_for_leaving(place.log, stop, logs)
     "{logs.describe(place)}: not searched from here on, since {reason}"
   })
@@ -50,7 +50,7 @@ fn notes_on_lines_left_out(tally: Tally, logs: Logs) -> List<Text> {
   var notes = List<Text>()
   if tally.late > 0 {
     late = tally.late.with_noun("late record", "late records")
-    remedy = "--lateness {clock.span_text(tally.worst_delay)} would skip none"
+    remedy = "--lateness {clock.length_text(tally.worst_delay)} would skip none"
     notes.push("skipped {late}, so the matches may be wrong; {remedy}")
   }
 

@@ -58,7 +58,7 @@ spec fn Logs.is_open(self, log: Size) -> Bool {
 }
 
 // Gives the first line that `next` hasn't returned, for each log that hasn't ended.
-pub fn Logs.held_back(self) -> List<Place> {
+pub fn Logs.unfinished(self) -> List<Place> {
   claim every log: Size { @is_open(log) == result.any(place => place.log == log) }
 
   unread = @unread.map(log => Place { log, line_number: @logs[log].lines_read + 1 })

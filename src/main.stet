@@ -63,9 +63,9 @@ fn search_logs(plan: Plan, given: [Input], options: Options) -> u8 {
   // Every query is searched for, and just in the span that was asked for.
   claim before Search.new(queries, _) {
     queries.size == plan.queries.size and every at, query in queries {
-      query == Query { ..plan.queries[at], period: query.period }
-        and query.period.since == options.since?.instant
-        and query.period.until == options.until?.instant
+      query == Query { ..plan.queries[at], span: query.span }
+        and query.span.since == options.since?.instant
+        and query.span.until == options.until?.instant
     }
   }
 
@@ -78,7 +78,7 @@ fn search_logs(plan: Plan, given: [Input], options: Options) -> u8 {
   claim after Search.finish returned remaining { run.print(findings: remaining) called }
 
   logs = open_logs(given) catch e { return io.report(exit_refused, "evq: {e}") }
-  queries = plan.queries.map(query => query.during(options.period()))
+  queries = plan.queries.map(query => query.during(options.span()))
   search = Search.new(queries, options.allowed_lateness())
   outcome = run.complete(plan, logs, search, options.form()) catch lost { return report_lost(lost) }
   for note in closing.notes_for(outcome, plan) { warn(note) }

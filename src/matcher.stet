@@ -1,6 +1,6 @@
 // Finds one query's matches in records that are already in time order.
 //
-// Each record in the query's period that fits the first step begins an attempt, which then waits at
+// Each record in the query's span that fits the first step begins an attempt, which then waits at
 // each later step in turn. The claims say that only `break_ties` changes `expects`, which is the
 // candidates that have been found and those that the attempts and the records ahead will give. A
 // second claim on each method says that no absence is accepted until its end has been passed.
@@ -67,7 +67,7 @@ pub fn Matcher.accept(edit self, record: Frozen<Record>) {
     if (old self).is_decided_by(limit) and record.time < limit { @is_decided_by(limit) }
   }
 
-  claim if (old self).is_idle() and @attempts.query.period.is_over_at(record.time) { @is_idle() }
+  claim if (old self).is_idle() and @attempts.query.span.is_over_at(record.time) { @is_idle() }
 
   @close_windows(record.time)
   @offer(record)
@@ -246,7 +246,7 @@ fn Matcher.offer(edit self, record: Frozen<Record>) {
     if (old self).is_decided_by(limit) and record.time < limit { @is_decided_by(limit) }
   }
 
-  claim if (old self).is_idle() and @attempts.query.period.is_over_at(record.time) { @is_idle() }
+  claim if (old self).is_idle() and @attempts.query.span.is_over_at(record.time) { @is_idle() }
 
   prove every future: Future {
     @worth(View { future: future.after([record]) })
@@ -279,7 +279,7 @@ fn Matcher.offer(edit self, record: Frozen<Record>) {
   }
 
   proof meaning.first_step_is_decided_alone(@attempts.query, record)
-  if @attempts.query.period.has(record.time) and @attempts.could_fit(0, record) {
+  if @attempts.query.span.has(record.time) and @attempts.could_fit(0, record) {
     @proceed(Match { records: [record], end: record.time }, 1)
   }
 }

@@ -1,8 +1,8 @@
 // What a query means, as README.md describes it. This is the measure that the search is proved
 // against, so it's slow and plain. All that it shares with the search is how two numbers compare.
-part proofs/meaning, proofs/broken, proofs/period
+part proofs/meaning, proofs/broken, proofs/span
 
-import ./clock { Period }
+import ./clock { Span }
 import ./plan { Operand, Pattern, Query, Step, Variable }
 import ./records { Record }
 import ./syntax { Condition }
@@ -133,7 +133,7 @@ pub spec fn matches(query: Query, log: [Frozen<Record>]) -> [Outline] {
 }
 
 // What would match, if an absence only had to hold of the records that are taken after it opens.
-// Each record in the query's period that fits the first step begins its own attempt.
+// Each record in the query's span that fits the first step begins its own attempt.
 pub spec fn candidates(query: Query, log: [Frozen<Record>]) -> [Outline] {
   record = log.first() else return []
   begun = if begins(query, record) { outcomes(query, 1, start_at(record), log[1..]) } else { [] }
@@ -144,12 +144,12 @@ pub spec fn begins(query: Query, record: Record) -> Bool {
   query.steps.first() is some(step)
     and step.wanted is some(pattern)
     and fits(pattern, Context {}, record)
-    and is_during(query.period, record.time)
+    and is_during(query.span, record.time)
 }
 
-pub spec fn is_during(period: Period, time: Int) -> Bool {
-  (if period.since is some(since) { time >= since })
-    and (if period.until is some(until) { time < until })
+pub spec fn is_during(span: Span, time: Int) -> Bool {
+  (if span.since is some(since) { time >= since })
+    and (if span.until is some(until) { time < until })
 }
 
 pub spec fn start_at(record: Frozen<Record>) -> Outline {

@@ -1,23 +1,23 @@
 // The command line. The comments on Options are the text of --help.
 import cli
 import settings
-import ./clock { Instant, Period, Span }
+import ./clock { Instant, Length, Span }
 import ./inputs { Argument }
 import ./report { Form }
 
 pub type Lateness = Duration where it >= 0s, "can't be negative"
 
 // The TIME of --since or --until.
-pub data Limit { instant: Instant }
+pub data Timestamp { instant: Instant }
 
-pub Limit is Shown {
+pub Timestamp is Shown {
   fn text(self) -> Text { clock.instant_text(@instant) }
 }
 
-pub Limit is FromText {
+pub Timestamp is FromText {
   misfit = "must be an RFC 3339 timestamp, such as 2027-01-06T09:00:00Z"
 
-  fn read(text: Str) -> Limit? { Limit { instant: try clock.parse_strict_instant(text) } }
+  fn read(text: Str) -> Timestamp? { Timestamp { instant: try clock.parse_strict_instant(text) } }
 }
 
 // Finds ordered sequences of events in JSON logs, including those where an event never came.
@@ -25,8 +25,8 @@ pub data Options {
   query: cli.File,             // a file that declares events and has queries
   logs: List<cli.FileOrDash>,  // logs to merge, each FILE or FORMAT=FILE, or else standard input
   lateness: Lateness = 0s,     // how far a record may be behind the newest before it, such as 5m
-  since: Limit?,               // only matches that begin at or after this RFC 3339 timestamp
-  until: Limit?,               // only matches that begin before this; exit once they're settled
+  since: Timestamp?,           // only matches that begin at or after this RFC 3339 timestamp
+  until: Timestamp?,           // only matches that begin before this; exit once they're settled
   json: Bool,                  // print each match as one line of JSON
   check: Bool,                 // only check the query file
 } where is_in_order(since, until), "--since has to be before --until"
@@ -36,14 +36,14 @@ pub Options is cli.Cli {
   since as "--since TIME", until as "--until TIME"
 }
 
-fn is_in_order(since: Limit?, until: Limit?) -> Bool {
+fn is_in_order(since: Timestamp?, until: Timestamp?) -> Bool {
   not (since is some(start) and until is some(end) and start.instant >= end.instant)
 }
 
-pub fn Options.period(self) -> Period { Period { since: @since?.instant, until: @until?.instant } }
+pub fn Options.span(self) -> Span { Span { since: @since?.instant, until: @until?.instant } }
 
-pub fn Options.allowed_lateness(self) -> Span {
-  clock.span_of(@lateness) else panic("a Lateness isn't negative")
+pub fn Options.allowed_lateness(self) -> Length {
+  clock.length_of(@lateness) else panic("a Lateness isn't negative")
 }
 
 pub fn Options.form(self) -> Form {

@@ -1,5 +1,5 @@
 // Parses a query file by recursive descent. README.md has the grammar.
-import ./clock { Span, Unit }
+import ./clock { Length, Unit }
 import ./syntax { Binding, Condition, FieldPath, Name, Operand, Pattern, Step }
 import ./tokens { Lexeme, Refusal, Token }
 import ./values { Kind, Operator }
@@ -127,11 +127,11 @@ fn Parser.step(edit self) -> Step {
   step
 }
 
-fn Parser.window(edit self) -> Span? {
+fn Parser.window(edit self) -> Length? {
   if not @eat_word("within") { return none }
-  :span(span) = @next() else fail @refusal("expected a length of time, such as 90s or 1h30m")
+  :length(length) = @next() else fail @refusal("expected a length of time, such as 90s or 1h30m")
   @at += 1
-  span
+  length
 }
 
 fn Parser.pattern(edit self) -> Pattern {
@@ -209,7 +209,7 @@ fn Parser.operand(edit self) -> Operand {
     :word(_) | :quoted_name(_) => return :field(@field_path())
     :variable(text) => :variable(Name { offset, text })
     :literal(value) => :literal(offset, value)
-    :span(_) | :symbol(_) | :end => fail @refusal("expected a field, a variable or a value")
+    :length(_) | :symbol(_) | :end => fail @refusal("expected a field, a variable or a value")
   }
 
   @at += 1

@@ -1,5 +1,5 @@
 // A query file that the checker has accepted. Each name is now a position in one of these lists.
-import ./clock { Period, Span, Unit }
+import ./clock { Length, Span, Unit }
 import ./syntax { Condition }
 import ./values { Kind, Value }
 
@@ -32,22 +32,22 @@ pub fn Event.is_held_by(self, formats: [Size]) -> Bool { formats.any(format => @
 // two.
 pub data Field { path: List<Text>, kind: Kind, converts: Bool, is_optional: Bool }
 
-// A match's first record has to be in the period, which comes from the command line.
+// A match's first record has to be in the span, which comes from the command line.
 pub data Query {
   name: Text,
-  window: Span?,
+  window: Length?,
   steps: List<Step>,
   variables: List<Variable>,
-  period: Period = Period {},
+  span: Span = Span {},
 }
 
-pub fn Query.during(self, period: Period) -> Query { Query { ..self, period } }
+pub fn Query.during(self, span: Span) -> Query { Query { ..self, span } }
 
 // A variable stands for one field of one of a match's records.
 pub data Variable { name: Text, kind: Kind, record: Size, field: Size }
 
 // A step that wants no event is an absence by itself, which lasts until its window ends.
-pub data Step { forbidden: List<Pattern>, wanted: Pattern?, takes_every: Bool, window: Span? }
+pub data Step { forbidden: List<Pattern>, wanted: Pattern?, takes_every: Bool, window: Length? }
 
 pub data Pattern { event: Size, conditions: List<Condition<Operand>> }
 
@@ -99,7 +99,7 @@ pub fn path_text(path: [Text]) -> Text { path.join(".") }
 // only borrow the query's window after an event, or that might end before the absence began.
 pub spec fn Query.is_well_formed(self) -> Bool { is_well_formed(@steps, @window) }
 
-pub spec fn is_well_formed(steps: [Step], query_window: Span?) -> Bool {
+pub spec fn is_well_formed(steps: [Step], query_window: Length?) -> Bool {
   steps.first() is some(first)
     and first.wanted is not none
     and first.forbidden.size == 0

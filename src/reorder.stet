@@ -1,5 +1,5 @@
 // Holds records back until no earlier one can arrive, and then releases them in time order.
-import ./clock { Instant, Span, Watermark }
+import ./clock { Instant, Length, Watermark }
 import ./records { Record }
 
 pub type Reorder {
@@ -27,7 +27,7 @@ pub type Reorder {
 
 pub spec fn Reorder.records(self) -> [Record] { @held.items() }
 
-pub fn Reorder.new(lateness: Span) -> Reorder {
+pub fn Reorder.new(lateness: Length) -> Reorder {
   claim result.records().size == 0
     and result.released.size == 0
     and result.watermark == Watermark.new(lateness)

@@ -2,7 +2,7 @@
 // settles, and warns of each line that's skipped.
 import io
 import tasks
-import ./clock { Instant, Span }
+import ./clock { Instant, Length }
 import ./logs { Line, Logs, Place, ReadFailure }
 import ./output { warn }
 import ./plan { Plan }
@@ -132,9 +132,9 @@ fn Run.take_record(edit self, take record: Record, place: Place) {
   @tally.count_record(record)
   if @search.add(record) { return }
 
-  delay = Span(newest.time - time)
+  delay = Length(newest.time - time)
   @tally.count_late(delay)
-  reason = "it's {clock.span_text(delay)} behind {@logs.describe(newest.place)}"
+  reason = "it's {clock.length_text(delay)} behind {@logs.describe(newest.place)}"
   warn("{@logs.describe(place)}: skipped: {reason}, which is more than the lateness")
 }
 

@@ -2,7 +2,7 @@
 part proofs/reordering
 
 import ./attempts { Match }
-import ./clock { Instant, Span, Watermark }
+import ./clock { Instant, Length, Watermark }
 import ./meaning { Outline }
 import ./plan { Query }
 import ./records { Record }
@@ -76,7 +76,7 @@ pub type Search {
   }
   claim if @is_done {
     every query in @queries {
-      query.period.until is some(until)
+      query.span.until is some(until)
         and @reorder.watermark.newest is some(newest)
         and newest >= until + @reorder.watermark.lateness
     }
@@ -87,7 +87,7 @@ pub type Search {
     if old @is_done { @is_done and @reported == old @reported }
   }
 
-pub fn Search.new(queries: [Query], lateness: Span) -> Search {
+pub fn Search.new(queries: [Query], lateness: Length) -> Search {
   proved require every query in queries { meaning.can_start(query) }
   claim result.queries == queries and result.watermark() == Watermark.new(lateness)
   claim result.accepted.size == 0 and result.reported.size == 0

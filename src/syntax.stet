@@ -1,5 +1,5 @@
 // A query file as it's written. Its names aren't looked up and its types aren't checked yet.
-import ./clock { Span, Unit }
+import ./clock { Length, Unit }
 import ./values { Kind, Operator, Value }
 
 pub data File {
@@ -29,7 +29,7 @@ pub data Event {
 
 pub data Field { path: FieldPath, kind: Kind, converts: Bool, is_optional: Bool }
 
-pub data Query { name: Name, window: Span?, steps: List<Step> }
+pub data Query { name: Name, window: Length?, steps: List<Step> }
 
 pub spec fn Query.has_no_gaps(self) -> Bool {
   @steps.size > 0 and every step in @steps { step.wanted is not none or step.forbidden.size > 0 }
@@ -41,7 +41,7 @@ pub data Step {
   forbidden: List<Pattern> = [],
   wanted: Pattern? = none,
   takes_every: Bool = false,
-  window: Span? = none,
+  window: Length? = none,
 }
 
 pub data Pattern {

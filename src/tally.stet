@@ -1,5 +1,5 @@
 // Counts what a run found and what it left out, for the summary at its end.
-import ./clock { Span }
+import ./clock { Length }
 import ./logs { Place }
 import ./records { Record }
 import ./search { Verdict }
@@ -12,7 +12,7 @@ pub type Tally {
   pub readonly untyped: Size = 0,
   pub readonly first_untyped: Place? = none,
   pub readonly late: Size = 0,
-  pub readonly worst_delay: Span = 0,
+  pub readonly worst_delay: Length = 0,
 
   // For each event that has had a readable record, the fields that none of its records has had.
   pub readonly unseen_fields: Map<Size, List<Size>> = Map(),
@@ -36,7 +36,7 @@ pub fn Tally.count_untyped(edit self, place: Place) {
   if @first_untyped is none { @first_untyped = place }
 }
 
-pub fn Tally.count_late(edit self, delay: Span) {
+pub fn Tally.count_late(edit self, delay: Length) {
   @late += 1
   @worst_delay = max(@worst_delay, delay)
 }

@@ -3,7 +3,7 @@ import json
 import printf
 import scan
 import time
-import ./clock { Span }
+import ./clock { Length }
 import ./values { Number, Value }
 
 // Why a query file was refused, and the byte offset of the place to look.
@@ -24,7 +24,7 @@ pub type Lexeme =
   | quoted_name(Text)  // A name in backticks, which is never a keyword.
   | variable(Text)
   | literal(Value)
-  | span(Span)
+  | length(Length)
   | symbol(Text)
   | end
 
@@ -85,8 +85,8 @@ fn read_amount(edit input: scan.Scanner) -> Lexeme {
   offset = input.offset()
   text = input.eat_while(amount_bytes)
   if Number.parse(text) is some(number) { return :literal(:number(number)) }
-  if time.parse_duration(text) is some(duration) and clock.span_of(duration) is some(span) {
-    return :span(span)
+  if time.parse_duration(text) is some(duration) and clock.length_of(duration) is some(length) {
+    return :length(length)
   }
 
   fail Refusal { offset, message: "expected a number, or a length of time such as 90s or 1h30m" }

@@ -11,7 +11,7 @@ test "each kind of token" {
     :quoted_name("order.paid"),
     :variable("id"),
     :symbol("<="),
-    :span(90_000_000_000),
+    :length(90_000_000_000),
     :literal(:bool(true)),
     :end,
   ]

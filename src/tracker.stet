@@ -103,7 +103,7 @@ pub fn Tracker.advance(edit self, batch: [Frozen<Record>], horizon: Instant) -> 
 
 // Whether no attempt is open, and no record from the horizon on could begin one.
 pub fn Tracker.is_done(self, horizon: Instant) -> Bool {
-  @matcher.attempts.query.period.is_over_at(horizon) and @matcher.attempts.by_id.is_empty()
+  @matcher.attempts.query.span.is_over_at(horizon) and @matcher.attempts.by_id.is_empty()
 }
 
 // Takes the last records, and returns the remaining matches, as if nothing more could come.
@@ -175,7 +175,7 @@ fn feed(edit matcher: Matcher, batch: [Frozen<Record>]) -> ProofOnly<List<Frozen
   claim matcher.attempts.query == old matcher.attempts.query
   claim meaning.is_log_of(matcher.attempts.query, result, batch)
   claim has_taken(matcher, old matcher, result)
-  claim if batch.all(record => matcher.attempts.query.period.is_over_at(record.time))
+  claim if batch.all(record => matcher.attempts.query.span.is_over_at(record.time))
       and (old matcher).is_idle() {
     matcher.is_idle()
   }

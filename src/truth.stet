@@ -14,8 +14,8 @@ pub spec fn is_true(found: Outline, query: Query, records: [Frozen<Record>]) -> 
   found.records.first() is some(first)
     and records.has(first)
     and meaning.begins(query, first)
-    and not (query.period.since is some(since) and first.time < since)
-    and not (query.period.until is some(until) and first.time >= until)
+    and not (query.span.since is some(since) and first.time < since)
+    and not (query.span.until is some(until) and first.time >= until)
     and is_true_from(found, query, records, 1, 1, first.time)
 }
 

@@ -61,8 +61,7 @@ pub proof fn mentions_start(query: Query) {
 pub proof fn first_step_is_decided_alone(query: Query, record: Record) {
   require can_start(query)
   claim query.steps[0].wanted is some(pattern)
-    and begins(query, record)
-      == (could_fit(pattern, record) and is_during(query.period, record.time))
+    and begins(query, record) == (could_fit(pattern, record) and is_during(query.span, record.time))
 
   if query.steps[0].wanted is some(pattern) {
     prove every condition in pattern.conditions {

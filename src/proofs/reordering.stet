@@ -2,7 +2,7 @@
 part of search
 
 // No record is more than the lateness behind one that came before it.
-spec fn is_within(arrivals: [Record], lateness: Span) -> Bool {
+spec fn is_within(arrivals: [Record], lateness: Length) -> Bool {
   every j in 0..arrivals.size {
     every i in 0..j { arrivals[i].time - arrivals[j].time <= lateness }
   }
@@ -16,7 +16,7 @@ spec fn is_newest(newest: Instant?, arrivals: [Record]) -> Bool {
 // Reordering records within the lateness changes no query's matches, and no match's verdict.
 pub fn reordering_changes_nothing(
   queries: [Query],
-  lateness: Span,
+  lateness: Length,
   arrivals: [Record],
   reordered: [Record],
 ) -> ProofOnly<Bool> {
@@ -58,7 +58,7 @@ pub fn reordering_changes_nothing(
   )
 }
 
-fn replay(queries: [Query], lateness: Span, arrivals: [Record]) -> (List<Finding>, Watermark) {
+fn replay(queries: [Query], lateness: Length, arrivals: [Record]) -> (List<Finding>, Watermark) {
   proved require is_within(arrivals, lateness)
     and every query in queries { meaning.can_start(query) }
   claim every at, query in queries {
