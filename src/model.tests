@@ -15,7 +15,7 @@ pub table Field | path: Str   | operators: Size {
 // A field takes the first few of these.
 const operators: [Str] = ["==", "!=", "<", "<=", ">", ">=", "contains"]
 
-pub type Datum = number(Int) | text(Text) | truth(Bool)
+pub type Value = number(Int) | text(Text) | truth(Bool)
 
 // The formats that a log may be in. `prefix` goes before its name on the command line.
 pub table Format | prefix: Str | time_rule: Str {
@@ -39,38 +39,38 @@ pub fn Format.line(self, members: Str, time: Int) -> Text {
 }
 
 // `fields` has an item for each Field.
-pub data Event { name: Text, fields: List<Datum?>, time: Int, format: Format = :unnamed }
+pub data Record { event: Text, fields: List<Value?>, time: Int, format: Format = :unnamed }
 
 // Each step binds all the fields of its record, so a variable is a field of an earlier record.
-pub type Term = own(Field) | earlier(record: Int, Field) | constant(Datum)
+pub type Operand = own(Field) | earlier(position: Int, Field) | constant(Value)
 
-pub type Test =
-  | comparison(Term, operator: Text, Term)
-  | has(Term)
-  | negation(Test)
-  | both(Test, Test)
-  | either(Test, Test)
+pub type Condition =
+  | comparison(Operand, operator: Text, Operand)
+  | has(Operand)
+  | negation(Condition)
+  | both(Condition, Condition)
+  | either(Condition, Condition)
 
-pub data Shape { name: Text, tests: List<Test> }
-pub data Stage { forbidden: List<Shape>, wanted: Shape?, takes_every: Bool, window: Int? }
-pub data Pattern { first: Shape, stages: List<Stage>, window: Int? }
+pub data Pattern { event: Text, conditions: List<Condition> }
+pub data Step { forbidden: List<Pattern>, wanted: Pattern?, takes_every: Bool, window: Int? }
+pub data Query { first: Pattern, steps: List<Step>, window: Int? }
 
-fn Term.value(self, event: Event, taken: [Event]) -> Datum? {
+fn Operand.value(self, record: Record, taken: [Record]) -> Value? {
   match self {
-    :own(field) => event.fields[Int(field)]
-    :earlier(record, field) => taken[record].fields[Int(field)]
-    :constant(datum) => datum
+    :own(field) => record.fields[Int(field)]
+    :earlier(position, field) => taken[position].fields[Int(field)]
+    :constant(value) => value
   }
 }
 
-fn is_less(a: Datum, b: Datum) -> Bool {
+fn is_less(a: Value, b: Value) -> Bool {
   (a is :number(m) and b is :number(n) and m < n) or (a is :text(s) and b is :text(t) and s < t)
 }
 
-pub fn Test.passes(self, event: Event, taken: [Event]) -> Bool {
+pub fn Condition.passes(self, record: Record, taken: [Record]) -> Bool {
   match self {
-    :comparison(left, operator, right) => left.value(event, taken) is some(a)
-      and right.value(event, taken) is some(b)
+    :comparison(left, operator, right) => left.value(record, taken) is some(a)
+      and right.value(record, taken) is some(b)
       and match operator {
         "==" => a == b
         "!=" => a != b
@@ -80,27 +80,27 @@ pub fn Test.passes(self, event: Event, taken: [Event]) -> Bool {
         ">=" => not is_less(a, b)
         else => a is :text(whole) and b is :text(part) and whole.contains(part)
       }
-    :has(term) => term.value(event, taken) is not none
-    :negation(inner) => not inner.passes(event, taken)
-    :both(left, right) => left.passes(event, taken) and right.passes(event, taken)
-    :either(left, right) => left.passes(event, taken) or right.passes(event, taken)
+    :has(operand) => operand.value(record, taken) is not none
+    :negation(inner) => not inner.passes(record, taken)
+    :both(left, right) => left.passes(record, taken) and right.passes(record, taken)
+    :either(left, right) => left.passes(record, taken) or right.passes(record, taken)
   }
 }
 
 // For the order of ties, which ignores each side of an `and` that has a variable.
-fn Test.passes_alone(self, event: Event) -> Bool {
+fn Condition.passes_alone(self, record: Record) -> Bool {
   if self is :both(left, right) {
-    return left.passes_alone(event) and right.passes_alone(event)
+    return left.passes_alone(record) and right.passes_alone(record)
   }
 
-  @source().contains("$") or @passes(event, [])
+  @source().contains("$") or @passes(record, [])
 }
 
-fn Shape.fits(self, event: Event, taken: [Event]) -> Bool {
-  event.name == @name and @tests.all(each => each.passes(event, taken))
+fn Pattern.fits(self, record: Record, taken: [Record]) -> Bool {
+  record.event == @event and @conditions.all(each => each.passes(record, taken))
 }
 
-pub fn Datum.json(self) -> Text {
+pub fn Value.json(self) -> Text {
   match self {
     :number(number) => "{number}"
     :text(text) => "\"{text}\""
@@ -112,127 +112,123 @@ pub fn stamp(seconds: Int) -> Text {
   "1980-01-01T00:{(seconds / 60).zero_pad(2)}:{(seconds % 60).zero_pad(2)}Z"
 }
 
-// The variables that a step binds to this event's fields, if it's at that position in a match.
-pub fn Event.variables(self, record: Int) -> Text {
+// The variables that a step binds to this record's fields, if it's at that position in a match.
+pub fn Record.variables(self, position: Int) -> Text {
   Field.all
-    .map(field => "${field.name}{record}={@fields[Int(field)]?.json() else "null"}")
+    .map(field => "${field.name}{position}={@fields[Int(field)]?.json() else "null"}")
     .join(" ")
 }
 
-pub fn Event.line(self) -> Text {
+pub fn Record.line(self) -> Text {
   [id, size, user, is_new] =
-    @fields.map(datum => datum?.json() else "null") else panic("four fields")
+    @fields.map(value => value?.json() else "null") else panic("four fields")
   members = "\"id\":{id},\"size\":{size},\"user\":\{\"name\":{user}},\"is_new\":{is_new}"
-  @format.line("\"type\":\"{@name}\",{members}", @time)
+  @format.line("\"type\":\"{@event}\",{members}", @time)
 }
 
 // How far a match has got. `next` is the position of the first record that it hasn't looked at.
-data Progress { taken: List<Event>, next: Int, end: Int, absent_until: Int? = none }
+data Progress { taken: List<Record>, next: Int, end: Int, absent_until: Int? = none }
 
-fn completions(
-  pattern: Pattern,
-  stages: [Stage],
-  log: [Event],
-  so_far: Progress,
-) -> List<Progress> {
-  stage = stages.first() else return [so_far]
-  if is_broken_by_tie(pattern, pattern.stages.size - stages.size, log, so_far.taken) { return [] }
+fn completions(query: Query, steps: [Step], log: [Record], so_far: Progress) -> List<Progress> {
+  step = steps.first() else return [so_far]
+  if is_broken_by_tie(query, query.steps.size - steps.size, log, so_far.taken) { return [] }
 
-  query_end = pattern.window.map(window => so_far.taken[0].time + window)
-  stage_end = stage.window.map(window => so_far.end + window)
+  query_end = query.window.map(window => so_far.taken[0].time + window)
+  step_end = step.window.map(window => so_far.end + window)
 
-  wanted = stage.wanted else {
-    end = stage_end else query_end else panic("an absence has an end")
-    inside = log[so_far.next..].filter(event => event.time <= end)
-    if inside.any(event => stage.forbidden.any(shape => shape.fits(event, so_far.taken))) {
+  wanted = step.wanted else {
+    end = step_end else query_end else panic("an absence has an end")
+    inside = log[so_far.next..].filter(record => record.time <= end)
+    if inside.any(record => step.forbidden.any(pattern => pattern.fits(record, so_far.taken))) {
       return []
     }
 
     after = Progress { ..so_far, next: so_far.next + inside.size, end, absent_until: end }
-    return completions(pattern, stages[1..], log, after)
+    return completions(query, steps[1..], log, after)
   }
 
   var complete = List<Progress>()
   for at in so_far.next..log.size {
-    event = log[at]
-    if event.time > (stage_end else event.time) or event.time > (query_end else event.time) {
+    record = log[at]
+    if record.time > (step_end else record.time) or record.time > (query_end else record.time) {
       break
     }
 
-    if wanted.fits(event, so_far.taken) {
-      absent_until: Int? = if stage.forbidden.is_empty() { so_far.absent_until } else { event.time }
+    if wanted.fits(record, so_far.taken) {
+      absent_until: Int? = if step.forbidden.is_empty() { so_far.absent_until } else { record.time }
       after = Progress {
-        taken: so_far.taken + [event],
+        taken: so_far.taken + [record],
         next: at + 1,
-        end: event.time,
+        end: record.time,
         absent_until,
       }
 
-      complete.append(completions(pattern, stages[1..], log, after))
-      if not stage.takes_every { break }
+      complete.append(completions(query, steps[1..], log, after))
+      if not step.takes_every { break }
     }
 
-    if stage.forbidden.any(shape => shape.fits(event, so_far.taken)) { break }
+    if step.forbidden.any(pattern => pattern.fits(record, so_far.taken)) { break }
   }
 
   complete
 }
 
-// Whether the absence at this stage directly follows a step that took a record, and forbids one
+// Whether the absence at this step directly follows a step that took a record, and forbids one
 // that only its text puts before that record.
-fn is_broken_by_tie(pattern: Pattern, at: Int, log: [Event], taken: [Event]) -> Bool {
-  if at > 0 and pattern.stages[at - 1].wanted is none { return false }
+fn is_broken_by_tie(query: Query, at: Int, log: [Record], taken: [Record]) -> Bool {
+  if at > 0 and query.steps[at - 1].wanted is none { return false }
 
   opening = taken[taken.size - 1]
   forbidden =
-    log.filter(event => pattern.stages[at].forbidden.any(shape => shape.fits(event, taken)))
+    log.filter(record => query.steps[at].forbidden.any(pattern => pattern.fits(record, taken)))
   not forbidden.has(opening)
     and forbidden.any(
-      event => event.time == opening.time
-        and tie_rank(pattern, event) == tie_rank(pattern, opening)
-        and event.line() < opening.line()
-        and not taken.has(event)
+      record => record.time == opening.time
+        and tie_rank(query, record) == tie_rank(query, opening)
+        and record.line() < opening.line()
+        and not taken.has(record)
     )
 }
 
-fn tie_rank(pattern: Pattern, event: Event) -> Int {
-  var shapes: List<Shape> = [pattern.first]
-  for stage in pattern.stages {
-    shapes.extend(stage.forbidden)
-    if stage.wanted is some(shape) { shapes.push(shape) }
+fn tie_rank(query: Query, record: Record) -> Int {
+  var patterns: List<Pattern> = [query.first]
+  for step in query.steps {
+    patterns.extend(step.forbidden)
+    if step.wanted is some(pattern) { patterns.push(pattern) }
   }
 
-  shapes.find_where(
-    shape => shape.name == event.name and shape.tests.all(each => each.passes_alone(event))
-  ) else shapes.size
+  patterns.find_where(
+    pattern => pattern.event == record.event
+      and pattern.conditions.all(each => each.passes_alone(record))
+  ) else patterns.size
 }
 
-fn taken_order(pattern: Pattern, events: [Event]) -> List<Event> {
-  events.sorted_by(event => (event.time, tie_rank(pattern, event), event.line()))
+fn taken_order(query: Query, records: [Record]) -> List<Record> {
+  records.sorted_by(record => (record.time, tie_rank(query, record), record.line()))
 }
 
-fn in_time(arrivals: [Event], lateness: Int) -> List<Event> {
-  var kept = List<Event>()
-  for at, event in arrivals {
-    if arrivals[..at].all(earlier => earlier.time - event.time <= lateness) { kept.push(event) }
+fn in_time(arrivals: [Record], lateness: Int) -> List<Record> {
+  var kept = List<Record>()
+  for at, record in arrivals {
+    if arrivals[..at].all(earlier => earlier.time - record.time <= lateness) { kept.push(record) }
   }
 
   kept
 }
 
-pub data Found { query: Int, taken: List<Event>, end: Int, absent_until: Int? }
+pub data Found { query: Int, taken: List<Record>, end: Int, absent_until: Int? }
 
-// All the matches among these events, in the order that they're printed.
-pub fn matches_among(patterns: [Pattern], events: [Event]) -> List<Found> {
+// All the matches among these records, in the order that they're printed.
+pub fn matches_among(queries: [Query], records: [Record]) -> List<Found> {
   var matches = List<Found>()
-  for query, pattern in patterns {
-    log = taken_order(pattern, events)
-    for at, event in log {
-      if not pattern.first.fits(event, []) { continue }
-      start = Progress { taken: [event], next: at + 1, end: event.time }
-      for done in completions(pattern, pattern.stages, log, start) {
+  for number, query in queries {
+    log = taken_order(query, records)
+    for at, record in log {
+      if not query.first.fits(record, []) { continue }
+      start = Progress { taken: [record], next: at + 1, end: record.time }
+      for done in completions(query, query.steps, log, start) {
         matches.push(Found {
-          query,
+          query: number,
           taken: done.taken,
           end: done.end,
           absent_until: done.absent_until,
@@ -242,35 +238,35 @@ pub fn matches_among(patterns: [Pattern], events: [Event]) -> List<Found> {
   }
 
   matches.sorted_by(
-    found => (found.end, found.query, found.taken.map(event => (event.time, event.line())))
+    found => (found.end, found.query, found.taken.map(record => (record.time, record.line())))
   )
 }
 
 // The values of --since and --until.
-pub data Limits { since: Int? = none, until: Int? = none }
+pub data Span { since: Int? = none, until: Int? = none }
 
-pub fn Limits.allow(self, first: Event) -> Bool {
+pub fn Span.allows(self, first: Record) -> Bool {
   not (@since is some(since) and first.time < since)
     and not (@until is some(until) and first.time >= until)
 }
 
 // Each option has a space before it.
-pub fn Limits.options(self) -> Text {
+pub fn Span.options(self) -> Text {
   (@since.map(time => " --since {stamp(time)}") else "")
     + (@until.map(time => " --until {stamp(time)}") else "")
 }
 
-// Whether an attempt that began within the limits has got through some stages by the horizon, and
+// Whether an attempt that began within the span has got through some steps by the horizon, and
 // is still waiting at the next.
-pub fn has_open_attempt(pattern: Pattern, events: [Event], limits: Limits, horizon: Int) -> Bool {
-  log = taken_order(pattern, events.filter(event => event.time < horizon))
-  for at, event in log {
-    if not pattern.first.fits(event, []) or not limits.allow(event) { continue }
-    start = Progress { taken: [event], next: at + 1, end: event.time }
-    for done in 0..pattern.stages.size {
-      earlier = Pattern { ..pattern, stages: pattern.stages[..done] }
-      for so_far in completions(earlier, earlier.stages, log, start) {
-        if so_far.end < horizon and is_waiting(pattern, done, log, so_far, horizon) { return true }
+pub fn has_open_attempt(query: Query, records: [Record], span: Span, horizon: Int) -> Bool {
+  log = taken_order(query, records.filter(record => record.time < horizon))
+  for at, record in log {
+    if not query.first.fits(record, []) or not span.allows(record) { continue }
+    start = Progress { taken: [record], next: at + 1, end: record.time }
+    for done in 0..query.steps.size {
+      earlier = Query { ..query, steps: query.steps[..done] }
+      for so_far in completions(earlier, earlier.steps, log, start) {
+        if so_far.end < horizon and is_waiting(query, done, log, so_far, horizon) { return true }
       }
     }
   }
@@ -278,26 +274,28 @@ pub fn has_open_attempt(pattern: Pattern, events: [Event], limits: Limits, horiz
   false
 }
 
-fn is_waiting(pattern: Pattern, at: Int, log: [Event], so_far: Progress, horizon: Int) -> Bool {
-  stage = pattern.stages[at]
-  if stage.window is some(window) and so_far.end + window < horizon { return false }
-  if pattern.window is some(window)
+fn is_waiting(query: Query, at: Int, log: [Record], so_far: Progress, horizon: Int) -> Bool {
+  step = query.steps[at]
+  if step.window is some(window) and so_far.end + window < horizon { return false }
+  if query.window is some(window)
       and so_far.taken[0].time + window < horizon
-      and (stage.wanted is not none or stage.window is none) {
+      and (step.wanted is not none or step.window is none) {
     return false
   }
 
-  var enders = copy stage.forbidden
-  if stage.wanted is some(wanted) and not stage.takes_every { enders.push(wanted) }
-  not is_broken_by_tie(pattern, at, log, so_far.taken)
-    and not log[so_far.next..].any(event => enders.any(shape => shape.fits(event, so_far.taken)))
+  var enders = copy step.forbidden
+  if step.wanted is some(wanted) and not step.takes_every { enders.push(wanted) }
+  not is_broken_by_tie(query, at, log, so_far.taken)
+    and not log[so_far.next..].any(
+      record => enders.any(pattern => pattern.fits(record, so_far.taken))
+    )
 }
 
-fn expected(patterns: [Pattern], arrivals: [Event], lateness: Int) -> List<Text> {
-  newest = arrivals.map(event => event.time).max() else return []
-  matches_among(patterns, in_time(arrivals, lateness)).map(found => {
+fn expected(queries: [Query], arrivals: [Record], lateness: Int) -> List<Text> {
+  newest = arrivals.map(record => record.time).max() else return []
+  matches_among(queries, in_time(arrivals, lateness)).map(found => {
     is_undecided = found.absent_until is some(end) and newest <= end + lateness
-    row(found.end, found.query, found.taken.map(event => event.line()), is_undecided)
+    row(found.end, found.query, found.taken.map(record => record.line()), is_undecided)
   })
 }
 
@@ -305,13 +303,13 @@ fn row(end: Int, query: Int, lines: [Text], is_undecided: Bool) -> Text {
   "{if is_undecided { "undecided" } else { "match" }} q{query} at {end}: {lines.join(" ")}"
 }
 
-fn actual(patterns: [Pattern], arrivals: [Event], lateness: Int) -> List<Text> {
-  compiled = checker.compile(query_file(patterns))
+fn actual(queries: [Query], arrivals: [Record], lateness: Int) -> List<Text> {
+  compiled = checker.compile(query_file(queries))
   var running = Search.new(compiled.queries, i128(lateness) * second)
   var findings = List<search.Finding>()
-  for event in arrivals {
-    record = samples.record_of(compiled, event.line())
-    _ = running.add(record)
+  for record in arrivals {
+    parsed = samples.record_of(compiled, record.line())
+    _ = running.add(parsed)
     findings.append(running.settle())
   }
 
@@ -327,48 +325,48 @@ fn actual(patterns: [Pattern], arrivals: [Event], lateness: Int) -> List<Text> {
   })
 }
 
-pub fn query_file(patterns: [Pattern]) -> Text {
-  var queries = "{format_blocks}\n"
-  for query, pattern in patterns { queries.add("query q{query} {pattern.source()}\n") }
-  samples.file_for(queries)
+pub fn query_file(queries: [Query]) -> Text {
+  var text = "{format_blocks}\n"
+  for number, query in queries { text.add("query q{number} {query.source()}\n") }
+  samples.file_for(text)
 }
 
-fn Pattern.source(self) -> Text {
+fn Query.source(self) -> Text {
   var text = @first.source(0), records = 1
-  for stage in @stages {
+  for step in @steps {
     text.add(" then")
-    for at, shape in stage.forbidden {
-      text.add(" {if at == 0 { "no" } else { "or" }} {shape.source(none)}")
+    for at, pattern in step.forbidden {
+      text.add(" {if at == 0 { "no" } else { "or" }} {pattern.source(none)}")
     }
 
-    if stage.wanted is some(shape) {
-      if not stage.forbidden.is_empty() { text.add(" before") }
-      if stage.takes_every { text.add(" every") }
-      text.add(" {shape.source(records)}")
+    if step.wanted is some(pattern) {
+      if not step.forbidden.is_empty() { text.add(" before") }
+      if step.takes_every { text.add(" every") }
+      text.add(" {pattern.source(records)}")
       records += 1
     }
 
-    text.add(within_text(stage.window))
+    text.add(within_text(step.window))
   }
 
   "{within_text(@window)} \{ {text} }"
 }
 
-// `record` is none in an absence, which binds nothing.
-fn Shape.source(self, record: Int?) -> Text {
-  var parts = @tests.map(each => each.source())
-  if record is some(position) {
+// `binds_at` is none in an absence, which binds nothing.
+fn Pattern.source(self, binds_at: Int?) -> Text {
+  var parts = @conditions.map(each => each.source())
+  if binds_at is some(position) {
     parts.append(Field.all.map(field => "{field.path} as ${field.name}{position}"))
   }
 
-  "{@name}({parts.join(", ")})"
+  "{@event}({parts.join(", ")})"
 }
 
 // It has only the parentheses that are needed, so that the parser's precedence is tested too.
-pub fn Test.source(self) -> Text {
+pub fn Condition.source(self) -> Text {
   match self {
     :comparison(left, operator, right) => "{left.source()} {operator} {right.source()}"
-    :has(term) => "has {term.source()}"
+    :has(operand) => "has {operand.source()}"
     :negation(inner) => "not {inner.grouped_if(inner is :both(_, _) | :either(_, _))}"
     :both(left, right) =>
       "{left.grouped_if(left is :either(_, _))} and {right.grouped_if(right is :either(_, _))}"
@@ -376,15 +374,15 @@ pub fn Test.source(self) -> Text {
   }
 }
 
-fn Test.grouped_if(self, is_grouped: Bool) -> Text {
+fn Condition.grouped_if(self, is_grouped: Bool) -> Text {
   if is_grouped { "({@source()})" } else { @source() }
 }
 
-fn Term.source(self) -> Text {
+fn Operand.source(self) -> Text {
   match self {
     :own(field) => field.path
-    :earlier(record, field) => "${field.name}{record}"
-    :constant(datum) => datum.json()
+    :earlier(position, field) => "${field.name}{position}"
+    :constant(value) => value.json()
   }
 }
 
@@ -392,14 +390,14 @@ fn within_text(window: Int?) -> Text {
   if window is some(seconds) { " within {seconds}s" } else { "" }
 }
 
-fn random_name(edit rng: random.Rng) -> Text { ["a", "b", "c"][rng.below(3)] }
+fn random_event(edit rng: random.Rng) -> Text { ["a", "b", "c"][rng.below(3)] }
 
 fn random_below(edit rng: random.Rng, limit: Int) -> Int? {
   if rng.below(3) == 0 { none } else { rng.below(limit) }
 }
 
 // 2 and 10 are in one order as numbers, and in the other as texts.
-fn random_datum(edit rng: random.Rng, field: Field) -> Datum {
+fn random_value(edit rng: random.Rng, field: Field) -> Value {
   match field {
     :id => :number(rng.below(2))
     :size => :number([-1, 2, 10][rng.below(3)])
@@ -409,87 +407,93 @@ fn random_datum(edit rng: random.Rng, field: Field) -> Datum {
 }
 
 // `records` is how many records the steps before this one have taken.
-fn random_term(edit rng: random.Rng, field: Field, records: Int) -> Term {
+fn random_operand(edit rng: random.Rng, field: Field, records: Int) -> Operand {
   match rng.below(if records == 0 { 2 } else { 3 }) {
     0 => :own(field)
-    1 => :constant(random_datum(edit rng, field))
+    1 => :constant(random_value(edit rng, field))
     else => :earlier(rng.below(records), field)
   }
 }
 
-pub fn random_test(edit rng: random.Rng, records: Int, depth: Int = 2) -> Test {
+pub fn random_condition(edit rng: random.Rng, records: Int, depth: Int = 2) -> Condition {
   field = Field.all[rng.below(Field.all.size)]
   match rng.below(if depth == 0 { 6 } else { 9 }) {
     0 | 1 if records > 0 => :comparison(:own(field), "==", :earlier(rng.below(records), field))
     2 if records > 0 => :comparison(:earlier(rng.below(records), field), "==", :own(field))
-    3 => :has(random_term(edit rng, field, records))
+    3 => :has(random_operand(edit rng, field, records))
     0..=5 => :comparison(
-      random_term(edit rng, field, records),
+      random_operand(edit rng, field, records),
       operators[rng.below(field.operators)],
-      random_term(edit rng, field, records),
+      random_operand(edit rng, field, records),
     )
-    6 => :negation(random_test(edit rng, records, depth - 1))
-    7 => :both(random_test(edit rng, records, depth - 1), random_test(edit rng, records, depth - 1))
-    else =>
-      :either(random_test(edit rng, records, depth - 1), random_test(edit rng, records, depth - 1))
+    6 => :negation(random_condition(edit rng, records, depth - 1))
+    7 => :both(
+      random_condition(edit rng, records, depth - 1),
+      random_condition(edit rng, records, depth - 1),
+    )
+    else => :either(
+      random_condition(edit rng, records, depth - 1),
+      random_condition(edit rng, records, depth - 1),
+    )
   }
 }
 
-fn random_shape(edit rng: random.Rng, records: Int) -> Shape {
-  tests = List.filled_by([0, 0, 1, 1, 1, 2][rng.below(6)], _ => random_test(edit rng, records))
-  Shape { name: random_name(edit rng), tests }
+fn random_pattern(edit rng: random.Rng, records: Int) -> Pattern {
+  conditions =
+    List.filled_by([0, 0, 1, 1, 1, 2][rng.below(6)], _ => random_condition(edit rng, records))
+  Pattern { event: random_event(edit rng), conditions }
 }
 
-pub fn random_pattern(edit rng: random.Rng) -> Pattern {
+pub fn random_query(edit rng: random.Rng) -> Query {
   window = random_below(edit rng, 15)
-  var stages = List<Stage>()
+  var steps = List<Step>()
   count = rng.below(4)
   for at in 0..count {
-    records = 1 + stages.count(stage => stage.wanted is not none)
-    forbidden = List.filled_by(rng.below(3), _ => random_shape(edit rng, records))
-    var stage = Stage {
+    records = 1 + steps.count(step => step.wanted is not none)
+    forbidden = List.filled_by(rng.below(3), _ => random_pattern(edit rng, records))
+    var step = Step {
       forbidden,
       wanted: none,
       takes_every: false,
       window: random_below(edit rng, 7),
     }
 
-    if stage.forbidden.is_empty() or rng.below(2) == 0 {
-      stage.wanted = random_shape(edit rng, records)
-      stage.takes_every = rng.below(3) == 0
-    } else if window is none or at < count - 1 or (at > 0 and stages[at - 1].wanted is none) {
-      stage.window = rng.below(7)  // Here the language requires one.
+    if step.forbidden.is_empty() or rng.below(2) == 0 {
+      step.wanted = random_pattern(edit rng, records)
+      step.takes_every = rng.below(3) == 0
+    } else if window is none or at < count - 1 or (at > 0 and steps[at - 1].wanted is none) {
+      step.window = rng.below(7)  // Here the language requires one.
     }
 
-    stages.push(stage)
+    steps.push(step)
   }
 
-  Pattern { first: random_shape(edit rng, 0), stages, window }
+  Query { first: random_pattern(edit rng, 0), steps, window }
 }
 
-pub fn random_limits(edit rng: random.Rng) -> Limits {
+pub fn random_span(edit rng: random.Rng) -> Span {
   since = random_below(edit rng, 6)
-  Limits { since, until: random_below(edit rng, 8).map(length => (since else 0) + 1 + length) }
+  Span { since, until: random_below(edit rng, 8).map(length => (since else 0) + 1 + length) }
 }
 
 // Few values and times, so that joins, ties and duplicates are common.
-pub fn random_log(edit rng: random.Rng) -> List<Event> {
-  span = 1 + rng.below(25)
-  List.filled_by(rng.below(25), _ => Event {
-    name: random_name(edit rng),
+pub fn random_log(edit rng: random.Rng) -> List<Record> {
+  seconds = 1 + rng.below(25)
+  List.filled_by(rng.below(25), _ => Record {
+    event: random_event(edit rng),
     fields: Field.all.map(field => if field is :id or rng.below(4) > 0 {
-      random_datum(edit rng, field)
+      random_value(edit rng, field)
     } else {
       none
     }),
-    time: rng.below(span),
+    time: rng.below(seconds),
   })
 }
 
 // Delays each record by up to `limit`. Every order that's within that lateness can come of this.
-pub fn delayed(edit rng: random.Rng, take log: List<Event>, limit: Int) -> List<Event> {
+pub fn delayed(edit rng: random.Rng, take log: List<Record>, limit: Int) -> List<Record> {
   rng.shuffle(edit log)
-  var arrivals = log.map(event => (event.time + rng.below(limit + 1), event))
+  var arrivals = log.map(record => (record.time + rng.below(limit + 1), record))
   arrivals.sort_by(pair => pair.0)
   arrivals.map(pair => pair.1)
 }
@@ -497,12 +501,12 @@ pub fn delayed(edit rng: random.Rng, take log: List<Event>, limit: Int) -> List<
 test "the search agrees with the model, even when some records are too late" {
   var rng = random.new(1), confirmed = 0, undecided = 0, late = 0
   for _ in 0..2000 {
-    patterns = [random_pattern(edit rng), random_pattern(edit rng)]
+    queries = [random_query(edit rng), random_query(edit rng)]
     lateness = rng.below(5)
     log = random_log(edit rng)
     arrivals = delayed(edit rng, log, rng.below(8))
-    rows = expected(patterns, arrivals, lateness)
-    expect actual(patterns, arrivals, lateness) == rows
+    rows = expected(queries, arrivals, lateness)
+    expect actual(queries, arrivals, lateness) == rows
 
     confirmed += rows.count(each => each.starts_with("match"))
     undecided += rows.count(each => each.starts_with("undecided"))
@@ -513,31 +517,31 @@ test "the search agrees with the model, even when some records are too late" {
 }
 
 // Gives most of a query's patterns the event a, so that an absence often forbids the event that
-// opens it. Some get a test that spares the opening record.
-fn crowd(edit rng: random.Rng, edit pattern: Pattern) {
-  pattern.first.name = "a"
+// opens it. Some get a condition that spares the opening record.
+fn crowd(edit rng: random.Rng, edit query: Query) {
+  query.first.event = "a"
   var opening = 0
-  for edit stage in pattern.stages {
-    for edit shape in stage.forbidden {
-      shape.name = "a"
+  for edit step in query.steps {
+    for edit pattern in step.forbidden {
+      pattern.event = "a"
       if rng.below(2) == 0 {
-        shape.tests.push(:comparison(:own(:size), "<", :earlier(opening, :size)))
+        pattern.conditions.push(:comparison(:own(:size), "<", :earlier(opening, :size)))
       }
     }
 
-    if edit stage.wanted is some(shape) {
-      if rng.below(3) > 0 { shape.name = "a" }
+    if edit step.wanted is some(pattern) {
+      if rng.below(3) > 0 { pattern.event = "a" }
       opening += 1
     }
   }
 }
 
 // Most of its records are a's, a few times serve for all, and some are logged twice.
-fn crowded_log(edit rng: random.Rng) -> List<Event> {
-  var log = List<Event>()
-  for event in random_log(edit rng).first_items(10) {
-    name: Text = if rng.below(4) > 0 { "a" } else { event.name }
-    log.grow_by([1, 1, 1, 2][rng.below(4)], Event { ..event, name, time: event.time % 3 * 2 })
+fn crowded_log(edit rng: random.Rng) -> List<Record> {
+  var log = List<Record>()
+  for record in random_log(edit rng).first_items(10) {
+    event: Text = if rng.below(4) > 0 { "a" } else { record.event }
+    log.grow_by([1, 1, 1, 2][rng.below(4)], Record { ..record, event, time: record.time % 3 * 2 })
   }
 
   log
@@ -546,15 +550,15 @@ fn crowded_log(edit rng: random.Rng) -> List<Event> {
 test "the search agrees with the model when most records are level with others" {
   var rng = random.new(1), broken = 0
   for _ in 0..5000 {
-    var pattern = random_pattern(edit rng)
-    crowd(edit rng, edit pattern)
+    var query = random_query(edit rng)
+    crowd(edit rng, edit query)
     lateness = rng.below(3)
     log = crowded_log(edit rng)
     arrivals = delayed(edit rng, log, lateness)
-    expect actual([pattern], arrivals, lateness) == expected([pattern], arrivals, lateness)
+    expect actual([query], arrivals, lateness) == expected([query], arrivals, lateness)
 
-    if not pattern.stages.is_empty() {
-      broken += log.count(event => is_broken_by_tie(pattern, 0, log, [event]))
+    if not query.steps.is_empty() {
+      broken += log.count(record => is_broken_by_tie(query, 0, log, [record]))
     }
   }
 
@@ -563,12 +567,12 @@ test "the search agrees with the model when most records are level with others" 
 
 test "reordering within the lateness never changes the matches" (seed: u32) {
   var rng = random.new(seed)
-  patterns = List.filled_by(4, _ => random_pattern(edit rng))
+  queries = List.filled_by(4, _ => random_query(edit rng))
   lateness = rng.below(8)
   log = random_log(edit rng)
-  in_order = actual(patterns, log.sorted_by(event => event.time), lateness)
-  expect in_order == expected(patterns, log.sorted_by(event => event.time), lateness)
+  in_order = actual(queries, log.sorted_by(record => record.time), lateness)
+  expect in_order == expected(queries, log.sorted_by(record => record.time), lateness)
   for _ in 0..3 {
-    expect actual(patterns, delayed(edit rng, log, lateness), lateness) == in_order
+    expect actual(queries, delayed(edit rng, log, lateness), lateness) == in_order
   }
 }

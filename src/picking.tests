@@ -1,7 +1,7 @@
 // Compares what becomes of a line with a slow model of README.md's rules, on random declarations.
 import random
 import ./checker
-import ./model { Datum, Field, Test }
+import ./model { Condition, Field, Value }
 import ./records
 import ./plan
 
@@ -27,7 +27,7 @@ const members: List<Member> = [
   Member { json: "[0]" },
 ]
 
-fn Member.read_as(self, type_name: Str) -> Datum? {
+fn Member.read_as(self, type_name: Str) -> Value? {
   match type_name.trim_suffix("?") {
     "number" => :number(try @number)
     "number or text" => :number(try @number_or_text)
@@ -38,10 +38,10 @@ fn Member.read_as(self, type_name: Str) -> Datum? {
 }
 
 // `types` and `members` have an item for each Field. A format is 0 if it's the unnamed one.
-data Declaration { name: Text, format: Int?, when: Test?, types: List<Text> }
+data Declaration { name: Text, format: Int?, when: Condition?, types: List<Text> }
 data Line { format: Int, type_json: Text?, members: List<Member?> }
 
-fn Declaration.value(self, field: Field, line: Line) -> Datum? {
+fn Declaration.value(self, field: Field, line: Line) -> Value? {
   (try line.members[Int(field)]).read_as(@types[Int(field)])
 }
 
@@ -52,7 +52,7 @@ fn Declaration.cannot_read(self, field: Field, line: Line) -> Bool {
 fn Declaration.picks(self, line: Line) -> Bool {
   when = @when else return line.type_json == "\"{@name}\""
   fields = Field.all.map(field => @value(field, line))
-  when.passes(model.Event { name: @name, fields, time: 0 }, [])
+  when.passes(model.Record { event: @name, fields, time: 0 }, [])
 }
 
 fn Declaration.mentions(self, field: Field) -> Bool {
@@ -133,7 +133,7 @@ fn random_declaration(edit rng: random.Rng, name: Str) -> Declaration {
   Declaration {
     name,
     format: if rng.below(2) == 0 { none } else { 1 + rng.below(2) },
-    when: if rng.below(3) == 0 { none } else { model.random_test(edit rng, 0) },
+    when: if rng.below(3) == 0 { none } else { model.random_condition(edit rng, 0) },
     types: Field.all.map(field => random_type(edit rng, field)),
   }
 }

@@ -1,10 +1,10 @@
 // A slow model of all that the command prints, for logs that also have lines that aren't records.
 // It takes its matches from model.tests.
 import random
-import ./model { Event, Format, Found, Limits, Pattern, stamp }
+import ./model { Format, Found, Query, Record, Span, stamp }
 
 pub type Line =
-  | record(Event)
+  | record(Record)
   | undeclared(Int)
   | untyped(Int, members: Text)
   | bad_field(Int)
@@ -25,7 +25,7 @@ const untyped_members: [Str] = [
 
 pub fn Line.text(self, format: Format) -> Text {
   text: Text = match self {
-    :record(event) => event.line()
+    :record(record) => record.line()
     :undeclared(time) => format.line(`"type":"d","id":0`, time)
     :untyped(time, members) => format.line("{members},\"id\":0", time)
     :bad_field(time) => format.line(`"type":"b","id":"0"`, time)
@@ -39,7 +39,7 @@ pub fn Line.text(self, format: Format) -> Text {
 
 fn Line.time(self) -> Int? {
   match self {
-    :record(event) => event.time
+    :record(record) => record.time
     :undeclared(time) | :untyped(time, _) | :bad_field(time) => time
     :no_time(_) | :not_json | :blank => none
   }
@@ -76,23 +76,23 @@ fn first_place_of(time: Int, arrivals: [Arrival]) -> Text {
   (arrivals.first_where(each => each.line.time() == time) else panic("it was seen")).place()
 }
 
-fn records_in_time(arrivals: [Arrival], lateness: Int) -> List<Event> {
-  var kept = List<Event>()
+fn records_in_time(arrivals: [Arrival], lateness: Int) -> List<Record> {
+  var kept = List<Record>()
   for at, arrival in arrivals {
-    :record(event) = arrival.line else continue
-    if (newest_in(arrivals[..at]) else 0) - event.time <= lateness { kept.push(event) }
+    :record(record) = arrival.line else continue
+    if (newest_in(arrivals[..at]) else 0) - record.time <= lateness { kept.push(record) }
   }
 
   kept
 }
 
-// Whether no match could begin within the limits after these lines, and none is under way.
-fn is_settled(patterns: [Pattern], arrivals: [Arrival], lateness: Int, limits: Limits) -> Bool {
-  until = limits.until else return false
+// Whether no match could begin within the span after these lines, and none is under way.
+fn is_settled(queries: [Query], arrivals: [Arrival], lateness: Int, span: Span) -> Bool {
+  until = span.until else return false
   horizon = (newest_in(arrivals) else return false) - lateness
-  events = records_in_time(arrivals, lateness)
+  records = records_in_time(arrivals, lateness)
   horizon >= until
-    and not patterns.any(pattern => model.has_open_attempt(pattern, events, limits, horizon))
+    and not queries.any(query => model.has_open_attempt(query, records, span, horizon))
 }
 
 // A log's end is only found by asking it for the line after its last. Blank lines are passed over
@@ -116,31 +116,31 @@ pub data Transcript {
 }
 
 pub fn of(
-  patterns: [Pattern],
+  queries: [Query],
   names: [Text],
   logs: [List<Line>],
   lateness: Int,
-  limits: Limits = Limits {},
+  span: Span = Span {},
 ) -> Transcript {
   // The matches come from the whole of the logs, so an early stop mustn't change them.
   whole = merged(names, logs)
-  matches = model.matches_among(patterns, records_in_time(whole, lateness))
-    .filter(found => limits.allow(found.taken[0]))
+  matches = model.matches_among(queries, records_in_time(whole, lateness))
+    .filter(found => span.allows(found.taken[0]))
   stop = List
     .filled_by(whole.size, at => at + 1)
-    .first_where(read => is_settled(patterns, whole[..read], lateness, limits))
+    .first_where(read => is_settled(queries, whole[..read], lateness, span))
   arrivals = whole[..(stop else whole.size)]
 
   var delays = List<Int>(), warnings = List<Text>()
   for at, arrival in arrivals {
     if arrival.line.flaw() is some(flaw) { warnings.push("{arrival.place()}: skipped: {flaw}") }
-    :record(event) = arrival.line else continue
-    newest = newest_in(arrivals[..at]) else event.time
-    if newest - event.time > lateness {
+    :record(record) = arrival.line else continue
+    newest = newest_in(arrivals[..at]) else record.time
+    if newest - record.time > lateness {
       cause = first_place_of(newest, arrivals)
-      reason = "it's {newest - event.time}s behind {cause}, which is more than the lateness"
+      reason = "it's {newest - record.time}s behind {cause}, which is more than the lateness"
       warnings.push("{arrival.place()}: skipped: {reason}")
-      delays.push(newest - event.time)
+      delays.push(newest - record.time)
     }
   }
 
@@ -184,8 +184,8 @@ fn printed(matches: [Found], newest: Int, lateness: Int) -> Text {
       text.add("match q{found.query} at {stamp(found.end)}:")
     }
 
-    for record, event in found.taken { text.add(" {event.variables(record)}") }
-    for event in found.taken { text.add("\n  {event.line()}") }
+    for position, record in found.taken { text.add(" {record.variables(position)}") }
+    for record in found.taken { text.add("\n  {record.line()}") }
     text.add("\n")
   }
 
@@ -214,21 +214,19 @@ fn summary(arrivals: [Arrival], confirmed: Int, undecided: Int, delays: [Int]) -
     notes.push("ignored {ignored} with no usable type, the first at {first.place()}")
   }
 
-  for name in ["a", "b", "c"] {
-    events = arrivals.filter_map(each => if each.line is :record(event) and event.name == name {
-      event
-    } else {
-      none
-    })
+  for event in ["a", "b", "c"] {
+    records = arrivals.filter_map(
+      each => if each.line is :record(record) and record.event == event { record } else { none }
+    )
 
-    if events.is_empty() {
-      notes.push("found no readable record of the event {name}")
+    if records.is_empty() {
+      notes.push("found no readable record of the event {event}")
       continue
     }
 
     for field in model.Field.all {
-      if events.all(event => event.fields[Int(field)] is none) {
-        notes.push("no record of the event {name} had the field {field.path}")
+      if records.all(record => record.fields[Int(field)] is none) {
+        notes.push("no record of the event {event} had the field {field.path}")
       }
     }
   }
@@ -239,18 +237,18 @@ fn summary(arrivals: [Arrival], confirmed: Int, undecided: Int, delays: [Int]) -
 // Some runs have no unreadable lines, so that a late record alone decides the exit code.
 pub fn random_logs(edit rng: random.Rng, formats: [Format]) -> List<List<Line>> {
   var logs = List.filled(formats.size, List<Line>())
-  events = model.random_log(edit rng) + model.random_log(edit rng)
+  records = model.random_log(edit rng) + model.random_log(edit rng)
   is_damaged = rng.below(2) == 0
-  for event in model.delayed(edit rng, events, rng.below(8)) {
+  for record in model.delayed(edit rng, records, rng.below(8)) {
     log = rng.below(formats.size)
     line: Line = match rng.below(16) {
-      0 | 1 => :undeclared(event.time)
+      0 | 1 => :undeclared(record.time)
       2 => :blank
-      3 if is_damaged => :bad_field(event.time)
+      3 if is_damaged => :bad_field(record.time)
       4 if is_damaged => :no_time(formats[log])
       5 if is_damaged => :not_json
-      6 => :untyped(event.time, untyped_members[rng.below(untyped_members.size)])
-      else => :record(Event { ..event, format: formats[log] })
+      6 => :untyped(record.time, untyped_members[rng.below(untyped_members.size)])
+      else => :record(Record { ..record, format: formats[log] })
     }
 
     logs[log].push(line)

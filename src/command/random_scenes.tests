@@ -7,11 +7,11 @@ import ../transcript { Transcript }
 
 // Random queries, and logs to search with them.
 data Scene {
-  patterns: List<model.Pattern>,
+  queries: List<model.Query>,
   lateness: Int,
   formats: List<Format>,
   logs: List<List<transcript.Line>>,
-  limits: model.Limits = model.Limits {},
+  span: model.Span = model.Span {},
   piped: Int? = none,  // The log that's given on standard input, if there is one.
 }
 
@@ -21,10 +21,10 @@ fn random_formats(edit rng: random.Rng, at_least: Size = 1) -> List<Format> {
 }
 
 fn Scene.random(edit rng: random.Rng, query_count: Size, take formats: List<Format>) -> Scene {
-  patterns = List.filled_by(query_count, _ => model.random_pattern(edit rng))
+  queries = List.filled_by(query_count, _ => model.random_query(edit rng))
   lateness = rng.below(5)
   logs = transcript.random_logs(edit rng, formats)
-  Scene { patterns, lateness, formats, logs }
+  Scene { queries, lateness, formats, logs }
 }
 
 // What the command calls each log.
@@ -36,7 +36,7 @@ fn Scene.log_text(self, at: Int) -> Text { @logs[at].map(line => line.text(@form
 
 // `padding` is how many spaces to put at the end of each line.
 fn Scene.write_files(self, padding: Size = 0) {
-  write_file("q", model.query_file(@patterns))
+  write_file("q", model.query_file(@queries))
   for at in 0..@logs.size {
     write_file("log{at}", @log_text(at).replace("\n", "{" ".repeat(padding)}\n"))
   }
@@ -47,12 +47,10 @@ fn Scene.command(self) -> Text {
     @formats[at].prefix + if at == @piped { "-" } else { "log{at}" }
   })
 
-  "q {logs.join(" ")} -l {@lateness}s{@limits.options()}"
+  "q {logs.join(" ")} -l {@lateness}s{@span.options()}"
 }
 
-fn Scene.expected(self) -> Transcript {
-  transcript.of(@patterns, @names(), @logs, @lateness, @limits)
-}
+fn Scene.expected(self) -> Transcript { transcript.of(@queries, @names(), @logs, @lateness, @span) }
 
 // Runs the command to its end. Returns what it and the model agreed on.
 fn Scene.expect_agreement(self) -> Transcript {
@@ -82,7 +80,7 @@ test "with a span, the command agrees with the model on what it finds and where 
   with_tool(() => {
     for _ in 0..600 {
       var scene = Scene.random(edit rng, 1 + rng.below(2), random_formats(edit rng))
-      scene.limits = model.random_limits(edit rng)
+      scene.span = model.random_span(edit rng)
       agreed = scene.expect_agreement()
       if agreed.stops_early and not agreed.stdout.is_empty() { stopped_with_matches += 1 }
       if agreed.stdout.contains("undecided") { undecided += 1 }
