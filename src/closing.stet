@@ -59,8 +59,8 @@ fn notes_on_lines_left_out(tally: Tally, logs: Logs) -> List<Text> {
     notes.push("skipped {unreadable}, so the matches may be wrong")
   }
 
-  if tally.first_untyped is some(place) {
-    ignored = tally.untyped.with_noun("line", "lines")
+  if tally.first_unclear is some(place) {
+    ignored = tally.unclear.with_noun("line", "lines")
     notes.push("ignored {ignored} with no usable type, the first at {logs.describe(place)}")
   }
 

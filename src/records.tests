@@ -46,9 +46,11 @@ test "a record with a bad field still has a time" {
 }
 
 test "a line of another type, or of none, only has a time" {
-  expect entry("\{{stamp}{each(`,"type":"viewed"`, `,"type":""`)}}") == :undeclared(second)
-  expect entry("\{{stamp}{each("", `,"type":7`)}}") == :untyped(second)
-  expect entry("\{{stamp},\"type\":\"paid\"}", "log \{ type: meta.kind }") == :untyped(second)
+  expect entry("\{{stamp}{each(`,"type":"viewed"`, `,"type":""`)}}")
+    == :unpicked(second, :ruled_out)
+  expect entry("\{{stamp}{each("", `,"type":7`)}}") == :unpicked(second, :unclear)
+  expect entry("\{{stamp},\"type\":\"paid\"}", "log \{ type: meta.kind }")
+    == :unpicked(second, :unclear)
 }
 
 test "a line without a time" {
@@ -69,7 +71,8 @@ test "the log block says where the time and the type are" {
 test "a time with a unit is a count, as a number or as a text" {
   settings = `log { time: meta.ts in ms }`
   count = each("1799226000123", `"1799226000123"`, `"1.799226000123e12"`)
-  expect entry("\{\"meta\":\{\"ts\":{count}}}", settings) == :untyped(1_799_226_000_123_000_000)
+  expect entry("\{\"meta\":\{\"ts\":{count}}}", settings)
+    == :unpicked(1_799_226_000_123_000_000, :unclear)
 }
 
 test "anything else in its place makes the line unreadable" {
@@ -116,7 +119,7 @@ test "only a log of an event's format can hold it" {
   compiled = checker.compile(`log x {} log y {} event a from x {} event b {} query q { a }`)
   for format in 0..3 {
     own = read_entry(compiled, format, "\{{stamp},\"type\":\"a\"}")
-    expect if format == 1 { own is :record(_) } else { own == :undeclared(second) }
+    expect if format == 1 { own is :record(_) } else { own == :unpicked(second, :ruled_out) }
     expect read_entry(compiled, format, "\{{stamp},\"type\":\"b\"}") is :record(_)
   }
 }
@@ -126,8 +129,8 @@ fn fate(events: Str, members: Str) -> Text {
   compiled = checker.compile("log x \{} {events} query q \{ a }")
   match read_entry(compiled, plan.unnamed_format, "\{{stamp},{members}}") {
     :record(record) => compiled.events[record.event].name
-    :undeclared(_) => "ignored"
-    :untyped(_) => "untyped"
+    :unpicked(_, :ruled_out) => "ruled out"
+    :unpicked(_, :unclear) => "unclear"
     :unreadable(_, reason) => reason
   }
 }
@@ -137,7 +140,7 @@ test "a line is the first event that picks it, by when or by type" {
   expect fate(events, `"n":9` + each("", `,"type":"b"`, `,"type":7`)) == "a"
   expect fate(events, `"n":1,"type":"b"`) == "b"
   expect fate(events, `"n":1` + each("", `,"type":"a"`)) == "c"
-  expect fate(events, `"n":0,"type":"a"`) == "ignored"
+  expect fate(events, `"n":0,"type":"a"`) == "ruled out"
   expect fate(`event a from x when n > 0 { n: number } event b {}`, `"n":1,"type":"b"`) == "b"
 }
 
@@ -157,18 +160,18 @@ test "in a when, a field that's unreadable counts as missing" {
 test "a missing type only counts where an event goes by type" {
   by_when = `event a when n > 5 { n: number }`
   members = `"n":1` + each("", `,"type":7`)
-  expect fate(by_when + `event b {}`, members) == "untyped"
-  expect fate(by_when + each("", `event b from x {}`), members) == "ignored"
-  expect fate(`event a from x {}`, members) == "ignored"
+  expect fate(by_when + `event b {}`, members) == "unclear"
+  expect fate(by_when + each("", `event b from x {}`), members) == "ruled out"
+  expect fate(`event a from x {}`, members) == "ruled out"
 }
 
 test "a line that isn't picked has no usable type if a when mentions an unreadable field" {
   condition = each("n > 5", "5 < n", "has n", "has ok and not (n < 1 or 1 == 1)")
   events = "event a when {condition} \{ ok: bool?, n: number, s: text }"
   for unreadable in [`"1"`, "[]", "true", "1e9999999999999999"] {
-    expect fate(events, "\"type\":\"b\",\"n\":{unreadable}") == "untyped"
+    expect fate(events, "\"type\":\"b\",\"n\":{unreadable}") == "unclear"
   }
 
-  expect fate(events, `"n":null,"s":7`) == "ignored"
-  expect fate(events.replace("a when", "a from x when"), `"n":"1"`) == "ignored"
+  expect fate(events, `"n":null,"s":7`) == "ruled out"
+  expect fate(events.replace("a when", "a from x when"), `"n":"1"`) == "ruled out"
 }

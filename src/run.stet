@@ -84,7 +84,7 @@ fn Run.take_line(edit self, take line: Line) {
   spec is_skipped = match (old line).entry {
     :record(record) => before.newest is some(time) and time - record.time > before.lateness
     :unreadable(_, _) => true
-    :undeclared(_) | :untyped(_) => false
+    :unpicked(_, _) => false
   }
 
   proved require @agrees_on_newest()
@@ -105,10 +105,9 @@ fn Run.take_line(edit self, take line: Line) {
 
   @tally.count_line()
   match take line.entry {
-    :undeclared(time) => @see(time, line.place)
-    :untyped(time) => {
+    :unpicked(time, miss) => {
       @see(time, line.place)
-      @tally.count_untyped(line.place)
+      if miss is :unclear { @tally.count_unclear(line.place) }
     }
     :unreadable(time, reason) => {
       if time is some(known) { @see(known, line.place) }

@@ -9,8 +9,8 @@ pub type Tally {
   pub readonly confirmed: Int = 0,
   pub readonly undecided: Int = 0,
   pub readonly unreadable: Size = 0,
-  pub readonly untyped: Size = 0,
-  pub readonly first_untyped: Place? = none,
+  pub readonly unclear: Size = 0,
+  pub readonly first_unclear: Place? = none,
   pub readonly late: Size = 0,
   pub readonly worst_delay: Length = 0,
 
@@ -31,9 +31,9 @@ pub fn Tally.count_record(edit self, record: Record) {
   unseen.retain(field => record.values[field] is none)
 }
 
-pub fn Tally.count_untyped(edit self, place: Place) {
-  @untyped += 1
-  if @first_untyped is none { @first_untyped = place }
+pub fn Tally.count_unclear(edit self, place: Place) {
+  @unclear += 1
+  if @first_unclear is none { @first_unclear = place }
 }
 
 pub fn Tally.count_late(edit self, delay: Length) {

@@ -72,11 +72,11 @@ fn expected(declarations: [Declaration], line: Line) -> Text {
   }
 
   has_type = line.type_json is some(json) and json.starts_with("\"")
-  if not has_type and not held.all(event => event.when is not none) { return "untyped" }
+  if not has_type and not held.all(event => event.when is not none) { return "unclear" }
   if held.any(
     event => Field.all.any(field => event.mentions(field) and event.cannot_read(field, line))
   ) {
-    return "untyped"
+    return "unclear"
   }
 
   "ignored"
@@ -89,8 +89,8 @@ fn actual(compiled: plan.Plan, line: Line) -> Text {
       "record {compiled.events[record.event].name} {values}"
     }
     :unreadable(_, _) => "skipped"
-    :untyped(_) => "untyped"
-    :undeclared(_) => "ignored"
+    :unpicked(_, :unclear) => "unclear"
+    :unpicked(_, :ruled_out) => "ignored"
   }
 }
 
