@@ -16,33 +16,37 @@ pub fn Bound.value(self, variable: Size) -> read Value? {
   @records[place.record].values[place.field]
 }
 
-fn Bound.operand(self, operand: Operand, record: Record) -> read Value? {
+fn Bound.operand(self, operand: Operand, fields: [Value?]) -> read Value? {
   match operand {
-    :field(field) => record.values[field]
+    :field(field) => fields[field]
     :variable(variable) => @value(variable)
     :literal(value) => value
   }
 }
 
 // A comparison with a missing value is false, so two records never join on what they both lack.
-pub fn Bound.holds(self, condition: Condition<Operand>, record: Record) -> Bool {
-  claim result == satisfies(condition, @context(), record)
+// `fields` has a value for each of the event's fields.
+pub fn Bound.holds(self, condition: Condition<Operand>, fields: [Value?]) -> Bool {
+  claim every record: Record {
+    if record.values == fields { result == satisfies(condition, @context(), record) }
+  }
 
   match condition {
-    :comparison(left, operator, right) => @operand(left, record) is some(a)
-      and @operand(right, record) is some(b)
+    :comparison(left, operator, right) => @operand(left, fields) is some(a)
+      and @operand(right, fields) is some(b)
       and values.compare(a, operator, b)
-    :has(operand) => @operand(operand, record) is not none
-    :negation(inner) => not @holds(inner, record)
-    :all_of(parts) => parts.all(part => @holds(part, record))
-    :any_of(parts) => parts.any(part => @holds(part, record))
+    :has(operand) => @operand(operand, fields) is not none
+    :negation(inner) => not @holds(inner, fields)
+    :all_of(parts) => parts.all(part => @holds(part, fields))
+    :any_of(parts) => parts.any(part => @holds(part, fields))
   }
 }
 
 pub fn Bound.fits(self, pattern: Pattern, record: Record) -> Bool {
   claim result == meaning.fits(pattern, @context(), record)
 
-  record.event == pattern.event and pattern.conditions.all(condition => @holds(condition, record))
+  record.event == pattern.event
+    and pattern.conditions.all(condition => @holds(condition, record.values))
 }
 
 // A condition of the form `field == $variable`.
@@ -154,7 +158,7 @@ fn has_variable(condition: Condition<Operand>) -> Bool {
 pub fn Filter.fits_alone(self, record: Record) -> Bool {
   claim result == @accepts_alone(record)
 
-  record.event == @event and @alone.all(condition => Bound {}.holds(condition, record))
+  record.event == @event and @alone.all(condition => Bound {}.holds(condition, record.values))
 }
 
 pub spec fn Filter.needs(self, context: Context, key: [Value]) -> Bool {
@@ -195,5 +199,5 @@ pub fn Filter.needed_key(self, bound: Bound) -> List<Value>? {
 pub fn Filter.passes_rest(self, bound: Bound, record: Record) -> Bool {
   claim result == @accepts_rest(bound.context(), record)
 
-  @rest.all(condition => bound.holds(condition, record))
+  @rest.all(condition => bound.holds(condition, record.values))
 }

@@ -18,7 +18,7 @@ fn fits(first: Str, conditions: Str, second: Str) -> Bool {
     and filter.offered_key(record) is some(key)
     and filter.needed_key(bound) == key
     and filter.passes_rest(bound, record)
-  expect by_filter == pattern.conditions.all(condition => bound.holds(condition, record))
+  expect by_filter == pattern.conditions.all(condition => bound.holds(condition, record.values))
   by_filter
 }
 

@@ -3,7 +3,6 @@ import json
 import ./conditions { Bound }
 import ./fields { member, read_value }
 import ./plan { Event, LogFormat }
-import ./records { Record }
 import ./values { Value }
 
 // Why no event picks a line. It's `unclear` if one might have, but couldn't read the line's type or
@@ -45,9 +44,6 @@ fn miss_by_when(event: Event, root: json.Node) -> Miss? {
     }
   }
 
-  if Bound {}.holds(when.condition, Record { time: 0, event: 0, values, line: "" }) {
-    none
-  } else {
-    miss
-  }
+  is_picked = Bound {}.holds(when.condition, values)
+  if is_picked { none } else { miss }
 }
