@@ -1,9 +1,10 @@
 // Finds one query's matches in records that are already in time order.
 //
 // Each record in the query's span that fits the first step begins an attempt, which then waits at
-// each later step in turn. The claims say that only `break_ties` changes `expects`, which is the
-// candidates that have been found and those that the attempts and the records ahead will give. A
-// second claim on each method says that no absence is accepted until its end has been passed.
+// each later step in turn. The claims say that only `drop_broken_by_ties` changes `expects`, which
+// is the candidates that have been found and those that the attempts and the records ahead will
+// give. A second claim on each method says that no absence is accepted until its end has been
+// passed.
 part proofs/matcher
 
 import ./attempts { Attempt, AttemptId, Attempts, Match }
@@ -129,7 +130,7 @@ fn Matcher.expire(edit self, id: AttemptId, deadline: Instant) {
 // Drops what a tie among the batch's records breaks, once they've all been taken. By then a later
 // record has often ended the attempt, so there's less to check. The attempts whose ids are below
 // `first_new` were waiting before the batch.
-pub fn Matcher.break_ties(edit self, batch: [Ranked], first_new: AttemptId) {
+pub fn Matcher.drop_broken_by_ties(edit self, batch: [Ranked], first_new: AttemptId) {
   spec query = (old @attempts).query
   spec log = records_of(batch)
   proved require ties.is_batch(query, batch)
@@ -151,10 +152,10 @@ pub fn Matcher.break_ties(edit self, batch: [Ranked], first_new: AttemptId) {
 
   rivals = ties.rivals_in(@attempts.query, batch)
   prove every record in records_of(rivals) { log.has(record) }
-  if not rivals.is_empty() { @drop_defeated(rivals, first_new) }
+  if not rivals.is_empty() { @drop_broken_by(rivals, first_new) }
 }
 
-fn Matcher.drop_defeated(edit self, rivals: [Ranked], first_new: AttemptId) {
+fn Matcher.drop_broken_by(edit self, rivals: [Ranked], first_new: AttemptId) {
   spec query = (old @attempts).query
   spec log = records_of(rivals)
   proved require ties.are_ranked(query, rivals)
@@ -177,31 +178,31 @@ fn Matcher.drop_defeated(edit self, rivals: [Ranked], first_new: AttemptId) {
   claim if (old self).is_idle() { @is_idle() }
 
   tied = Ties.new(@attempts, rivals)
-  var defeated = List<AttemptId>()
+  var broken = List<AttemptId>()
   for id in first_new..@attempts.next_id {
-    invariant every other in defeated { is_defeated(@attempts, other, log) }
+    invariant every other in broken { is_attempt_broken(@attempts, other, log) }
     invariant every other in first_new..id {
-      if is_defeated(@attempts, other, log) { defeated.has(other) }
+      if is_attempt_broken(@attempts, other, log) { broken.has(other) }
     }
 
-    if @attempts.by_id.get(id) is some(attempt) and tied.defeat(attempt.so_far.records) {
-      defeated.push(id)
+    if @attempts.by_id.get(id) is some(attempt) and tied.break_absence_in(attempt.so_far.records) {
+      broken.push(id)
     }
   }
 
-  @found.retain(found => not tied.defeat(found.records))
+  @found.retain(found => not tied.break_absence_in(found.records))
 
   prove every id, attempt in @attempts.by_id {
-    meaning.is_broken(query, attempt.so_far.records, log) == defeated.has(id)
+    meaning.is_broken(query, attempt.so_far.records, log) == broken.has(id)
   } by {
     if id < first_new { meaning.breaker_is_tied(query, attempt.so_far.records, log) }
   }
 
-  for at, id in defeated {
+  for at, id in broken {
     invariant every found in @found { not meaning.is_broken(query, found.records, log) }
-    invariant every other in defeated[..at] { not @attempts.by_id.has(other) }
+    invariant every other in broken[..at] { not @attempts.by_id.has(other) }
     invariant every other, attempt in @attempts.by_id {
-      meaning.is_broken(query, attempt.so_far.records, log) == defeated.has(other)
+      meaning.is_broken(query, attempt.so_far.records, log) == broken.has(other)
     }
 
     invariant every future: Future {

@@ -129,20 +129,20 @@ fn add(edit by_slot: Map<Slot, List<Frozen<Record>>>, watches: [Watch], rival: R
 
 // Whether they break an absence that one of these records opens. `taken` has the records of a
 // match, or of its first steps.
-pub fn Ties.defeat(self, taken: [Frozen<Record>]) -> Bool {
+pub fn Ties.break_absence_in(self, taken: [Frozen<Record>]) -> Bool {
   claim result == is_broken(@attempts.query, taken, records_of(@rivals)) by {
     patterns_decide(@attempts.query, taken, records_of(@rivals))
   }
 
   for mention in 0..@attempts.mention_count() {
-    if @defeat_as(mention, taken) { return true }
+    if @break_absence_as(mention, taken) { return true }
   }
 
   false
 }
 
 // The same, for just one of the query's patterns.
-fn Ties.defeat_as(self, mention: Size, taken: [Frozen<Record>]) -> Bool {
+fn Ties.break_absence_as(self, mention: Size, taken: [Frozen<Record>]) -> Bool {
   claim result == is_broken_as(@attempts.query, mention, taken, records_of(@rivals))
 
   query = @attempts.query

@@ -141,7 +141,7 @@ pub fn Tracker.finish(take self, batch: [Frozen<Record>]) -> List<Match> {
   found
 }
 
-// `fed` is what the matcher `before` became by taking the log and breaking its ties.
+// `fed` is what the matcher `before` became by taking the log and dropping what its ties break.
 spec fn has_taken(fed: Matcher, before: Matcher, log: [Frozen<Record>]) -> Bool {
   every future: Future {
     if future.follows(before.attempts.query, log, before.expects(future.after(log))) {
@@ -201,7 +201,7 @@ fn feed(edit matcher: Matcher, batch: [Frozen<Record>]) -> ProofOnly<List<Frozen
   }
 
   prove every record in log { batch.has(record) }
-  matcher.break_ties(ranked, first_new)
+  matcher.drop_broken_by_ties(ranked, first_new)
   proof_only(log)
 }
 

@@ -196,7 +196,7 @@ pub proof fn expects_no_more(matcher: Matcher, sought: Outline) {
   claim matcher.expects(future) == copies(matcher.found, sought)
 }
 
-spec fn is_defeated(attempts: Attempts, id: AttemptId, log: [Frozen<Record>]) -> Bool {
+spec fn is_attempt_broken(attempts: Attempts, id: AttemptId, log: [Frozen<Record>]) -> Bool {
   attempts.by_id.get(id) is some(attempt)
     and meaning.is_broken(attempts.query, attempt.so_far.records, log)
 }
