@@ -6,7 +6,7 @@ import ./attempts { Attempts, Watch }
 import ./clock { Instant }
 import ./conditions { Bound }
 import ./meaning { Outline, breaks, is_broken }
-import ./plan { Query }
+import ./plan { Query, Step }
 import ./records { Record }
 import ./values { Value }
 
@@ -147,46 +147,52 @@ fn Ties.break_absence_as(self, mention: Size, taken: [Frozen<Record>]) -> Bool {
 
   query = @attempts.query
   watch = @attempts.watches[mention]
-  if not watch.is_forbidden or query.steps[watch.step - 1].wanted is none { return false }
+  if not watch.is_forbidden { return false }
 
-  used = query.steps[..watch.step].count(step => step.wanted is not none)
-  opening = taken.get(used - 1) else return false
-  bound = Bound { variables: query.variables, records: taken[..used] }
-  if query.steps[watch.step].forbidden.any(pattern => bound.fits(pattern, opening)) { return false }
+  own = records_up_to_opening(query, watch.step, taken) else return false
+  opening = own[own.size - 1]
+  bound = Bound { variables: query.variables, records: own }
+  if forbids_its_opening(query.steps[watch.step], bound, opening) { return false }
 
-  rank = @attempts.rank(opening) else return false
-  key = watch.filter.needed_key(bound) else return false
-  slot = Slot { mention, time: opening.time, rank, key }
-  prove every record: Frozen<Record> {
-    lists(@by_slot, slot, record)
-      == (records_of(@rivals).has(record)
-        and meaning.is_level(query, record, opening)
-        and watch.filter.accepts_alone(record)
-        and watch.filter.joins_with(bound.context(), record))
-  }
-
-  prove every record in records_of(@rivals) {
-    watch.filter.accepts(bound.context(), record)
-      == meaning.fits(@attempts.mentions()[mention].pattern, bound.context(), record)
-  }
-
-  prove every record in records_of(@rivals) {
-    if watch.filter.accepts(bound.context(), record) {
-      breaks(query, watch.step, taken, record)
-        == (meaning.is_level(query, record, opening)
-          and record.line < opening.line
-          and bound.records.all(own => not meaning.repeats(record, own)))
-    }
-  } by {
-    meaning.mentions_are_complete(query.steps, watch.step, bound.context(), record)
-  }
-
-  rivals = @by_slot.get(slot) else return false
-  rivals.any(
+  proof level_rivals_decide(@attempts, mention, taken, records_of(@rivals))
+  @level_with(opening, mention, bound).any(
     rival => rival.line < opening.line
       and watch.filter.passes_rest(bound, rival)
-      and bound.records.all(
-        own => (own.time, own.event) != (rival.time, rival.event) or own.line != rival.line
-      )
+      and not is_own_or_repeat(rival, own)
   )
+}
+
+// The match's records from before the absence at this step, of which the last is its opening
+// record. Returns none if the step before takes no record, or the match hasn't got that far.
+fn records_up_to_opening(query: Query, step: Size, taken: [Frozen<Record>]) -> [Frozen<Record>]? {
+  if query.steps[step - 1].wanted is none { return none }
+  count = query.steps[..step].count(earlier => earlier.wanted is not none)
+  if count <= taken.size { taken[..count] } else { none }
+}
+
+// The first exception in README.md's Ties, which lets the last of two tied heartbeats match.
+fn forbids_its_opening(absence: Step, bound: Bound, opening: Record) -> Bool {
+  absence.forbidden.any(pattern => bound.fits(pattern, opening))
+}
+
+// The second exception: a match isn't broken by one of its own records, or an exact repeat of one.
+fn is_own_or_repeat(rival: Record, own: [Frozen<Record>]) -> Bool {
+  own.any(each => (each.time, each.event) == (rival.time, rival.event) and each.line == rival.line)
+}
+
+// Looks up the rivals that are level with the opening record, and that fit this forbidden pattern
+// but for its conditions that aren't indexed.
+fn Ties.level_with(self, opening: Record, mention: Size, bound: Bound) -> [Frozen<Record>] {
+  proved require mention < @attempts.watches.size and @attempts.watches[mention].is_forbidden
+  claim every record: Frozen<Record> {
+    result.has(record)
+      == (records_of(@rivals).has(record)
+        and meaning.is_level(@attempts.query, record, opening)
+        and @attempts.watches[mention].filter.accepts_alone(record)
+        and @attempts.watches[mention].filter.joins_with(bound.context(), record))
+  }
+
+  rank = @attempts.rank(opening) else return []
+  key = @attempts.watches[mention].filter.needed_key(bound) else return []
+  @by_slot.get(Slot { mention, time: opening.time, rank, key }) else []
 }

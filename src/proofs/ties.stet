@@ -66,6 +66,52 @@ proof fn patterns_decide(query: Query, taken: [Frozen<Record>], records: [Frozen
   }
 }
 
+// Unless an absence forbids its opening record, one of its patterns breaks it just if a level
+// record fits that pattern, is put first, and repeats none of the match's own.
+proof fn level_rivals_decide(
+  attempts: Attempts,
+  mention: Size,
+  taken: [Frozen<Record>],
+  records: [Frozen<Record>],
+) {
+  require mention < attempts.watches.size
+
+  spec query = attempts.query
+  spec watch = attempts.watches[mention]
+  spec used = meaning.records_before(query, watch.step)
+
+  require watch.is_forbidden, 0 < watch.step < query.steps.size, 0 < used <= taken.size
+  require query.steps[watch.step - 1].wanted is not none
+
+  spec opening = taken[used - 1]
+  spec context = meaning.Context { variables: query.variables, records: taken[..used] }
+
+  require not meaning.forbids(query.steps[watch.step], context, opening)
+
+  claim is_broken_as(query, mention, taken, records) == any record in records {
+    meaning.is_level(query, record, opening)
+      and watch.filter.accepts(context, record)
+      and record.line < opening.line
+      and taken[..used].all(own => not meaning.repeats(record, own))
+  }
+
+  prove every record in records {
+    watch.filter.accepts(context, record)
+      == meaning.fits(attempts.mentions()[mention].pattern, context, record)
+  }
+
+  prove every record in records {
+    if watch.filter.accepts(context, record) {
+      breaks(query, watch.step, taken, record)
+        == (meaning.is_level(query, record, opening)
+          and record.line < opening.line
+          and taken[..used].all(own => not meaning.repeats(record, own)))
+    }
+  } by {
+    meaning.mentions_are_complete(query.steps, watch.step, context, record)
+  }
+}
+
 proof fn rivals_suffice(query: Query, taken: [Frozen<Record>], batch: [Ranked], rivals: [Ranked]) {
   require is_batch(query, batch), is_possible(query, taken, records_of(batch))
   require every i in 1..batch.size {
