@@ -362,7 +362,7 @@ fn Matcher.advance(edit self, id: AttemptId, record: Frozen<Record>) {
 // Starts a wait at `step`, or reports the match if there's no such step.
 fn Matcher.proceed(edit self, take so_far: Match, step: Size) {
   proved require step > 0
-  claim @keeps_others(old self, -1)
+  claim @keeps_all(old self)
   claim every view: View {
     if view.suits(old self) {
       @worth(view)

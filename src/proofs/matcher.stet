@@ -21,7 +21,13 @@ spec fn View.suits(self, matcher: Matcher) -> Bool {
   every id in @pending { id < matcher.attempts.next_id }
 }
 
-// No attempt has changed but this one. An `id` of -1 stands for none.
+// Each attempt that was waiting is still there, unchanged.
+spec fn Matcher.keeps_all(self, before: Matcher) -> Bool {
+  @attempts.next_id >= before.attempts.next_id
+    and every id, attempt in before.attempts.by_id { @attempts.by_id.get(id) == attempt }
+}
+
+// No attempt has changed but this one.
 spec fn Matcher.keeps_others(self, before: Matcher, id: AttemptId) -> Bool {
   @attempts.next_id >= before.attempts.next_id and every other, attempt in before.attempts.by_id {
     other == id or @attempts.by_id.get(other) == attempt
@@ -101,7 +107,7 @@ spec fn worth_at(
   }) + (if is_ended { 0 } else { ways(query, position, so_far, future) })
 }
 
-// Two totals differ only by the one share that differs. An `id` of -1 stands for none.
+// Two totals differ only by the one share that differs.
 proof fn shares_agree(
   a: Attempts,
   view_a: View,
@@ -110,12 +116,13 @@ proof fn shares_agree(
   below: AttemptId,
   id: AttemptId,
 ) {
+  require id >= 0
   require every other in 0..below {
     other == id or share(a, other, view_a) == share(b, other, view_b)
   }
 
   claim shares(a, below, view_a) - shares(b, below, view_b)
-    == if 0 <= id < below { share(a, id, view_a) - share(b, id, view_b) } else { 0 }
+    == if id < below { share(a, id, view_a) - share(b, id, view_b) } else { 0 }
 
   if below > 0 { shares_agree(a, view_a, b, view_b, below - 1, id) }
 }
