@@ -7,24 +7,19 @@ import itertools
 import os
 import subprocess
 
+from harness import run, write
+
 LINE = b'{"time":"2027-01-06T09:00:00Z","type":"paid"}\n'
 TICK = b'{"time":"2027-01-06T10:00:00Z","type":"tick"}\n'
 UNTIL = ["--until", "2027-01-06T09:30:00Z"]  # The tick ends a run whose pipes are still open.
 
-with open("query", "w") as file:
-    file.write("log a {} log b {} event paid {} query q { paid }\n")
-with open("file", "wb") as file:
-    file.write(LINE + TICK)
+write("query", "log a {} log b {} event paid {} query q { paid }\n")
+write("file", (LINE + TICK).decode())
 os.mkfifo("fifo")
 os.mkfifo("other")
 for name in ["file", "fifo"]:
     os.symlink(name, f"{name}-symlink")
     os.link(name, f"{name}-link")
-
-
-def run(*arguments, **options):
-    command = [os.environ["PROGRAM"], "query", *arguments]
-    return subprocess.run(command, capture_output=True, text=True, timeout=30, **options)
 
 
 def test_each_pair_of_names(stdin_source):
@@ -42,7 +37,7 @@ def test_each_pair_of_names(stdin_source):
     formats = itertools.cycle([("", ""), ("a=", "b="), ("a=", "a="), ("", "b="), ("a=", "")])
     for first, second in itertools.product(sources, repeat=2):
         if first == second == "-":
-            continue  # src/main.tests has this refusal.
+            continue  # src/command/formats.tests has this refusal.
         arguments = [prefix + name for prefix, name in zip(next(formats), [first, second])]
         used = [pipes[source] for source in {sources[first], sources[second]} - {"file"}]
         for _, writer in used:
@@ -64,6 +59,12 @@ def test_each_pair_of_names(stdin_source):
         os.close(end)
 
 
+def test_standard_input_cannot_be_read_in_two_formats():
+    result = run("a=-", "b=/dev/stdin", input=(LINE + TICK).decode())
+    assert (result.returncode, result.stdout) == (2, ""), result
+    assert "a=- and b=/dev/stdin are the same pipe" in result.stderr, result
+
+
 def test_the_refusal_needs_no_writer_and_comes_with_check_too():
     for options in [[], ["--check"]]:
         result = run("fifo", "file", "other", "missing", "b=fifo-link", *options)
@@ -76,5 +77,6 @@ def test_an_empty_device_may_be_given_twice():
 
 for source in ["unnamed", "fifo", "file"]:
     test_each_pair_of_names(source)
+test_standard_input_cannot_be_read_in_two_formats()
 test_the_refusal_needs_no_writer_and_comes_with_check_too()
 test_an_empty_device_may_be_given_twice()
