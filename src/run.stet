@@ -6,7 +6,6 @@ import ./clock { Instant, Length }
 import ./logs { Line, Logs, Place, ReadFailure }
 import ./output { warn }
 import ./plan { Plan }
-import ./records { Record }
 import ./report { Form }
 import ./search { Finding, Search }
 import ./tally { Tally }
@@ -104,33 +103,27 @@ fn Run.take_line(edit self, take line: Line) {
     }
 
   @tally.count_line()
+  if line.entry.time() is some(time) { @newest = @newest_with(time, line.place) }
   match take line.entry {
     :unpicked(time, miss) => {
-      @see(time, line.place)
+      @search.see(time)
       if miss is :unclear { @tally.count_unclear(line.place) }
     }
     :unreadable(time, reason) => {
-      if time is some(known) { @see(known, line.place) }
+      if time is some(known) { @search.see(known) }
       @tally.count_unreadable()
       warn("{@logs.describe(line.place)}: skipped: {reason}")
     }
-    :record(record) => @take_record(record, line.place)
+    :record(record) => {
+      time = record.time
+      @tally.count_record(record)
+      if not @search.add(record) { @warn_late(time, line.place) }
+    }
   }
 }
 
-// Notes the timestamp of a line that has no record to search.
-fn Run.see(edit self, time: Instant, place: Place) {
-  @newest = @newest_with(time, place)
-  @search.see(time)
-}
-
-fn Run.take_record(edit self, take record: Record, place: Place) {
-  time = record.time
+fn Run.warn_late(edit self, time: Instant, place: Place) {
   newest = @newest_with(time, place)
-  @newest = newest
-  @tally.count_record(record)
-  if @search.add(record) { return }
-
   delay = Length(newest.time - time)
   @tally.count_late(delay)
   reason = "it's {clock.length_text(delay)} behind {@logs.describe(newest.place)}"
