@@ -1,7 +1,7 @@
 // The examples in README.md.
 import server/scenarios { CommandResult, run_command, write_file }
 import ../main { with_tool }
-import ./helpers { nine_to_ten, orders_log, orders_query, services_query }
+import ./helpers { logged, nine_to_ten, orders_log, orders_query, services_query, shown }
 
 const logins_query: [u8] = embed "../../examples/logins.evq"
 const logins_log: [u8] = embed "../../examples/logins.log"
@@ -23,6 +23,23 @@ test "the example in README.md" with scenarios {
 
     objects = run_command("q log -l 5m --json").stdout.lines().map(each => copy each)
     expect objects.size == 2 and objects[1].contains(`"status":"undecided"`)
+  })
+}
+
+test "the first query of one's own in README.md" with scenarios {
+  query = `event started { job: text } event finished { job: text }`
+    + `query slow { started(job as $job) then no finished(job == $job) within 10m }`
+  lines = [
+    logged("09:00:00", "started", `"job":"backup"`),
+    logged("09:01:00", "started", `"job":"report"`),
+    logged("09:30:00", "finished", `"job":"backup"`),
+  ]
+  with_tool(query, lines.join(""), () => {
+    expect run_command("q log") == CommandResult {
+      stdout: shown(`match slow at 2027-01-06T09:10:00Z: $job="backup"`, [lines[0]])
+        + shown(`match slow at 2027-01-06T09:11:00Z: $job="report"`, [lines[1]]),
+      stderr: "evq: 2 matches and 0 undecided in 3 lines\n",
+    }
   })
 }
 
