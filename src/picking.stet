@@ -11,6 +11,8 @@ pub type Miss = ruled_out | unclear
 
 // Returns the first event that picks the line, in the order that they're declared.
 pub fn pick_event(format: LogFormat, events: [Event], root: json.Node) -> Size fails Miss {
+  if format.by_when.is_empty() { return pick_by_type(format, root) }
+
   var miss = Miss.ruled_out
   by_type: Size? = pick_by_type(format, root) catch reason {
     miss = reason
