@@ -96,11 +96,6 @@ proof fn level_rivals_decide(
   }
 
   prove every record in records {
-    watch.filter.accepts(context, record)
-      == meaning.fits(attempts.mentions()[mention].pattern, context, record)
-  }
-
-  prove every record in records {
     if watch.filter.accepts(context, record) {
       breaks(query, watch.step, taken, record)
         == (meaning.is_level(query, record, opening)
